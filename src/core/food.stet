@@ -27,3 +27,24 @@ pub Food is row_ids.Searchable {
   skip name
   skip species
 }
+
+pub type KcalPerDay = Int where 1 <= it <= 20_000
+pub type Percent = Int where 1 <= it <= 100
+
+// The most that `grams_for` can give.
+pub type PortionGrams = Int where 1 <= it <= 200_000
+
+pub data Portion is Json { food_id: FoodId, grams: PortionGrams }
+
+// Returns the whole grams that supply this share of a day's calories.
+pub fn Food.grams_for(self, kcal: KcalPerDay, share: Percent) -> PortionGrams {
+  // It's enough, and a gram less wouldn't be. Both sides are in thousandths of a kcal.
+  claim result * @kcal_per_kg >= kcal * share * 10
+  claim (result - 1) * @kcal_per_kg < kcal * share * 10
+
+  (kcal * share * 10).ceil_div(@kcal_per_kg)
+}
+
+pub fn Food.portion(self, kcal: KcalPerDay, share: Percent = 100) -> Portion {
+  Portion { food_id: @id, grams: @grams_for(kcal, share) }
+}
