@@ -1,0 +1,82 @@
+// The bags on hand, and which of them food is taken from.
+import json { Json }
+import sql { Row }
+import time { DayNumber }
+import ./food { FoodId }
+
+pub const days_an_open_bag_keeps = 42
+
+pub type BagId = distinct Int
+pub BagId is Json, Row
+
+pub type BagGrams = Int where 0 <= it <= 1_000_000
+
+pub data Bag { id: BagId, grams: BagGrams, expires_on: DayNumber, opened_on: DayNumber? = none }
+
+// Each food's bags, as `in_order_of_use` sorts them.
+pub type Stock = Map<FoodId, List<Bag>>
+
+pub fn Bag.last_good_day(self) -> DayNumber {
+  claim result <= @expires_on
+  claim if @opened_on is some(opened) { result <= opened + 42 }
+  claim result == @expires_on or (@opened_on is some(opened) and result == opened + 42)
+
+  opened = @opened_on else return @expires_on
+  min(@expires_on, opened + days_an_open_bag_keeps)
+}
+
+pub fn Bag.good_grams(self, day: Int) -> BagGrams {
+  if day <= @last_good_day() { @grams } else { 0 }
+}
+
+pub fn unexpired_grams(bags: [Bag], day: Int) -> Int { bags.sum(bag => bag.good_grams(day)) }
+
+// What spoils first is used first, which leaves the most for later days. The plan counts on that.
+pub fn in_order_of_use(bags: [Bag]) -> List<Bag> {
+  bags.sorted_by(bag => (bag.last_good_day(), bag.opened_on is none, Int(bag.id)))
+}
+
+// Takes `grams` that will be eaten on `eaten_on` from one food's bags, in their order, and opens
+// any sealed bag that it takes from. Returns false if there isn't enough.
+pub fn draw(edit bags: List<Bag>, grams: Size, eaten_on: Int, opened_on: DayNumber) -> Bool {
+  claim result == (grams <= unexpired_grams(old bags, eaten_on))
+  claim if not result { bags == old bags }
+  claim if result {
+    bags.sum(bag => bag.grams) == (old bags).sum(bag => bag.grams) - grams
+  }
+
+  // No bag gains food, and an expired one is left alone.
+  claim bags.size == (old bags).size
+  claim every at in 0..bags.size { is_drawn_from((old bags)[at], bags[at], eaten_on) }
+
+  if unexpired_grams(bags, eaten_on) < grams { return false }
+  var wanted: Int = grams
+  for at in 0..bags.size {
+    invariant bags.size == (old bags).size and bags[at..] == (old bags)[at..]
+    invariant 0 <= wanted <= (old bags)[at..].sum(bag => bag.good_grams(eaten_on))
+    invariant bags.sum(bag => bag.grams) == (old bags).sum(bag => bag.grams) - grams + wanted
+
+    taken = min(wanted, bags[at].good_grams(eaten_on))
+    if taken > 0 {
+      bags[at].take_out(taken, opened_on)
+      wanted -= taken
+    }
+  }
+
+  true
+}
+
+spec fn is_drawn_from(before: Bag, after: Bag, day: Int) -> Bool {
+  after == before
+    or (after.id == before.id
+      and after.expires_on == before.expires_on
+      and after.grams < before.grams
+      and day <= before.last_good_day())
+}
+
+pub fn Bag.take_out(edit self, grams: BagGrams, today: DayNumber) {
+  require grams <= @grams
+
+  @grams -= grams
+  if @opened_on is none { @opened_on = today }
+}
