@@ -1,4 +1,5 @@
 // What goes in a bowl: one food, or one mixed day of a changeover.
+import json { Json }
 import ./food { Food, FoodId, KcalPerDay, Percent, Portion }
 
 pub const mixed_days = 6
@@ -48,3 +49,14 @@ pub proof fn a_mix_is_a_full_meal(from: Food, to: Food, kcal: KcalPerDay, day: M
 // a quarter of the calories.
 claim new_share(1) <= 25 and new_share(mixed_days) >= 75
 claim every day in 1..mixed_days { 0 <= new_share(day + 1) - new_share(day) <= 25 }
+
+// Why an animal has to change food without all of the mixed days.
+pub type Abrupt = not_approved | not_enough_food
+pub Abrupt is Json
+
+pub data Meal { menu: Menu, portions: List<Portion>, abrupt: Abrupt? = none }
+
+// The foods that an animal is used to after this menu, which are two during a changeover.
+pub fn Menu.familiar_food_ids(self) -> List<FoodId> {
+  if @next_mix() is some(mix) { [mix.to, mix.from] } else { [@food_id()] }
+}

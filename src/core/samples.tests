@@ -2,6 +2,8 @@
 import time { DayNumber }
 import ./animal { Animal, AnimalId, Approved }
 import ./food { Food, FoodId, KcalPerDay, KcalPerKg }
+import ./planner
+import ./shelter { Shelter }
 import ./stock { Bag, BagGrams, BagId }
 
 pub fn dog_food(id: Int, kcal_per_kg: KcalPerKg = 4000) -> Food {
@@ -21,4 +23,27 @@ pub fn restricted(take patient: Animal, to: [Int]) -> Animal {
 
 pub fn bag(id: Int, grams: BagGrams, expires_on: DayNumber = 1000) -> Bag {
   Bag { id: BagId(id), grams, expires_on }
+}
+
+// A shelter on day 0, with dog foods 1 to 4. Each bag comes with its food's number.
+pub fn shelter_with(donated: [(Int, Bag)], animals: [Animal]) -> Shelter {
+  var made = Shelter { today: 0, foods: Map(), stock: Map(), animals: copy animals }
+  for id in 1..=4 {
+    made.foods[FoodId(id)] = dog_food(id)
+    bags = donated.filter(each => each.0 == id).map(each => each.1)
+    made.stock[FoodId(id)] = stock.in_order_of_use(bags)
+  }
+
+  made
+}
+
+// An animal's serving in a few words, such as "1", "1>2 day 3" or "2 not_approved".
+pub fn describe(serving: planner.Serving) -> Text {
+  :meal(given) = serving else return "{serving}"
+  menu: Text = match given.menu {
+    :single(food_id) => "{Int(food_id)}"
+    :mixed(mix) => "{Int(mix.from)}>{Int(mix.to)} day {mix.day}"
+  }
+
+  if given.abrupt is some(why) { "{menu} {why}" } else { menu }
 }
