@@ -1,8 +1,12 @@
 // Decides what each animal eats today. Days are counted from today, which is 0.
+//
+// An animal stays on its food for as long as there will still be an *exit* tomorrow, which is
+// enough of that food for the mixed days of a changeover. Once there won't be, its changeover
+// starts today, while there still is.
 import ./animal { Animal }
 import ./food { FoodId }
 import ./ledger { Ledger, Need }
-import ./meal { Abrupt, Meal, Menu }
+import ./meal { Abrupt, Meal, Menu, Mix, MixedDay, mixed_days }
 import ./shelter { Shelter, horizon_days }
 
 // An animal is `covered` if it has been fed, or its foster home has the day's food.
@@ -11,7 +15,26 @@ pub type Serving = covered | unfed | meal(Meal)
 // Returns a serving for each of the shelter's animals, in their order.
 pub fn plan_day(state: Shelter) -> List<Serving> {
   var planner = Planner.new(state)
-  for at in by_priority(state.animals) { planner.feed_what_there_is(at) }
+  everyone = by_priority(state.animals)
+
+  // A changeover that has begun comes before all else, and then today's meals come before new ones.
+  var changing = Set<Size>()
+  for at in everyone {
+    if planner.continue_changeover(at) { changing.add(at) }
+  }
+
+  var with_exit = List<Size>()
+  for at in everyone {
+    if changing.has(at) {
+      planner.hold_exit_after_changeover(at)
+    } else if planner.keep_on_its_food(at) {
+      with_exit.push(at)
+    }
+  }
+
+  for at in everyone { planner.feed_what_there_is(at) }
+
+  for at in planner.extend_stays(with_exit) { _ = planner.start_changeover(at) }
   planner.servings
 }
 
@@ -34,8 +57,12 @@ type Planner {
   // The grams a day that the animals on each food eat.
   daily_grams: Map<FoodId, Int>,
 
-  // Has today's meals. It's never overdrawn.
+  // Has today's meals and the mixed days of every changeover. It's never overdrawn.
   reserved: Ledger,
+
+  // Has all of that, and the exits too. An exit is only a wish, and an animal that would otherwise
+  // go unfed may eat into it.
+  outlook: Ledger,
 }
 
 fn Planner.new(state: Shelter) -> Planner {
@@ -53,6 +80,7 @@ fn Planner.new(state: Shelter) -> Planner {
     }),
     choices: in_order_of_choice(state, reserved.food_ids()),
     daily_grams,
+    outlook: reserved,
     reserved,
   }
 }
@@ -87,6 +115,41 @@ fn Planner.ration(self, at: Size, food_id: FoodId) -> Int {
 
 fn Planner.todays_need(self, at: Size, food_id: FoodId) -> Need {
   Need { food_id, first_day: 0, grams: [@ration(at, food_id)] }
+}
+
+fn Planner.first_day_due(self, at: Size) -> Size {
+  @state.animals[at].next_due(@state.today) - @state.today
+}
+
+fn Planner.exit_need(self, at: Size, food_id: FoodId, first_day: Size) -> Need {
+  @old_food_need(at, food_id, first_day, 1)
+}
+
+// The old food for a changeover's days from `mixed_day` on, if that's fed on `first_day`.
+fn Planner.old_food_need(
+  self,
+  at: Size,
+  food_id: FoodId,
+  first_day: Size,
+  mixed_day: MixedDay,
+) -> Need {
+  (from, kcal) = (@state.food(food_id), @state.animals[at].kcal_per_day)
+  var grams = List<Int>()
+  for day in mixed_day..=mixed_days { grams.push(meal.old_portion(from, kcal, day).grams) }
+  Need { food_id, first_day, grams }
+}
+
+fn Planner.new_food_need(
+  self,
+  at: Size,
+  food_id: FoodId,
+  first_day: Size,
+  mixed_day: MixedDay,
+) -> Need {
+  (to, kcal) = (@state.food(food_id), @state.animals[at].kcal_per_day)
+  var grams = List<Int>()
+  for day in mixed_day..=mixed_days { grams.push(meal.new_portion(to, kcal, day).grams) }
+  Need { food_id, first_day, grams }
 }
 
 // ## Choosing a food
@@ -136,11 +199,17 @@ fn Planner.serve(edit self, at: Size, menu: Menu, abrupt: Abrupt? = none) {
   @servings[at] = :meal(Meal { menu, portions: @state.portions(menu, eater.kcal_per_day), abrupt })
 }
 
+fn Planner.reserve(edit self, need: Need) {
+  if not @reserved.try_hold(need) { panic("food is only reserved once it's known to be there") }
+  @outlook.hold(need)
+}
+
 // Gives an animal that has no meal yet a day's ration of one food, if there's any that it may eat.
 fn Planner.feed_what_there_is(edit self, at: Size) {
   if @servings[at] is not :unfed { return }
-  food_id = @food_for_today(at, @reserved) else return
-  @reserved.hold(@todays_need(at, food_id))
+  food_id = @food_for_today(at, @outlook) else @food_for_today(at, @reserved) else return
+  @reserve(@todays_need(at, food_id))
+  _ = @outlook.try_hold(@exit_need(at, food_id, 1))
   @serve(at, :single(food_id), @why_abrupt(at, food_id))
 }
 
@@ -149,4 +218,94 @@ fn Planner.why_abrupt(self, at: Size, food_id: FoodId) -> Abrupt? {
   familiar = (try @state.animals[at].last_menu).familiar_food_ids()
   if familiar == [food_id] { return none }
   if familiar.all(each => @may_eat(at, each)) { :not_enough_food } else { :not_approved }
+}
+
+// ## Staying on a food
+
+// Holds an exit for an animal that's settled on a food it may eat, and serves it that food if it's
+// due today. Returns true if it did both.
+fn Planner.keep_on_its_food(edit self, at: Size) -> Bool {
+  last_menu = @state.animals[at].last_menu else return false
+  food_id = last_menu.food_id()
+  if last_menu.next_mix() is not none or not @may_eat(at, food_id) { return false }
+
+  first_day = @first_day_due(at)
+  if not @outlook.try_hold(@exit_need(at, food_id, first_day)) or first_day > 0 { return false }
+
+  // The exit is three days' rations, so today's is there.
+  @reserved.hold(@todays_need(at, food_id))
+  @serve(at, :single(food_id))
+  true
+}
+
+fn Planner.current_food(self, at: Size) -> FoodId {
+  @state.animals[at].last_menu?.food_id() else panic("only an animal that's on a food has an exit")
+}
+
+// Puts each of these animals' exits off until tomorrow, and returns those whose food won't allow
+// it.
+fn Planner.extend_stays(edit self, with_exit: [Size]) -> List<Size> {
+  var leaving = List<Size>()
+  for at in with_exit {
+    food_id = @current_food(at)
+    exit = @exit_need(at, food_id, 0)
+    @outlook.release(exit)
+    if not @outlook.try_hold(Need { ..exit, grams: @todays_need(at, food_id).grams + exit.grams }) {
+      @outlook.hold(exit)
+      leaving.push(at)
+    }
+  }
+
+  leaving
+}
+
+// ## Changeovers
+
+// Reserves the rest of the changeover that an animal is in, and serves today's part of it. Returns
+// false if it's in none, or if that can't be finished.
+fn Planner.continue_changeover(edit self, at: Size) -> Bool {
+  mix = @state.animals[at].last_menu?.next_mix() else return false
+  if not (@may_eat(at, mix.from) and @may_eat(at, mix.to)) { return false }
+
+  first_day = @first_day_due(at)
+  old_food = @old_food_need(at, mix.from, first_day, mix.day)
+  new_food = @new_food_need(at, mix.to, first_day, mix.day)
+  if not (@reserved.covers(old_food) and @reserved.covers(new_food)) { return false }
+
+  @reserve(old_food)
+  @reserve(new_food)
+  if first_day == 0 { @serve(at, :mixed(mix)) }
+  true
+}
+
+fn Planner.hold_exit_after_changeover(edit self, at: Size) {
+  mix = @state.animals[at].last_menu?.next_mix() else panic("it's in a changeover")
+  _ = @outlook.try_hold(@exit_need(at, mix.to, @first_day_due(at) + mixed_days - mix.day + 1))
+}
+
+// Turns an animal's exit into a changeover that starts today. Returns false, and leaves it on its
+// food, if there's nothing to change to.
+fn Planner.start_changeover(edit self, at: Size) -> Bool {
+  from = @current_food(at)
+  to = @longest_lasting(at, @choices, food_id => food_id != from and @can_change_to(at, food_id))
+    else return false
+
+  // The outlook has this exit already, but an animal with nothing else may have eaten into it.
+  @reserved.release(@todays_need(at, from))
+  if not @reserved.try_hold(@exit_need(at, from, 0)) {
+    @reserved.hold(@todays_need(at, from))
+    return false
+  }
+
+  @reserve(@new_food_need(at, to, 0, 1))
+  _ = @outlook.try_hold(@exit_need(at, to, mixed_days))
+  @serve(at, :mixed(Mix { from, to, day: 1 }))
+  true
+}
+
+// A food is only worth changing to if there's a whole meal of it after the mixed days.
+fn Planner.can_change_to(self, at: Size, food_id: FoodId) -> Bool {
+  var need = @new_food_need(at, food_id, 0, 1)
+  need.grams.push(@ration(at, food_id))
+  @outlook.covers(need)
 }

@@ -42,3 +42,55 @@ test "the last ration goes to the animal that may eat nothing else" {
 test "an animal that has today's meal gets no other" {
   expect today([(1, bag(1, 900))], [Animal { ..dog(1, on: 1), fed_through: 0 }]) == ["covered"]
 }
+
+// ## Changeovers
+// A dog's mixed days take 300 g of each food.
+
+const plenty: (Int, Bag) = (2, Bag { id: stock.BagId(99), grams: 90_000, expires_on: 1000 })
+
+fn changing(id: Int, days_done: MixedDay) -> Animal {
+  Animal { ..dog(id), last_menu: :mixed(Mix { from: FoodId(1), to: FoodId(2), day: days_done }) }
+}
+
+test "a changeover starts on the last day that leaves enough for every mixed day" {
+  expect today([(1, bag(1, 400)), plenty], [dog(1, on: 1)]) == ["1"]
+  expect today([(1, bag(1, 399)), plenty], [dog(1, on: 1)]) == ["1>2 day 1"]
+  expect today([(1, bag(1, 300)), plenty], [dog(1, on: 1)]) == ["1>2 day 1"]
+}
+
+test "a changeover starts in time to end before the old food expires" {
+  expect today([(1, bag(1, 9000, 6)), plenty], [dog(1, on: 1)]) == ["1"]
+  expect today([(1, bag(1, 9000, 5)), plenty], [dog(1, on: 1)]) == ["1>2 day 1"]
+}
+
+test "an animal that's too late for a changeover, or has nothing to change to, eats what's left" {
+  expect today([(1, bag(1, 299)), plenty], [dog(1, on: 1)]) == ["1"]
+  expect today([(1, bag(1, 300)), (2, bag(2, 399))], [dog(1, on: 1)]) == ["1"]
+}
+
+test "nobody stays an extra day on food that another needs for its changeover" {
+  dogs = [dog(1, on: 1), dog(2, on: 1), dog(3, on: 1)]
+  expect today([(1, bag(1, 1000)), plenty], dogs) == ["1", "1>2 day 1", "1>2 day 1"]
+}
+
+test "a changeover that has begun keeps its old food from everyone else" {
+  animals = [restricted(dog(1), [1]), changing(2, 2)]
+  expect today([(1, bag(1, 150)), plenty], animals) == ["unfed", "1>2 day 3"]
+}
+
+test "a changeover that can't be finished is cut short, and flagged" {
+  expect today([(1, bag(1, 149)), plenty], [changing(1, 2)]) == ["2 not_enough_food"]
+  expect today([(1, bag(1, 9000))], [changing(1, 2)]) == ["1 not_enough_food"]
+  expect today([(1, bag(1, 9000)), plenty], [restricted(changing(1, 2), [1])]) == ["1 not_approved"]
+  expect today([plenty], [changing(1, 6)]) == ["2"]
+}
+
+test "nobody goes unfed today to save food for a changeover that hasn't begun" {
+  dogs = [dog(1, on: 1), dog(2, on: 1), dog(3, on: 1)]
+  expect today([(1, bag(1, 300))], dogs) == ["1", "1", "1"]
+}
+
+test "an exit is held for an animal whose foster supply is still to run out" {
+  fostered = Animal { ..dog(2, on: 1), fed_through: 9 }
+  expect today([(1, bag(1, 600)), plenty], [dog(1, on: 1), fostered]) == ["1>2 day 1", "covered"]
+}
