@@ -2,6 +2,7 @@
 import time { DayNumber }
 import ./animal { Animal, AnimalId, Approved }
 import ./food { Food, FoodId, KcalPerDay, KcalPerKg }
+import ./forecast
 import ./planner
 import ./shelter { Shelter }
 import ./stock { Bag, BagGrams, BagId }
@@ -46,4 +47,12 @@ pub fn describe(serving: planner.Serving) -> Text {
   }
 
   if given.abrupt is some(why) { "{menu} {why}" } else { menu }
+}
+
+// A schedule as runs of days, such as "1 x4, 1>2 x6, 2 x18".
+pub fn summarize(schedule: forecast.Schedule) -> Text {
+  words = schedule.servings.map(serving => copy describe(serving).cut_text(" day").0)
+  var runs = List<Text>()
+  for run in words.chunks_by(word => copy word) { runs.push("{run[0]} x{run.size}") }
+  runs.join(", ")
 }
