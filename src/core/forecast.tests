@@ -1,4 +1,4 @@
-import ./samples { bag, dog, shelter_with, summarize }
+import ./samples { bag, dog, restricted, shelter_with, summarize }
 import ./stock { Bag }
 
 // Each dog eats 100 g a day.
@@ -41,4 +41,25 @@ test "a fostered animal is planned for from the day that its supply ends" {
   fostered = Animal { ..dog(1, on: 1), fed_through: 9 }
   donated = [(1, bag(1, 300)), (2, bag(2, 90_000))]
   expect month(donated, [fostered]) == ["covered x10, 1>2 x6, 2 x12"]
+}
+
+test "an ordinary animal makes way on a food that a restricted one needs" {
+  donated = [(1, bag(1, 3300)), (2, bag(2, 90_000))]
+  expect month(donated, [dog(1, on: 1), restricted(dog(2, on: 1), [1])])
+    == ["1>2 x6, 2 x22", "1 x28"]
+}
+
+test "it also makes way on the food that a restricted one will change to" {
+  donated = [(1, bag(1, 1000)), (2, bag(2, 2400)), (3, bag(3, 90_000))]
+  expect month(donated, [dog(1, on: 2), restricted(dog(2, on: 1), [1, 2])])
+    == ["2>3 x6, 3 x22", "1 x7, 1>2 x6, 2 x15"]
+}
+
+test "it doesn't make way by going unfed, or for a scrap of another food" {
+  animals = [dog(1, on: 1), restricted(dog(2, on: 1), [1])]
+  expect month([(1, bag(1, 2000))], animals) == ["1 x10, unfed x18", "1 x10, unfed x18"]
+
+  // After seven days, just the two exits are left.
+  expect month([(1, bag(1, 2000)), (2, bag(2, 500))], animals)
+    == ["1 x7, 1>2 x6, 2 x2, unfed x13", "1 x10, unfed x18"]
 }

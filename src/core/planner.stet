@@ -12,6 +12,9 @@ import ./shelter { Shelter, horizon_days }
 // An animal is `covered` if it has been fed, or its foster home has the day's food.
 pub type Serving = covered | unfed | meal(Meal)
 
+// How long a food has to last for an animal to be moved to it before it has to be.
+const days_worth_a_change = 14
+
 // Returns a serving for each of the shelter's animals, in their order.
 pub fn plan_day(state: Shelter) -> List<Serving> {
   var planner = Planner.new(state)
@@ -34,7 +37,15 @@ pub fn plan_day(state: Shelter) -> List<Serving> {
 
   for at in everyone { planner.feed_what_there_is(at) }
 
-  for at in planner.extend_stays(with_exit) { _ = planner.start_changeover(at) }
+  _ = planner.stay_or_change(with_exit.filter(at => state.animals[at].diet is not :ordinary))
+
+  // The others make way for restricted diets, but only if they have a good food to go to.
+  kept_back = planner.keep_back_for_restricted(everyone)
+  ordinary = with_exit.filter(at => state.animals[at].diet is :ordinary)
+  stuck = planner.stay_or_change(ordinary, least_days: days_worth_a_change)
+  for need in kept_back { planner.outlook.release(need) }
+  _ = planner.stay_or_change(stuck)
+
   planner.servings
 }
 
@@ -242,6 +253,17 @@ fn Planner.current_food(self, at: Size) -> FoodId {
   @state.animals[at].last_menu?.food_id() else panic("only an animal that's on a food has an exit")
 }
 
+// Has each of these animals stay another day, or else start a changeover to a food that would last
+// `least_days`. Returns those that can do neither, which are still served their food today.
+fn Planner.stay_or_change(edit self, with_exit: [Size], least_days: Size = 0) -> List<Size> {
+  var stuck = List<Size>()
+  for at in @extend_stays(with_exit) {
+    if not @start_changeover(at, least_days) { stuck.push(at) }
+  }
+
+  stuck
+}
+
 // Puts each of these animals' exits off until tomorrow, and returns those whose food won't allow
 // it.
 fn Planner.extend_stays(edit self, with_exit: [Size]) -> List<Size> {
@@ -285,10 +307,11 @@ fn Planner.hold_exit_after_changeover(edit self, at: Size) {
 
 // Turns an animal's exit into a changeover that starts today. Returns false, and leaves it on its
 // food, if there's nothing to change to.
-fn Planner.start_changeover(edit self, at: Size) -> Bool {
+fn Planner.start_changeover(edit self, at: Size, least_days: Size) -> Bool {
   from = @current_food(at)
   to = @longest_lasting(at, @choices, food_id => food_id != from and @can_change_to(at, food_id))
     else return false
+  if @days_it_would_last(at, to) < least_days { return false }
 
   // The outlook has this exit already, but an animal with nothing else may have eaten into it.
   @reserved.release(@todays_need(at, from))
@@ -308,4 +331,31 @@ fn Planner.can_change_to(self, at: Size, food_id: FoodId) -> Bool {
   var need = @new_food_need(at, food_id, 0, 1)
   need.grams.push(@ration(at, food_id))
   @outlook.covers(need)
+}
+
+// ## Restricted diets
+
+// Holds what there is of each restricted animal's meals from tomorrow to the horizon, in its own
+// food and then in the others that are approved for it. Returns what it held.
+fn Planner.keep_back_for_restricted(edit self, everyone: [Size]) -> List<Need> {
+  var held = List<Need>()
+  for at in everyone {
+    patient = @state.animals[at]
+    :restricted(list) = patient.diet else continue
+    own = patient.last_menu?.food_id()
+
+    var first_day = max(@first_day_due(at), 1)
+    for food_id in list.approved_food_ids.sorted_by(each => own != each) {
+      ration = @ration(at, food_id)
+      days = @outlook.days_covered(food_id, ration, first_day, horizon_days)
+      if days == 0 or not @may_eat(at, food_id) { continue }
+
+      need = Need { food_id, first_day, grams: List.filled(days, ration) }
+      @outlook.hold(need)
+      held.push(need)
+      first_day += days
+    }
+  }
+
+  held
 }
