@@ -4,13 +4,17 @@
 // enough of that food for the mixed days of a changeover. Once there won't be, its changeover
 // starts today, while there still is.
 import ./animal { Animal }
-import ./food { FoodId }
+import ./food { FoodId, Portion }
 import ./ledger { Ledger, Need }
 import ./meal { Abrupt, Meal, Menu, Mix, MixedDay, mixed_days }
 import ./shelter { Shelter, horizon_days }
 
 // An animal is `covered` if it has been fed, or its foster home has the day's food.
 pub type Serving = covered | unfed | meal(Meal)
+
+pub fn Serving.portions(self) -> [Portion] {
+  if self is :meal(given) { given.portions } else { [] }
+}
 
 // How long a food has to last for an animal to be moved to it before it has to be.
 const days_worth_a_change = 14

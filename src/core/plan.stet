@@ -1,0 +1,138 @@
+// The plan that staff are shown. The planner only proposes it, and the checks here decide. They use
+// none of the planner's code, so a mistake there fails the request and never reaches a bowl.
+import ./animal { Animal }
+import ./food { FoodId, Portion }
+import ./forecast { Schedule }
+import ./meal { Meal, Menu, Mix }
+import ./planner { Serving }
+import ./shelter { Shelter, horizon_days }
+import ./stock
+
+pub type Plan { pub readonly state: Shelter, pub readonly schedules: List<Schedule> }
+  claim every schedule in @schedules { keeps_to_diet(@state, schedule) }
+  claim every schedule in @schedules { changes_safely(schedule) }
+  claim every schedule in @schedules { meets_needs(@state, schedule) }
+  claim fits_stock(@state, @schedules)
+
+pub fn Plan.new(take state: Shelter) -> Plan {
+  schedules = forecast.simulate_days(state)
+  Plan.checked(state, schedules) else panic("the planner broke a rule")
+}
+
+fn Plan.checked(take state: Shelter, take schedules: List<Schedule>) -> Plan? {
+  is_sound = schedules.map(schedule => schedule.animal) == state.animals
+    and schedules.all(schedule => keeps_to_diet(state, schedule))
+    and schedules.all(schedule => changes_safely(schedule))
+    and schedules.all(schedule => meets_needs(state, schedule))
+    and fits_stock(state, schedules)
+  if is_sound { Plan { state, schedules } } else { none }
+}
+
+// ## Diets
+
+fn keeps_to_diet(state: Shelter, schedule: Schedule) -> Bool {
+  // An animal on a restricted diet is assigned only food that's approved for it.
+  claim if result and schedule.animal.diet is :restricted(list) {
+    every serving in schedule.servings {
+      every portion in serving.portions() { list.approved_food_ids.has(portion.food_id) }
+    }
+  }
+
+  schedule.servings.all(serving => {
+    serving.portions().all(portion => {
+      state.foods.get(portion.food_id) is some(food)
+        and food.id == portion.food_id
+        and schedule.animal.may_eat(food)
+    })
+  })
+}
+
+// ## Changeovers
+
+fn changes_safely(schedule: Schedule) -> Bool {
+  // No changeover that the plan has a day of is left unfinished.
+  claim if result {
+    every day, serving in schedule.servings {
+      if serving is :meal(given) and given.menu is :mixed(mix) and mix.day < 6 {
+        schedule.servings.get(day + 1) is some(:meal(next))
+          and next.menu is :mixed(then)
+          and (then.from, then.to, then.day) == (mix.from, mix.to, mix.day + 1)
+      }
+    }
+  }
+
+  var last_menu = schedule.animal.last_menu
+  for day, serving in schedule.servings {
+    :meal(given) = serving else continue
+    if (given.abrupt is none) != follows_gently(last_menu, given.menu) { return false }
+
+    // A mixed day is only planned along with all of those that are left.
+    if given.menu is :mixed(mix) and mix.day < meal.mixed_days {
+      some(:meal(next)) = schedule.servings.get(day + 1) else return false
+      if next.menu != :mixed(Mix { ..mix, day: mix.day + 1 }) { return false }
+    }
+
+    last_menu = given.menu
+  }
+
+  true
+}
+
+fn follows_gently(last: Menu?, next: Menu) -> Bool {
+  match (last, next) {
+    (none, :single(_)) => true
+    (none, :mixed(_)) => false
+    (some(:single(was)), :single(now)) => now == was
+    (some(:single(was)), :mixed(now)) => now.from == was and now.day == 1
+    (some(:mixed(was)), :single(now)) => was.day == meal.mixed_days and now == was.to
+    (some(:mixed(was)), :mixed(now)) => if was.day == meal.mixed_days {
+      now.from == was.to and now.day == 1
+    } else {
+      now.from == was.from and now.to == was.to and now.day == was.day + 1
+    }
+  }
+}
+
+// ## Calories
+
+// Each day up to the horizon has its menu's full portions, or says that the animal goes unfed,
+// unless that day's food has been handed out already.
+fn meets_needs(state: Shelter, schedule: Schedule) -> Bool {
+  if schedule.servings.size < horizon_days { return false }
+  for day, serving in schedule.servings {
+    is_handed_out = schedule.animal.fed_through is some(last) and state.today + day <= last
+    if (serving is :covered) != is_handed_out { return false }
+
+    :meal(given) = serving else continue
+    if given.portions != state.portions(given.menu, schedule.animal.kcal_per_day) { return false }
+  }
+
+  true
+}
+
+// ## Stock
+
+// Grams that are to be eaten this many days from today.
+data Planned { day: Size, grams: Int }
+
+// For each food and day, what's planned from that day on is no more than is unexpired on it.
+fn fits_stock(state: Shelter, schedules: [Schedule]) -> Bool {
+  var by_food = Map<FoodId, List<Planned>>()
+  for schedule in schedules {
+    for day, serving in schedule.servings {
+      for portion in serving.portions() {
+        by_food.get_or_insert(portion.food_id, []).push(Planned { day, grams: portion.grams })
+      }
+    }
+  }
+
+  for food_id, planned in by_food {
+    bags = state.stock.get(food_id) else return false
+    for day in Set.of(planned.map(each => each.day)) {
+      from_then_on = planned.sum(each => if each.day >= day { each.grams } else { 0 })
+      if from_then_on > stock.unexpired_grams(bags, state.today + day) { return false }
+    }
+  }
+
+  true
+}

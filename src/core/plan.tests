@@ -1,0 +1,148 @@
+import ./animal { AnimalId }
+import ./food { Food }
+import ./samples { bag, dog, dog_food, restricted, shelter_with }
+import ./stock { Bag }
+
+// ## The checks refuse bad plans
+
+// The dog has seven days of food 1, six mixed days, and then food 2, of which 100 g is left over.
+fn example() -> Shelter {
+  shelter_with([(1, bag(1, 1000, 12)), (2, bag(2, 1900))], [restricted(dog(1, on: 1), [1, 2])])
+}
+
+fn passes(spoil: fn(edit Shelter, edit List<Serving>)) -> Bool {
+  var state = example()
+  var servings = copy forecast.simulate_days(state)[0].servings
+  spoil(edit state, edit servings)
+  Plan.checked(state, [Schedule { animal: state.animals[0], servings }]) is not none
+}
+
+fn single(food_id: Int, abrupt: meal.Abrupt? = none) -> Serving {
+  :meal(Meal { menu: :single(FoodId(food_id)), portions: [dog_food(food_id).portion(400)], abrupt })
+}
+
+test "a food that isn't approved is refused" {
+  expect passes((_, _) => {})
+  expect not passes((state, _) => state.animals[0] = restricted(dog(1, on: 1), [1]))
+}
+
+test "a gram too many is refused, and so is food that has expired by its day" {
+  expect passes((state, _) => state.stock[FoodId(2)] = [bag(2, 1800, 27)])
+  expect not passes((state, _) => state.stock[FoodId(2)] = [bag(2, 1799)])
+  expect not passes((state, _) => state.stock[FoodId(2)] = [bag(2, 1701, 26), bag(3, 99)])
+  expect not passes((state, _) => state.stock[FoodId(1)] = [bag(1, 1000, 11)])
+}
+
+test "a sudden change is refused unless it's flagged, and so is a false alarm" {
+  expect not passes((_, servings) => for day in 7..13 { servings[day] = :unfed })
+  expect passes((_, servings) => {
+    for day in 7..13 { servings[day] = :unfed }
+    servings[13] = single(2, :not_enough_food)
+  })
+
+  expect not passes((_, servings) => servings[20] = single(2, :not_enough_food))
+}
+
+test "a changeover that lacks a mixed day is refused, even with a flag" {
+  expect not passes((_, servings) => servings[12] = single(2, :not_enough_food))
+}
+
+test "a day that's left out, or a portion that's short, is refused" {
+  expect not passes((_, servings) => servings.truncate(27))
+  expect not passes((_, servings) => servings[20] = :covered)
+  expect not passes((state, _) => state.animals[0].kcal_per_day = 401)
+}
+
+// ## The planner passes them
+
+type FoodNumber = Int where 1 <= it <= 4
+type Appetite = Int where 1 <= it <= 6
+type Hundreds = Int where 0 <= it <= 40
+type NearDay = Int where -3 <= it <= 45
+
+data DrawnBag { food: FoodNumber, hundreds: Hundreds, expires_on: NearDay?, opened_ago: NearDay? }
+
+data DrawnAnimal {
+  appetite: Appetite,
+  on: FoodNumber?,
+  changing_to: (FoodNumber, meal.MixedDay)?,
+  approved: List<FoodNumber>?,
+  fed_through: NearDay?,
+}
+
+fn drawn_shelter(bags: [DrawnBag], animals: [DrawnAnimal]) -> Shelter {
+  var donated = List<(Int, Bag)>()
+  for id, each in bags {
+    var made = bag(id, each.hundreds * 100, each.expires_on else 1000)
+    if each.opened_ago is some(days) { made.opened_on = -days.abs() }
+    donated.push((each.food, made))
+  }
+
+  var state = shelter_with(donated, [])
+  state.foods[FoodId(2)] = dog_food(2, 3100)
+  state.foods[FoodId(4)] = Food { ..dog_food(4, 4700), is_prescription: true }
+  for id, each in animals {
+    var made = Animal { ..dog(id, each.on, each.appetite * 170), fed_through: each.fed_through }
+    if each.on is some(from) and each.changing_to is some((to, day)) and from != to {
+      made.last_menu = :mixed(Mix { from: FoodId(from), to: FoodId(to), day })
+    }
+
+    if each.approved is some(numbers) {
+      made = restricted(made, numbers.map(number => Int(number)))
+    }
+
+    state.animals.push(made)
+  }
+
+  state
+}
+
+test "every shelter gets a plan that passes the checks" (
+  bags: List<DrawnBag>,
+  animals: List<DrawnAnimal>,
+) {
+  state = drawn_shelter(bags, animals)
+  expect Plan.checked(state, forecast.simulate_days(state)) is not none
+}
+
+test "nobody is unfed today while a ration that it may eat is free" (
+  bags: List<DrawnBag>,
+  animals: List<DrawnAnimal>,
+) {
+  planned = Plan.new(drawn_shelter(bags, animals))
+  for food_id, food in planned.state.foods {
+    // Today's meals are taken, and the rest of any changeover that began before tomorrow.
+    var free = stock.unexpired_grams(planned.state.stock[food_id], 0)
+    for schedule in planned.schedules {
+      var is_changing = schedule.animal.last_menu?.next_mix() is not none
+      for day, serving in schedule.servings {
+        :meal(given) = serving else continue
+        if day == 0 or (is_changing and given.menu is :mixed(_)) {
+          free -= given.portions.sum(each => if each.food_id == food_id { each.grams } else { 0 })
+          is_changing = given.menu.next_mix() is not none
+        }
+      }
+    }
+
+    for schedule in planned.schedules {
+      if schedule.servings[0] is :unfed and schedule.animal.may_eat(food) {
+        expect free < food.grams_for(schedule.animal.kcal_per_day, 100)
+      }
+    }
+  }
+}
+
+type Appetites = List<Appetite> where it.size <= 12
+
+test "with enough warning and a food to go to, no change is abrupt" (
+  appetites: Appetites,
+  spare: Hundreds,
+  expires_on: NearDay,
+) {
+  // Each dog eats 100 g for each unit of its appetite, so its mixed days take 300 g.
+  dogs = List.filled_by(appetites.size, id => dog(id, 1, appetites[id] * 400))
+  old_food = bag(1, appetites.sum() * 300 + spare * 100, 5 + expires_on.abs())
+  for schedule in Plan.new(shelter_with([(1, old_food), (2, bag(2, 900_000))], dogs)).schedules {
+    expect schedule.servings.all(serving => serving is :meal(given) and given.abrupt is none)
+  }
+}
