@@ -1,7 +1,7 @@
 // Looks ahead, by planning a day, feeding it, and planning the next.
 import ./animal { Animal }
 import ./food { FoodId, Portion }
-import ./meal { Meal }
+import ./meal { Meal, Menu }
 import ./planner { Serving }
 import ./shelter { Shelter, horizon_days }
 import ./stock
@@ -9,6 +9,15 @@ import ./stock
 // An animal as it is today, and what it gets on each day from today on. That runs to the horizon,
 // or to the end of a changeover that's under way there.
 pub data Schedule { animal: Animal, servings: List<Serving> }
+
+// Returns the latest menu that the animal has had by the morning of this day.
+pub fn Schedule.menu_before(self, day: Size) -> Menu? {
+  for serving in reverse @servings[..day] {
+    if serving is :meal(given) { return given.menu }
+  }
+
+  @animal.last_menu
+}
 
 // Returns what will be fed if staff follow each day's sheet, and nothing else happens.
 pub fn simulate_days(start: Shelter) -> List<Schedule> {

@@ -1,7 +1,7 @@
-import ./animal { AnimalId }
-import ./food { Food }
-import ./samples { bag, dog, dog_food, restricted, shelter_with }
-import ./stock { Bag }
+import ./samples {
+  Appetite, DrawnAnimal, DrawnBag, Hundreds, NearDay, bag, dog, dog_food, drawn_shelter, restricted,
+  shelter_with,
+}
 
 // ## The checks refuse bad plans
 
@@ -54,48 +54,6 @@ test "a day that's left out, or a portion that's short, is refused" {
 }
 
 // ## The planner passes them
-
-type FoodNumber = Int where 1 <= it <= 4
-type Appetite = Int where 1 <= it <= 6
-type Hundreds = Int where 0 <= it <= 40
-type NearDay = Int where -3 <= it <= 45
-
-data DrawnBag { food: FoodNumber, hundreds: Hundreds, expires_on: NearDay?, opened_ago: NearDay? }
-
-data DrawnAnimal {
-  appetite: Appetite,
-  on: FoodNumber?,
-  changing_to: (FoodNumber, meal.MixedDay)?,
-  approved: List<FoodNumber>?,
-  fed_through: NearDay?,
-}
-
-fn drawn_shelter(bags: [DrawnBag], animals: [DrawnAnimal]) -> Shelter {
-  var donated = List<(Int, Bag)>()
-  for id, each in bags {
-    var made = bag(id, each.hundreds * 100, each.expires_on else 1000)
-    if each.opened_ago is some(days) { made.opened_on = -days.abs() }
-    donated.push((each.food, made))
-  }
-
-  var state = shelter_with(donated, [])
-  state.foods[FoodId(2)] = dog_food(2, 3100)
-  state.foods[FoodId(4)] = Food { ..dog_food(4, 4700), is_prescription: true }
-  for id, each in animals {
-    var made = Animal { ..dog(id, each.on, each.appetite * 170), fed_through: each.fed_through }
-    if each.on is some(from) and each.changing_to is some((to, day)) and from != to {
-      made.last_menu = :mixed(Mix { from: FoodId(from), to: FoodId(to), day })
-    }
-
-    if each.approved is some(numbers) {
-      made = restricted(made, numbers.map(number => Int(number)))
-    }
-
-    state.animals.push(made)
-  }
-
-  state
-}
 
 test "every shelter gets a plan that passes the checks" (
   bags: List<DrawnBag>,

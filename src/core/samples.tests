@@ -3,6 +3,7 @@ import time { DayNumber }
 import ./animal { Animal, AnimalId, Approved }
 import ./food { Food, FoodId, KcalPerDay, KcalPerKg }
 import ./forecast
+import ./meal { Mix }
 import ./planner
 import ./shelter { Shelter }
 import ./stock { Bag, BagGrams, BagId }
@@ -55,4 +56,54 @@ pub fn summarize(schedule: forecast.Schedule) -> Text {
   var runs = List<Text>()
   for run in words.chunks_by(word => copy word) { runs.push("{run[0]} x{run.size}") }
   runs.join(", ")
+}
+
+// ## Generated shelters
+// They have few foods and little of each, so that animals often compete.
+
+pub type FoodNumber = Int where 1 <= it <= 4
+pub type Appetite = Int where 1 <= it <= 6
+pub type Hundreds = Int where 0 <= it <= 40
+pub type NearDay = Int where -3 <= it <= 45
+
+pub data DrawnBag {
+  food: FoodNumber,
+  hundreds: Hundreds,
+  expires_on: NearDay?,
+  opened_ago: NearDay?,
+}
+
+pub data DrawnAnimal {
+  appetite: Appetite,
+  on: FoodNumber?,
+  changing_to: (FoodNumber, meal.MixedDay)?,
+  approved: List<FoodNumber>?,
+  fed_through: NearDay?,
+}
+
+pub fn drawn_shelter(bags: [DrawnBag], animals: [DrawnAnimal]) -> Shelter {
+  var donated = List<(Int, Bag)>()
+  for id, each in bags {
+    var made = bag(id, each.hundreds * 100, each.expires_on else 1000)
+    if each.opened_ago is some(days) { made.opened_on = -days.abs() }
+    donated.push((each.food, made))
+  }
+
+  var state = shelter_with(donated, [])
+  state.foods[FoodId(2)] = dog_food(2, 3100)
+  state.foods[FoodId(4)] = Food { ..dog_food(4, 4700), is_prescription: true }
+  for id, each in animals {
+    var made = Animal { ..dog(id, each.on, each.appetite * 170), fed_through: each.fed_through }
+    if each.on is some(from) and each.changing_to is some((to, day)) and from != to {
+      made.last_menu = :mixed(Mix { from: FoodId(from), to: FoodId(to), day })
+    }
+
+    if each.approved is some(numbers) {
+      made = restricted(made, numbers.map(number => Int(number)))
+    }
+
+    state.animals.push(made)
+  }
+
+  state
 }

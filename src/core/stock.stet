@@ -9,7 +9,8 @@ pub const days_an_open_bag_keeps = 42
 pub type BagId = distinct Int
 pub BagId is Json, Row
 
-pub type BagGrams = Int where 0 <= it <= 1_000_000
+pub const max_bag_grams = 1_000_000
+pub type BagGrams = Int where 0 <= it <= max_bag_grams
 
 pub data Bag { id: BagId, grams: BagGrams, expires_on: DayNumber, opened_on: DayNumber? = none }
 
