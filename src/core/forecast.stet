@@ -1,7 +1,7 @@
 // Looks ahead, by planning a day, feeding it, and planning the next.
 import ./animal { Animal }
-import ./food { FoodId, Portion }
-import ./meal { Meal, Menu }
+import ./food { FoodId }
+import ./meal { Menu }
 import ./planner { Serving }
 import ./shelter { Shelter, horizon_days }
 import ./stock
@@ -23,14 +23,21 @@ pub fn Schedule.menu_before(self, day: Size) -> Menu? {
 pub fn simulate_days(start: Shelter) -> List<Schedule> {
   var state = copy start
   var schedules = start.animals.map(each => Schedule { animal: each, servings: [] })
-  for _ in 0..horizon_days {
+  while schedules.any(schedule => not schedule.is_complete()) {
     servings = planner.plan_day(state)
     feed(edit state, servings)
-    for at, serving in take servings { schedules[at].servings.push(serving) }
+    for at, serving in take servings {
+      if not schedules[at].is_complete() { schedules[at].servings.push(serving) }
+    }
   }
 
-  for edit schedule in schedules { schedule.finish_changeover(start) }
   schedules
+}
+
+// A changeover's remaining days are reserved, so they're part of the plan even past the horizon.
+fn Schedule.is_complete(self) -> Bool {
+  if @servings.size < horizon_days { return false }
+  @servings.last() is some(:unfed) or @menu_before(@servings.size)?.next_mix() is none
 }
 
 // Moves the shelter on to the next morning.
@@ -48,12 +55,4 @@ fn feed(edit state: Shelter, servings: [Serving]) {
   }
 
   state.today += 1
-}
-
-// The remaining days are reserved already, so they're part of the plan.
-fn Schedule.finish_changeover(edit self, state: Shelter) {
-  while @servings.last() is some(:meal(last)) and last.menu.next_mix() is some(mix) {
-    portions = state.portions(:mixed(mix), @animal.kcal_per_day)
-    @servings.push(:meal(Meal { menu: :mixed(mix), portions }))
-  }
 }

@@ -37,6 +37,20 @@ test "a changeover that starts on the last day is planned to its end" {
   expect month(donated, [dog(1, on: 1)]) == ["1 x27, 1>2 x6"]
 }
 
+test "a changeover that a foster supply leaves unfinished is planned to its end" {
+  begun = meal.Mix { from: FoodId(1), to: FoodId(2), day: 2 }
+  fostered = Animal { ..dog(1), last_menu: :mixed(begun), fed_through: 27 }
+  expect month([(1, bag(1, 150)), (2, bag(2, 900))], [fostered]) == ["covered x28, 1>2 x4"]
+}
+
+test "if there's only enough for one of two changeovers, the same one has it every day" {
+  begun = meal.Menu.mixed(meal.Mix { from: FoodId(1), to: FoodId(2), day: 1 })
+  first = Animal { ..dog(1), last_menu: begun }
+  second = Animal { ..restricted(dog(2), [1, 2]), last_menu: begun, fed_through: 0 }
+  expect month([(1, bag(1, 300)), (2, bag(2, 9000))], [first, second])
+    == ["1>2 x5, 2 x23", "covered x1, 2 not_enough_food x1, 2 x26"]
+}
+
 test "a fostered animal is planned for from the day that its supply ends" {
   fostered = Animal { ..dog(1, on: 1), fed_through: 9 }
   donated = [(1, bag(1, 300)), (2, bag(2, 90_000))]

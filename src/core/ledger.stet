@@ -6,8 +6,8 @@ import time { DayNumber }
 import ./food { FoodId }
 import ./stock { Stock }
 
-// Far enough for a changeover that follows the longest foster supply.
-const days_tracked = 64
+// Any sealed bag may be opened today, so none can be counted on for longer than an open one keeps.
+const days_tracked = stock.days_an_open_bag_keeps + 1
 
 // The grams of one food that are needed on each of several days in a row.
 pub data Need { food_id: FoodId, first_day: Size, grams: List<Int> }

@@ -25,8 +25,10 @@ pub fn plan_day(state: Shelter) -> List<Serving> {
   everyone = by_priority(state.animals)
 
   // A changeover that has begun comes before all else, and then today's meals come before new ones.
+  // They go in the order in which they end, which is the same tomorrow. In another order, one
+  // that's given its food today could lose it then.
   var changing = Set<Size>()
-  for at in everyone {
+  for at in everyone.sorted_by(each => planner.first_settled_day(each)) {
     if planner.continue_changeover(at) { changing.add(at) }
   }
 
@@ -134,6 +136,12 @@ fn Planner.todays_need(self, at: Size, food_id: FoodId) -> Need {
 
 fn Planner.first_day_due(self, at: Size) -> Size {
   @state.animals[at].next_due(@state.today) - @state.today
+}
+
+// The first day that it's due and has no changeover to finish.
+fn Planner.first_settled_day(self, at: Size) -> Size {
+  mix = @state.animals[at].last_menu?.next_mix() else return @first_day_due(at)
+  @first_day_due(at) + mixed_days - mix.day + 1
 }
 
 fn Planner.exit_need(self, at: Size, food_id: FoodId, first_day: Size) -> Need {
@@ -305,8 +313,7 @@ fn Planner.continue_changeover(edit self, at: Size) -> Bool {
 }
 
 fn Planner.hold_exit_after_changeover(edit self, at: Size) {
-  mix = @state.animals[at].last_menu?.next_mix() else panic("it's in a changeover")
-  _ = @outlook.try_hold(@exit_need(at, mix.to, @first_day_due(at) + mixed_days - mix.day + 1))
+  _ = @outlook.try_hold(@exit_need(at, @current_food(at), @first_settled_day(at)))
 }
 
 // Turns an animal's exit into a changeover that starts today. Returns false, and leaves it on its

@@ -94,3 +94,8 @@ test "an exit is held for an animal whose foster supply is still to run out" {
   fostered = Animal { ..dog(2, on: 1), fed_through: 9 }
   expect today([(1, bag(1, 600)), plenty], [dog(1, on: 1), fostered]) == ["1>2 day 1", "covered"]
 }
+
+test "nothing is reserved for a day that its bag, once opened, wouldn't last until" {
+  far_off = Animal { ..changing(1, 2), fed_through: 39 }
+  expect today([(1, bag(1, 150)), plenty], [far_off, restricted(dog(2), [1])]) == ["covered", "1"]
+}
