@@ -61,3 +61,12 @@ Foods is tables.Shared {
 }
 
 pub fn foods() -> sql.Writable<Foods, sql.Everyone> { Foods.rows() }
+
+pub type Bags {}
+
+Bags is tables.Shared {
+  name = "bag"
+  fixed = ["food_id", "grams_received"]
+}
+
+pub fn bags() -> sql.Writable<Bags, sql.Everyone> { Bags.rows() }

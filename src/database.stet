@@ -35,5 +35,20 @@ pub Migrations is db.Schema {
           unique (species, name))
         """,
     ),
+    db.step(
+      "create_bag",
+      """
+        create table bag (
+          id bigserial primary key,
+          food_id bigint not null references food,
+          donor text,
+          received_on date not null,
+          grams_received int not null check (grams_received > 0),
+          grams_left int not null check (grams_left between 0 and 1000000),
+          expires_on date not null,
+          opened_on date);
+        create index bag_with_food_left on bag (food_id) where grams_left > 0
+        """,
+    ),
   ]
 }

@@ -3,7 +3,7 @@
 import json
 import keys { FakeKeys }
 import server/db { Schema }
-import server/scenarios { Reply, TestClient, anonymous, as_user }
+import server/scenarios { Reply, TestClient, anonymous, as_user, day, wait }
 import server/test_db
 
 with scenarios
@@ -60,5 +60,80 @@ test "a food is listed once for each species, with a believable energy" {
     expect post_food(manager(), "Kibble", "cat").status() == 201
     expect post_food(manager(), "Kibble", "Cat").status() == 400
     expect post_food(manager(), "Air", kcal_per_kg: 0).status() == 400
+  })
+}
+
+test "only the manager corrects a food, and not to another's name" {
+  with_server(() => {
+    (kibble, _) = (add_food("Kibble"), add_food("Chunks"))
+    expect add_worker("ann").patch("/foods/{kibble}", `{"kcal_per_kg":3500}`).status() == 403
+    expect manager().patch("/foods/{kibble}", `{"kcal_per_kg":3500}`).status() == 200
+    expect manager().patch("/foods/{kibble}", `{"name":"Chunks"}`).status() == 409
+    expect manager().get("/foods").int_at("items.0.kcal_per_kg") == 3500
+  })
+}
+
+fn add_food(name: Str) -> Int { post_food(manager(), name).int_at("id") }
+
+// ## Bags
+
+fn post_bag(client: TestClient, food_id: Int, grams: Int, expires_on: Str = "2028-01-01") -> Reply {
+  body = json.object().put("food_id", food_id).put("grams", grams).put("expires_on", expires_on)
+  client.post("/bags", body.finish())
+}
+
+fn donate(food_id: Int, grams: Int, expires_on: Str = "2028-01-01") -> Int {
+  post_bag(manager(), food_id, grams, expires_on).int_at("id")
+}
+
+test "a donation needs a known food, some grams and dates that make sense" {
+  with_server(() => {
+    kibble = add_food("Kibble")
+    expect post_bag(manager(), kibble, 2000).text_at("received_on") == "2027-03-01"
+    expect post_bag(manager(), kibble + 1, 2000).text_at("code") == "unknown_food"
+    expect post_bag(manager(), kibble, 0).status() == 400
+    expect post_bag(manager(), kibble, 2000, "2027-02-30").status() == 400
+
+    part_used = `{"food_id":1,"grams":900,"expires_on":"9999-12-31","opened_on":"2027-02-01"}`
+    expect manager().post("/bags", part_used).text_at("last_good_day") == "2027-03-15"
+    expect manager().post("/bags", part_used.replace("02-01", "03-02")).status() == 400
+  })
+}
+
+test "opening a bag starts its six weeks, once" {
+  with_server(() => {
+    id = donate(add_food("Kibble"), 2000)
+    expect manager().get("/bags/{id}").text_at("last_good_day") == "2028-01-01"
+    expect manager().post("/bags/{id}/open", "").text_at("last_good_day") == "2027-04-12"
+    wait(day)
+    expect manager().post("/bags/{id}/open", "").text_at("last_good_day") == "2027-04-12"
+    expect manager().post("/bags/{id + 1}/open", "").status() == 404
+  })
+}
+
+test "a bag that's recounted as empty leaves the list" {
+  with_server(() => {
+    (kibble, chunks) = (add_food("Kibble"), add_food("Chunks"))
+    (spoiled, _, _) = (donate(kibble, 2000), donate(kibble, 500), donate(chunks, 500))
+    expect manager().patch("/bags/{spoiled}", `{"grams_left":-1}`).status() == 400
+    expect manager().patch("/bags/{spoiled}", `{"grams_left":0}`).int_at("grams_received") == 2000
+    expect manager().get("/bags?food_id={kibble}").int_at("items.size") == 1
+  })
+}
+
+// This runs many times, and loses a different reply each time.
+test "a retried donation is counted once" {
+  with_server(() => {
+    (client, kibble) = (manager().with_header("idempotency-key", "k"), add_food("Kibble"))
+    _ = simulate(only: [:lost_reply], () => post_bag(client, kibble, 2000))
+    expect post_bag(client, kibble, 2000).status() == 201
+    expect manager().get("/bags").int_at("items.size") == 1
+  })
+}
+
+// It's 09:00 UTC, so Hawaii is still in the day before.
+test "the day is the one in the shelter's time zone" {
+  test_db.run(main, database.Migrations.steps, settings: ["TZ=HST10"], () => {
+    expect post_bag(manager(), add_food("Kibble"), 2000).text_at("received_on") == "2027-02-28"
   })
 }
