@@ -70,3 +70,13 @@ Bags is tables.Shared {
 }
 
 pub fn bags() -> sql.Writable<Bags, sql.Everyone> { Bags.rows() }
+
+pub type Animals {}
+
+Animals is tables.Shared {
+  name = "animal"
+  fixed = ["species"]
+}
+
+// Those that are still in the shelter's care.
+pub fn animals() -> sql.Writable<Animals, sql.Everyone> { Animals.rows().where("left_on is null") }

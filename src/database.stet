@@ -50,5 +50,22 @@ pub Migrations is db.Schema {
         create index bag_with_food_left on bag (food_id) where grams_left > 0
         """,
     ),
+    db.step(
+      "create_animal",
+      """
+        create table animal (
+          id bigserial primary key,
+          name text not null,
+          species text not null,
+          kcal_per_day int not null check (kcal_per_day between 1 and 20000),
+          kennel text,
+          is_restricted boolean not null,
+          approved_food_ids bigint[] not null check (is_restricted or cardinality(approved_food_ids) = 0),
+          arrival_food_id bigint references food,
+          arrived_on date not null,
+          left_on date);
+        create index animal_in_care on animal (id) where left_on is null
+        """,
+    ),
   ]
 }

@@ -13,6 +13,7 @@ import server/http
 import ./access { Role }
 import ./database
 import ./routes/accounts
+import ./routes/animals
 import ./routes/bags
 import ./routes/foods
 
@@ -20,6 +21,7 @@ fn add_routes(edit router: http.Router<Text>) {
   accounts.add_routes(edit router)
   foods.add_routes(edit router)
   bags.add_routes(edit router)
+  animals.add_routes(edit router)
   router.health("/healthz", () => true)
 }
 
