@@ -60,3 +60,8 @@ pub data Meal { menu: Menu, portions: List<Portion>, abrupt: Abrupt? = none }
 pub fn Menu.familiar_food_ids(self) -> List<FoodId> {
   if @next_mix() is some(mix) { [mix.to, mix.from] } else { [@food_id()] }
 }
+
+// Whether `next` drops a food that the animal was eating, with mixed days still to go.
+pub fn is_sudden(last: Menu?, next: Menu) -> Bool {
+  last is some(menu) and next is :single(food_id) and menu.familiar_food_ids() != [food_id]
+}

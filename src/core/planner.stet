@@ -238,8 +238,10 @@ fn Planner.feed_what_there_is(edit self, at: Size) {
 
 // Returns none if a bowl of just this food is no change for the animal.
 fn Planner.why_abrupt(self, at: Size, food_id: FoodId) -> Abrupt? {
-  familiar = (try @state.animals[at].last_menu).familiar_food_ids()
-  if familiar == [food_id] { return none }
+  last_menu = try @state.animals[at].last_menu
+  if not meal.is_sudden(last_menu, :single(food_id)) { return none }
+
+  familiar = last_menu.familiar_food_ids()
   if familiar.all(each => @may_eat(at, each)) { :not_enough_food } else { :not_approved }
 }
 

@@ -1,0 +1,44 @@
+import ./food { FoodId, KcalPerKg }
+import ./samples { dog_food }
+
+fn single(id: Int) -> Menu { :single(FoodId(id)) }
+fn mixed(day: MixedDay) -> Menu { :mixed(Mix { from: FoodId(1), to: FoodId(2), day }) }
+
+// The bowl has foods by their numbers, for a dog that eats 100 g a day.
+fn after(last: Menu?, bowl: [(Int, PortionGrams)]) -> Menu {
+  menu_given(last, bowl.map(((id, grams)) => Given { food: dog_food(id), grams }), 400)
+}
+
+test "a mix that's roughly as planned moves a changeover on" {
+  expect after(single(1), [(2, 22), (1, 80)]) == mixed(1)
+  expect after(mixed(2), [(1, 55), (2, 45)]) == mixed(3)
+}
+
+test "an earlier day's mix holds a changeover back" {
+  expect after(mixed(2), [(1, 75), (2, 25)]) == mixed(2)
+  expect after(mixed(5), [(1, 50), (2, 50)]) == mixed(4)
+}
+
+test "any other bowl counts as its main food" {
+  expect after(single(1), [(1, 100), (2, 5)]) == single(1)
+  expect after(single(1), [(1, 5), (2, 100)]) == single(2)
+  expect after(mixed(2), [(1, 40), (3, 60)]) == single(3)
+  expect after(none, [(1, 75), (2, 25)]) == single(1)
+}
+
+test "a changeover that's fed exactly as planned is read back, day by day" (
+  old_energy: KcalPerKg,
+  new_energy: KcalPerKg,
+  kcal: KcalPerDay,
+) {
+  (from, to) = (dog_food(1, old_energy), dog_food(2, new_energy))
+  var last = single(1)
+  for day in 1..=meal.mixed_days {
+    bowl = [
+      Given { food: from, grams: meal.old_portion(from, kcal, day).grams },
+      Given { food: to, grams: meal.new_portion(to, kcal, day).grams },
+    ]
+    last = menu_given(last, bowl, kcal)
+    expect last == mixed(day)
+  }
+}
