@@ -80,3 +80,15 @@ Animals is tables.Shared {
 
 // Those that are still in the shelter's care.
 pub fn animals() -> sql.Writable<Animals, sql.Everyone> { Animals.rows().where("left_on is null") }
+
+pub type Handouts {}
+Handouts is tables.Shared { name = "handout" }
+pub fn handouts() -> sql.Writable<Handouts, sql.Everyone> { Handouts.rows() }
+
+pub type Meals {}
+Meals is tables.Shared { name = "meal" }
+pub fn meals() -> sql.Writable<Meals, sql.Everyone> { Meals.rows() }
+
+pub type Draws {}
+Draws is tables.Shared { name = "draw" }
+pub fn draws() -> sql.Writable<Draws, sql.Everyone> { Draws.rows() }

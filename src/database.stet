@@ -67,5 +67,35 @@ pub Migrations is db.Schema {
         create index animal_in_care on animal (id) where left_on is null
         """,
     ),
+    db.step(
+      "create_handout",
+      """
+        create table handout (
+          id bigserial primary key,
+          animal_id bigint not null references animal,
+          recorded_on date not null,
+          recorded_by bigint not null references account);
+        create index handout_by_animal on handout (animal_id, id);
+
+        create table meal (
+          animal_id bigint not null references animal,
+          day date not null,
+          handout_id bigint not null references handout on delete cascade,
+          food_id bigint not null references food,
+          old_food_id bigint references food,
+          mixed_day int check (mixed_day between 1 and 6),
+          is_abrupt boolean not null,
+          portions jsonb not null,
+          check ((old_food_id is null) = (mixed_day is null)),
+          constraint fed_once primary key (animal_id, day));
+        create index meal_by_handout on meal (handout_id);
+
+        create table draw (
+          handout_id bigint not null references handout on delete cascade,
+          bag_id bigint not null references bag,
+          grams int not null check (grams > 0),
+          primary key (handout_id, bag_id))
+        """,
+    ),
   ]
 }

@@ -15,6 +15,7 @@ import ./database
 import ./routes/accounts
 import ./routes/animals
 import ./routes/bags
+import ./routes/feedings
 import ./routes/foods
 
 fn add_routes(edit router: http.Router<Text>) {
@@ -22,6 +23,7 @@ fn add_routes(edit router: http.Router<Text>) {
   foods.add_routes(edit router)
   bags.add_routes(edit router)
   animals.add_routes(edit router)
+  feedings.add_routes(edit router)
   router.health("/healthz", () => true)
 }
 

@@ -2,6 +2,7 @@
 // clock starts on 2027-03-01.
 import json
 import keys { FakeKeys }
+import tasks
 import server/db { Schema }
 import server/scenarios { Reply, TestClient, anonymous, as_user, day, wait }
 import server/test_db
@@ -198,5 +199,78 @@ test "an animal's details can change until it leaves" {
     expect manager().delete(path).status() == 204
     expect manager().get(path).status() == 404 and manager().delete(path).status() == 404
     expect manager().get("/animals").int_at("items.size") == 0
+  })
+}
+
+// ## Feeding
+
+// Each portion is a food and its grams.
+fn feed(id: Int, portions: [(Int, Int)], on_day: Str? = none) -> Reply {
+  listed = portions.map(
+    ((food_id, grams)) => json.object().put("food_id", food_id).put("grams", grams).finish()
+  )
+  var body = json.object().raw("portions", "[{listed.join(",")}]")
+  if on_day is some(text) { body = body.put("day", text) }
+  manager().post("/animals/{id}/feedings", body.finish())
+}
+
+fn grams_left(bag_id: Int) -> Int { manager().get("/bags/{bag_id}").int_at("grams_left") }
+
+test "a feeding takes from the bag that spoils first, and opens the next" {
+  with_server(() => {
+    kibble = add_food("Kibble")
+    (later, sooner) = (donate(kibble, 500), donate(kibble, 60, "2027-03-01"))
+    expired = donate(kibble, 500, "2027-02-28")
+    expect feed(add_dog("Rex"), [(kibble, 100)]).int_at("bags.size") == 2
+    expect [later, sooner, expired].map(id => grams_left(id)) == [460, 0, 500]
+    expect manager().get("/bags/{later}").text_at("opened_on") == "2027-03-01"
+  })
+}
+
+test "a feeding that's refused takes nothing" {
+  with_server(() => {
+    (kibble, chunks) = (add_food("Kibble"), add_food("Chunks"))
+    (id, _) = (donate(kibble, 500), donate(chunks, 20))
+    (rex, fay) = (add_dog("Rex"), add_dog("Fay", diet: restricted_to([kibble])))
+    expect feed(rex, [(kibble, 75), (chunks, 25)]).text_at("code") == "not_enough_food"
+    expect feed(fay, [(kibble, 90), (chunks, 10)]).text_at("code") == "not_approved"
+    expect feed(rex, [(kibble, 50), (kibble, 50)]).status() == 400 and feed(rex, []).status() == 400
+    expect feed(rex, [(kibble, 100)], "2027-03-02").text_at("code") == "bad_day"
+    expect feed(rex, [(kibble, 100)], "2027-02-28").text_at("code") == "bad_day"
+    expect grams_left(id) == 500
+  })
+}
+
+test "a feeding says whether it was a mixed day or a sudden change" {
+  with_server(() => {
+    (kibble, chunks) = (add_food("Kibble"), add_food("Chunks"))
+    _ = (donate(kibble, 500), donate(chunks, 500))
+    mixed = feed(add_dog("Rex", on: kibble), [(kibble, 75), (chunks, 25)])
+    expect mixed.int_at("meals.0.changeover.day") == 1
+      and mixed.json_at("meals.0.is_abrupt") == "false"
+    expect feed(add_dog("Fay", on: kibble), [(chunks, 100)]).json_at("meals.0.is_abrupt") == "true"
+  })
+}
+
+test "a missed day can be recorded later, from the bags that were good then" {
+  with_server(() => {
+    kibble = add_food("Kibble")
+    (then, rex) = (donate(kibble, 150, "2027-03-01"), add_dog("Rex"))
+    wait(day)
+    now = donate(kibble, 500)
+    expect feed(rex, [(kibble, 100)]).status() == 201
+    expect feed(rex, [(kibble, 151)], "2027-03-01").text_at("code") == "not_enough_food"
+    expect feed(rex, [(kibble, 100)], "2027-03-01").status() == 201
+    expect (grams_left(then), grams_left(now)) == (50, 400)
+  })
+}
+
+test "when several hands record at once, no animal is fed twice and no bag is overdrawn" {
+  with_server(() => {
+    kibble = add_food("Kibble")
+    (id, dogs) = (donate(kibble, 250), [add_dog("Rex"), add_dog("Fay"), add_dog("Bo")])
+    statuses = tasks.map_index(6, at => feed(dogs[at / 2], [(kibble, 100)]).status())
+    expect statuses.sorted() == [201, 201, 409, 409, 409, 409]
+    expect statuses.chunks(2).all(pair => pair.has(409)) and grams_left(id) == 50
   })
 }

@@ -12,7 +12,7 @@ pub table new_share(day: MixedDay) -> Percent {
   else  => 75
 }
 
-pub data Mix { from: FoodId, to: FoodId, day: MixedDay }
+pub data Mix is Json { from: FoodId, to: FoodId, day: MixedDay }
 pub type Menu = single(FoodId) | mixed(Mix)
 
 // The food that an animal on this menu is on, or is changing to.
@@ -21,6 +21,10 @@ pub fn Menu.food_id(self) -> FoodId {
     :single(food_id) => food_id
     :mixed(mix) => mix.to
   }
+}
+
+pub fn Menu.mix(self) -> Mix? {
+  if self is :mixed(mix) { mix } else { none }
 }
 
 // Returns the mix that has to follow this menu, if it leaves a changeover unfinished.

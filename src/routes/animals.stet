@@ -10,9 +10,11 @@ import server/row_ids
 import server/verbs { Verbs }
 import /src/access { Manager, Worker }
 import /src/calendar
-import /src/core/animal { AnimalId, Approved, Diet }
-import /src/core/food { FoodId, KcalPerDay, Species }
+import /src/core/animal { Animal, AnimalId, Approved, Diet }
+import /src/core/food { Food, FoodId, KcalPerDay, Species }
+import /src/core/meal { Menu }
 import ./foods
+import ./handouts { MealRow }
 import ./inputs { Name, Paging }
 
 pub fn add_routes(edit router: http.Router<Text>) {
@@ -39,6 +41,24 @@ pub data AnimalRow is Row {
 pub fn AnimalRow.diet(self) -> Diet {
   if not @is_restricted { return :ordinary }
   :restricted(Approved { approved_food_ids: @approved_food_ids })
+}
+
+// Returns the animal as it is after this meal, which is none if it hasn't had any here.
+pub fn AnimalRow.animal(self, latest: MealRow?) -> Animal {
+  Animal {
+    id: @id,
+    species: @species,
+    kcal_per_day: @kcal_per_day,
+    diet: @diet(),
+    last_menu: latest?.menu() else @arrival_food_id.map(food_id => Menu.single(food_id)),
+    fed_through: latest?.day.day_number(),
+  }
+}
+
+pub fn check_may_eat(eater: Animal, given: Food) {
+  if not eater.may_eat(given) {
+    fail error.conflict("That food isn't approved for this animal.", code: "not_approved")
+  }
 }
 
 data AnimalView is Json {

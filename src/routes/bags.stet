@@ -12,7 +12,7 @@ import server/verbs { Verbs }
 import /src/access { Worker }
 import /src/calendar
 import /src/core/food { FoodId }
-import /src/core/stock { Bag, BagGrams, BagId }
+import /src/core/stock { Bag, BagGrams, BagId, Stock }
 import ./foods
 import ./inputs { Name, Paging }
 
@@ -42,6 +42,19 @@ pub fn BagRow.bag(self) -> Bag {
     expires_on: @expires_on.day_number(),
     opened_on: @opened_on?.day_number(),
   }
+}
+
+pub fn stock_of(rows: [BagRow]) -> Stock {
+  var on_hand = Stock()
+  for food_id, of_food in rows.group_by(each => each.food_id) {
+    on_hand[food_id] = stock.in_order_of_use(of_food.map(each => each.bag()))
+  }
+
+  on_hand
+}
+
+pub fn not_enough() -> error.Error {
+  error.conflict("There isn't that much unexpired food on record.", code: "not_enough_food")
 }
 
 data BagView is Json { stored: format.Flat<BagRow>, last_good_day: Date }

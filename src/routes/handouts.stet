@@ -1,0 +1,136 @@
+// A handout is food that has left the shelf for one animal. It's stored as the meals that it stands
+// for, and the grams that it drew from each bag.
+import json { Json }
+import sql { Row }
+import time { Date }
+import server/db { Tx }
+import server/row
+import server/row_ids
+import /src/access { Worker }
+import /src/calendar
+import /src/core/animal { AnimalId }
+import /src/core/food { FoodId, Portion }
+import /src/core/meal { Menu, Mix, MixedDay }
+import /src/core/stock { BagId, Stock }
+
+// ## Meals
+
+data Portions { items: List<Portion> }
+Portions is Json { is_saved = true }
+
+pub data MealRow is Row {
+  animal_id: AnimalId,
+  day: Date,
+  handout_id: Int,
+
+  // On a mixed day, this is the new food.
+  food_id: FoodId,
+  old_food_id: FoodId?,
+  mixed_day: MixedDay?,
+  is_abrupt: Bool,
+  portions: json.AsText<Portions>,
+}
+
+pub fn MealRow.menu(self) -> Menu {
+  if @old_food_id is some(from) and @mixed_day is some(day) {
+    return :mixed(Mix { from, to: @food_id, day })
+  }
+
+  :single(@food_id)
+}
+
+pub data MealGiven { day: Date, menu: Menu, portions: List<Portion>, is_abrupt: Bool }
+
+fn MealGiven.row(self, animal_id: AnimalId, handout_id: Int) -> MealRow {
+  MealRow {
+    animal_id,
+    day: @day,
+    handout_id,
+    food_id: @menu.food_id(),
+    old_food_id: @menu.mix()?.from,
+    mixed_day: @menu.mix()?.day,
+    is_abrupt: @is_abrupt,
+    portions: json.AsText(Portions { items: @portions }),
+  }
+}
+
+// ## Recording
+
+// The stock before and after a handout's draws, with the same bags in the same order.
+pub data Drawn { before: Stock, after: Stock }
+
+data DrawRow is Json, Row { bag_id: BagId, grams: Int }
+
+pub fn record(
+  edit tx: Tx,
+  worker: Worker,
+  animal_id: AnimalId,
+  meals: [MealGiven],
+  drawn: Drawn,
+) -> HandoutView {
+  handout = row.required(tx.execute_one<HandoutRow>("""
+    insert into {access.handouts()} (animal_id, recorded_on, recorded_by)
+    values ({animal_id}, {calendar.today()}, {worker.id}::bigint) returning *
+    """))
+  _ = tx.insert_all(access.meals(), meals.map(each => each.row(animal_id, handout.id)))
+
+  for food_id, bags in drawn.after {
+    for at, bag in bags {
+      grams = drawn.before[food_id][at].grams - bag.grams
+      if grams == 0 { continue }
+
+      opened_on = bag.opened_on.map(day => Date.from_day_number(day))
+      tx.must_change("""
+        update {access.bags()} set grams_left = grams_left - {grams}, opened_on = {opened_on}
+        where id = {bag.id}
+        """)
+      tx.execute("""
+        insert into {access.draws()} (handout_id, bag_id, grams)
+        values ({handout.id}, {bag.id}, {grams})
+        """)
+    }
+  }
+
+  view(edit tx, handout)
+}
+
+// ## Showing
+
+data HandoutRow is Row { id: Int, animal_id: AnimalId, recorded_on: Date, recorded_by: Int }
+
+data MealView is Json { day: Date, portions: List<Portion>, changeover: Mix?, is_abrupt: Bool }
+
+pub data HandoutView is Json {
+  id: Int,
+  animal_id: AnimalId,
+  recorded_on: Date,
+  recorded_by: Int,
+  meals: List<MealView>,
+  bags: List<DrawRow>,
+}
+
+// Dates say nothing private, so a repeated request may be shown them again.
+pub HandoutView is row_ids.Searchable {
+  skip recorded_on
+  skip meals
+}
+
+fn view(edit tx: Tx, handout: HandoutRow) -> HandoutView {
+  meals =
+    tx.all<MealRow>("select * from {access.meals()} where handout_id = {handout.id} order by day")
+  HandoutView {
+    id: handout.id,
+    animal_id: handout.animal_id,
+    recorded_on: handout.recorded_on,
+    recorded_by: handout.recorded_by,
+    meals: meals.map(each => MealView {
+      day: each.day,
+      portions: each.portions.value.items,
+      changeover: each.menu().mix(),
+      is_abrupt: each.is_abrupt,
+    }),
+    bags: tx.all<DrawRow>(
+      "select * from {access.draws()} where handout_id = {handout.id} order by bag_id"
+    ),
+  }
+}
