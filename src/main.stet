@@ -17,6 +17,7 @@ import ./routes/animals
 import ./routes/bags
 import ./routes/feedings
 import ./routes/foods
+import ./routes/sheet
 
 fn add_routes(edit router: http.Router<Text>) {
   accounts.add_routes(edit router)
@@ -24,6 +25,7 @@ fn add_routes(edit router: http.Router<Text>) {
   bags.add_routes(edit router)
   animals.add_routes(edit router)
   feedings.add_routes(edit router)
+  sheet.add_routes(edit router)
   router.health("/healthz", () => true)
 }
 

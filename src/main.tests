@@ -4,7 +4,7 @@ import json
 import keys { FakeKeys }
 import tasks
 import server/db { Schema }
-import server/scenarios { Reply, TestClient, anonymous, as_user, day, wait }
+import server/scenarios { Reply, TestClient, anonymous, as_user, day, kill, start, wait }
 import server/test_db
 
 with scenarios
@@ -16,6 +16,13 @@ with Keys, KeyChecks =
   FakeKeys.with_keys([("DATABASE_URL", "".bytes), ("ADMIN_TOKEN", admin_token.bytes)])
 
 fn with_server(scene: fn()) { test_db.run(main, database.Migrations.steps, scene) }
+
+// Time passes quickest while the server is off.
+fn skip_days(count: Int) {
+  kill()
+  wait(day * count)
+  start([])
+}
 
 // ## Accounts
 
@@ -106,7 +113,7 @@ test "opening a bag starts its six weeks, once" {
     id = donate(add_food("Kibble"), 2000)
     expect manager().get("/bags/{id}").text_at("last_good_day") == "2028-01-01"
     expect manager().post("/bags/{id}/open", "").text_at("last_good_day") == "2027-04-12"
-    wait(day)
+    skip_days(1)
     expect manager().post("/bags/{id}/open", "").text_at("last_good_day") == "2027-04-12"
     expect manager().post("/bags/{id + 1}/open", "").status() == 404
   })
@@ -256,7 +263,7 @@ test "a missed day can be recorded later, from the bags that were good then" {
   with_server(() => {
     kibble = add_food("Kibble")
     (then, rex) = (donate(kibble, 150, "2027-03-01"), add_dog("Rex"))
-    wait(day)
+    skip_days(1)
     now = donate(kibble, 500)
     expect feed(rex, [(kibble, 100)]).status() == 201
     expect feed(rex, [(kibble, 151)], "2027-03-01").text_at("code") == "not_enough_food"
@@ -272,5 +279,65 @@ test "when several hands record at once, no animal is fed twice and no bag is ov
     statuses = tasks.map_index(6, at => feed(dogs[at / 2], [(kibble, 100)]).status())
     expect statuses.sorted() == [201, 201, 409, 409, 409, 409]
     expect statuses.chunks(2).all(pair => pair.has(409)) and grams_left(id) == 50
+  })
+}
+
+// ## The feeding sheet
+
+fn sheet() -> Reply { manager().get("/sheet") }
+
+test "the printed sheet has each bowl in order of kennel, and the bags to use" {
+  with_server(() => {
+    (kibble, chunks, gone) = (add_food("Kibble"), add_food("Chunks"), add_food("Gone"))
+    _ = (donate(kibble, 350), donate(chunks, 20_000))
+    (rex, fay) = (add_dog("Rex", on: kibble), add_dog("Fay", on: gone))
+    _ = add_dog("Bo", diet: restricted_to([gone]))
+    expect feed(add_dog("Kit"), [(chunks, 100)]).status() == 201
+    expect manager().patch("/animals/{rex}", `{"kennel":"B1"}`).status() == 200
+    expect manager().patch("/animals/{fay}", `{"kennel":"A1"}`).status() == 200
+    expect post_dog("Rex\n[ ] A2").status() == 400
+
+    expect manager().get("/sheet.txt").body == """
+      Feeding sheet for 2027-03-01
+
+           Kennel  Animal  Food                       Notes
+      [ ]  A1      Fay     100 g Chunks               ABRUPT CHANGE: watch for an upset stomach
+      [ ]  B1      Rex     75 g Kibble + 25 g Chunks  changeover day 1 of 6
+      [!]  -       Bo      NO FOOD: tell the manager  restricted diet
+      [x]  -       Kit     already fed
+
+      Bag  Food     Take
+      2    Chunks  125 g
+      1    Kibble   75 g  open it
+
+      """
+  })
+}
+
+test "the sheet follows a recall and a new restriction at once" {
+  with_server(() => {
+    (kibble, chunks, bland) = (add_food("Kibble"), add_food("Chunks"), add_food("Bland"))
+    (recalled, _, _) = (donate(kibble, 9000), donate(chunks, 9000), donate(bland, 900))
+    rex = add_dog("Rex", on: kibble)
+    expect sheet().int_at("animals.0.meal.portions.0.food_id") == kibble
+
+    expect manager().patch("/bags/{recalled}", `{"grams_left":0}`).status() == 200
+    expect sheet().int_at("animals.0.meal.portions.0.food_id") == chunks
+    expect sheet().text_at("animals.0.meal.abrupt") == "not_enough_food"
+
+    expect put_diet(manager(), rex, restricted_to([bland])).status() == 200
+    expect sheet().int_at("animals.0.meal.portions.0.food_id") == bland
+    expect sheet().text_at("animals.0.meal.abrupt") == "not_approved"
+  })
+}
+
+test "a changeover waits for a day that wasn't recorded, and outlasts a restart" {
+  with_server(() => {
+    (kibble, chunks) = (add_food("Kibble"), add_food("Chunks"))
+    _ = (donate(kibble, 300), donate(chunks, 9000))
+    expect feed(add_dog("Rex", on: kibble), [(kibble, 75), (chunks, 25)]).status() == 201
+    skip_days(3)
+    expect sheet().int_at("animals.0.meal.changeover.day") == 2
+    expect sheet().text_at("animals.0.fed_through") == "2027-03-01"
   })
 }
