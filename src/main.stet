@@ -17,6 +17,7 @@ import ./routes/animals
 import ./routes/bags
 import ./routes/feedings
 import ./routes/foods
+import ./routes/outlook
 import ./routes/sheet
 
 fn add_routes(edit router: http.Router<Text>) {
@@ -26,6 +27,7 @@ fn add_routes(edit router: http.Router<Text>) {
   animals.add_routes(edit router)
   feedings.add_routes(edit router)
   sheet.add_routes(edit router)
+  outlook.add_routes(edit router)
   router.health("/healthz", () => true)
 }
 

@@ -341,3 +341,70 @@ test "a changeover waits for a day that wasn't recorded, and outlasts a restart"
     expect sheet().text_at("animals.0.fed_through") == "2027-03-01"
   })
 }
+
+// ## The weeks ahead
+
+test "the plan shows each coming change, and what it takes of each food" {
+  with_server(() => {
+    (kibble, chunks, scrap) = (add_food("Kibble"), add_food("Chunks"), add_food("Scrap"))
+    _ = (donate(kibble, 1000), donate(kibble, 5000, "2027-02-28"))
+    _ = (donate(chunks, 20_000), donate(scrap, 250))
+    _ = (add_dog("Rex", on: kibble), add_dog("Fay", on: scrap))
+
+    planned = manager().get("/plan")
+    expect planned.json_at("animals.0.changes") == `[{"day":"2027-03-08","from":1,"to":2}]`
+    expect planned.json_at("animals.1.changes")
+      == `[{"day":"2027-03-03","from":3,"to":2,"abrupt":"not_enough_food"}]`
+    expect planned.int_at("foods.0.unexpired_grams") == 1000
+    expect planned.int_at("foods.0.planned_grams") == 1000
+    expect planned.text_at("foods.0.last_planned_day") == "2027-03-13"
+    expect planned.json_at("foods.1.animal_ids") == "[1,2]"
+    expect manager().get("/animals/3/plan").status() == 404
+  })
+}
+
+test "the manager is told what to buy, until it's been bought" {
+  with_server(() => {
+    kibble = add_food("Kibble")
+    _ = (donate(kibble, 1000), add_dog("Rex", on: kibble), add_dog("Bo", diet: restricted_to([])))
+    expect add_worker("ann").get("/shopping-list").status() == 403
+    expect manager().get("/plan").text_at("animals.0.first_unfed_day") == "2027-03-11"
+
+    list = manager().get("/shopping-list")
+    expect (list.int_at("must_buy.0.grams"), list.int_at("must_buy.0.kcal")) == (1800, 7200)
+    expect list.text_at("must_buy.0.short_from") == "2027-03-11"
+    expect list.text_at("animals_without_food.0.name") == "Bo"
+
+    _ = donate(kibble, 1800)
+    expect manager().get("/shopping-list").int_at("must_buy.size") == 0
+  })
+}
+
+test "if staff follow each day's sheet, the days turn out as they were first planned" {
+  set_time_limit(120s)
+  with_server(() => {
+    (kibble, chunks) =
+      (add_food("Kibble"), post_food(manager(), "Chunks", "dog", 3100).int_at("id"))
+    _ = (donate(kibble, 500), donate(kibble, 350, "2027-03-04"), donate(chunks, 9000))
+    dogs = [add_dog("Rex", on: kibble), add_dog("Fay", on: kibble)]
+    schedules = dogs.map(id => manager().get("/animals/{id}/plan"))
+
+    for days_on in 0..9 {
+      printed = sheet()
+      for at, id in dogs {
+        expect printed.json_at("animals.{at}.meal") == schedules[at].json_at("days.{days_on}.meal")
+        listed = "animals.{at}.meal.portions"
+        portions = List.filled_by(printed.int_at("{listed}.size"), n => {
+          (printed.int_at("{listed}.{n}.food_id"), printed.int_at("{listed}.{n}.grams"))
+        })
+
+        expect feed(id, portions).json_at("meals.0.is_abrupt") == "false"
+      }
+
+      skip_days(1)
+    }
+
+    expect sheet().json_at("animals.0.meal.portions")
+      == `[{"food_id":2,"food":"Chunks","grams":130}]`
+  })
+}
