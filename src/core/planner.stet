@@ -25,12 +25,7 @@ pub fn plan_day(state: Shelter) -> List<Serving> {
   everyone = by_priority(state.animals)
 
   // A changeover that has begun comes before all else, and then today's meals come before new ones.
-  // They go in the order in which they end, which is the same tomorrow. In another order, one
-  // that's given its food today could lose it then.
-  var changing = Set<Size>()
-  for at in everyone.sorted_by(each => planner.first_settled_day(each)) {
-    if planner.continue_changeover(at) { changing.add(at) }
-  }
+  changing = planner.continue_changeovers()
 
   var with_exit = List<Size>()
   for at in everyone {
@@ -53,6 +48,13 @@ pub fn plan_day(state: Shelter) -> List<Serving> {
   _ = planner.stay_or_change(stuck)
 
   planner.servings
+}
+
+// Returns the places in the shelter's list of the animals whose changeover has begun, and has the
+// food to finish.
+pub fn reserved_changeovers(state: Shelter) -> Set<Size> {
+  var planner = Planner.new(state)
+  planner.continue_changeovers()
 }
 
 // Those with the fewest foods to choose from go first, and then those that came first.
@@ -296,6 +298,17 @@ fn Planner.extend_stays(edit self, with_exit: [Size]) -> List<Size> {
 }
 
 // ## Changeovers
+
+// Returns the animals whose changeovers go on. They get their food in the order in which they end,
+// which is the same tomorrow. In another order, one that has its food today could lose it then.
+fn Planner.continue_changeovers(edit self) -> Set<Size> {
+  var changing = Set<Size>()
+  for at in by_priority(@state.animals).sorted_by(each => @first_settled_day(each)) {
+    if @continue_changeover(at) { changing.add(at) }
+  }
+
+  changing
+}
 
 // Reserves the rest of the changeover that an animal is in, and serves today's part of it. Returns
 // false if it's in none, or if that can't be finished.

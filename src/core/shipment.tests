@@ -1,0 +1,85 @@
+import ./animal { Animal }
+import ./meal { Mix }
+import ./samples { DrawnAnimal, DrawnBag, bag, dog, drawn_shelter, restricted, shelter_with }
+
+fn left(packed: Shipment, food_id: Int) -> List<Int> {
+  packed.stock_left[FoodId(food_id)].map(each => Int(each.grams))
+}
+
+test "planned days include the mixed ones, and start after the last supply" {
+  fostered = Animal { ..dog(1, on: 1), fed_through: 1 }
+  packed = as_planned(shelter_with([(1, bag(1, 400)), (2, bag(2, 9000))], [fostered]), 0, 4)
+  expect packed.meals.map(each => each.day) == [2, 3, 4, 5]
+  expect packed.meals.map(each => each.menu.mix()?.day) == [none, 1, 2, 3]
+  expect left(packed, 1) == [100] and left(packed, 2) == [8900]
+}
+
+test "each planned day comes from a bag that's still good then" {
+  state = shelter_with([(1, bag(1, 900, 1)), (1, bag(2, 9000))], [dog(1, on: 1)])
+  expect left(as_planned(state, 0, 5), 1) == [700, 8700]
+}
+
+test "days that the plan has no food for aren't packed" {
+  state = shelter_with([(1, bag(1, 500))], [dog(1, on: 1)])
+  expect as_planned(state, 0, 6) fails :not_enough_food
+  expect as_planned(state, 0, 29) fails :beyond_plan
+}
+
+test "nothing is packed past the horizon, even to finish a changeover" {
+  begun = Menu.mixed(Mix { from: FoodId(1), to: FoodId(2), day: 1 })
+  far_off = Animal { ..dog(1), last_menu: begun, fed_through: 41 }
+  state = shelter_with([(1, bag(1, 900)), (2, bag(2, 900))], [far_off])
+  expect as_planned(state, 0, 2) fails :beyond_plan
+}
+
+fn send(state: Shelter, grams: BagGrams) -> Shipment {
+  from_bag(state, 0, FoodId(1), BagId(1), grams)
+}
+
+test "a bag counts for the whole meals that it holds before it spoils" {
+  expect send(shelter_with([(1, bag(1, 9000))], [dog(1)]), 1050).meals.size == 10
+  expect send(shelter_with([(1, bag(1, 9000, 3))], [dog(1)]), 1050).meals.size == 4
+  expect send(shelter_with([(1, bag(1, 9000))], [dog(1)]), 99).meals.is_empty()
+}
+
+test "a bag's six weeks start when it's split, or else when it's needed" {
+  state = shelter_with([(1, bag(1, 9000))], [Animal { ..dog(1), fed_through: 9 }])
+  expect send(state, 8000).meals.last()?.day == 42
+  expect send(state, 9000).meals.last()?.day == 52
+}
+
+test "a bag of another food is flagged as an abrupt change" {
+  packed = send(shelter_with([(1, bag(1, 200))], [dog(1, on: 2)]), 200)
+  expect packed.meals.map(each => each.is_abrupt) == [true, false]
+}
+
+test "a bag isn't sent if it's unapproved, too small, expired or reserved" {
+  expect send(shelter_with([(1, bag(1, 500))], [restricted(dog(1), [2])]), 500) fails :not_approved
+  expect send(shelter_with([(1, bag(1, 500))], [dog(1)]), 501) fails :not_enough_food
+  expect send(shelter_with([(1, bag(1, 500, -1))], [dog(1)]), 500) fails :not_enough_food
+
+  changing = Animal { ..dog(2), last_menu: :mixed(Mix { from: FoodId(1), to: FoodId(2), day: 2 }) }
+  state = shelter_with([(1, bag(1, 500)), (2, bag(2, 9000))], [dog(1), changing])
+  expect left(send(state, 350), 1) == [150]
+  expect send(state, 351) fails :reserved
+}
+
+type FewDays = Int where 1 <= it <= 28
+
+test "packing planned days never takes another changeover's food" (
+  bags: List<DrawnBag>,
+  first: DrawnAnimal,
+  others: List<DrawnAnimal>,
+  days: FewDays,
+) {
+  state = drawn_shelter(bags, [first] + others)
+  packed = as_planned(state, 0, days) catch _ { return }
+  last = packed.meals[days - 1]
+
+  var after = Shelter { ..state, stock: packed.stock_left }
+  after.animals[0] = Animal { ..state.animals[0], last_menu: last.menu, fed_through: last.day }
+  still_changing = planner.reserved_changeovers(after)
+  for other in planner.reserved_changeovers(state) {
+    expect other == 0 or still_changing.has(other)
+  }
+}
