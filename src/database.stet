@@ -97,5 +97,12 @@ pub Migrations is db.Schema {
           primary key (handout_id, bag_id))
         """,
     ),
+    db.step(
+      "add_foster_home",
+      """
+        alter table animal add column foster_home text;
+        alter table handout add column foster_home text
+        """,
+    ),
   ]
 }

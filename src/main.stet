@@ -17,6 +17,7 @@ import ./routes/animals
 import ./routes/bags
 import ./routes/feedings
 import ./routes/foods
+import ./routes/fosters
 import ./routes/outlook
 import ./routes/sheet
 
@@ -28,6 +29,7 @@ fn add_routes(edit router: http.Router<Text>) {
   feedings.add_routes(edit router)
   sheet.add_routes(edit router)
   outlook.add_routes(edit router)
+  fosters.add_routes(edit router)
   router.health("/healthz", () => true)
 }
 

@@ -408,3 +408,100 @@ test "if staff follow each day's sheet, the days turn out as they were first pla
       == `[{"food_id":2,"food":"Chunks","grams":130}]`
   })
 }
+
+// ## Foster homes
+
+fn foster(id: Int) -> Int {
+  manager().put("/animals/{id}/foster", `{"home":"The Lees"}`).int_at("id")
+}
+
+fn send_days(id: Int, days: Int) -> Reply {
+  manager().post("/animals/{id}/foster/days", json.object().put("days", days).finish())
+}
+
+fn send_bag(id: Int, bag_id: Int) -> Reply {
+  manager().post("/animals/{id}/foster/bags", json.object().put("bag_id", bag_id).finish())
+}
+
+test "a foster home is sent its planned days, with the changeover in them" {
+  with_server(() => {
+    (kibble, chunks) = (add_food("Kibble"), add_food("Chunks"))
+    (old_bag, new_bag) = (donate(kibble, 500), donate(chunks, 9000))
+    rex = add_dog("Rex", on: kibble)
+    expect send_days(rex, 5).text_at("code") == "not_fostered"
+
+    _ = foster(rex)
+    expect manager().get("/sheet.txt").body.ends_with("The Lees     Rex     TODAY\n")
+    sent = send_days(rex, 5)
+    expect sent.int_at("meals.size") == 5 and sent.int_at("meals.4.changeover.day") == 3
+    expect (grams_left(old_bag), grams_left(new_bag)) == (100, 8900)
+    expect sheet().int_at("animals.size") == 0
+    expect sheet().text_at("fosters.0.food_due_on") == "2027-03-06"
+
+    expect feed(rex, [(chunks, 100)]).text_at("code") == "already_fed"
+    expect send_days(rex, 24).text_at("code") == "beyond_plan"
+    expect send_days(rex, 23).int_at("meals.0.changeover.day") == 4
+  })
+}
+
+test "a bag goes to a foster home once, unless a changeover needs it" {
+  with_server(() => {
+    (kibble, chunks) = (add_food("Kibble"), add_food("Chunks"))
+    (old_bag, _, spare) = (donate(kibble, 300), donate(chunks, 9000), donate(chunks, 1050))
+    expect feed(add_dog("Fay", on: kibble), [(kibble, 75), (chunks, 25)]).status() == 201
+
+    rex = foster(add_dog("Rex", on: chunks))
+    expect send_bag(rex, old_bag).text_at("code") == "reserved"
+    expect send_bag(rex, 99).text_at("code") == "unknown_bag"
+    expect send_bag(rex, spare).int_at("meals.size") == 10 and grams_left(spare) == 0
+    expect send_bag(rex, spare).text_at("code") == "not_enough_food"
+  })
+}
+
+test "an animal that comes back early takes up its changeover where it had got to" {
+  with_server(() => {
+    (kibble, chunks) = (add_food("Kibble"), add_food("Chunks"))
+    _ = (donate(kibble, 300), donate(chunks, 9000))
+    rex = foster(add_dog("Rex", on: kibble))
+    expect send_days(rex, 10).status() == 201
+    skip_days(2)
+
+    expect manager().delete("/animals/{rex}/foster").status() == 200
+    expect sheet().text_at("animals.0.meal.abrupt") == "not_enough_food"
+    _ = donate(kibble, 150)
+    expect sheet().int_at("animals.0.meal.changeover.day") == 3
+  })
+}
+
+test "food at a foster home stops counting once it's no longer approved" {
+  with_server(() => {
+    (kibble, chunks) = (add_food("Kibble"), add_food("Chunks"))
+    _ = (donate(kibble, 500), donate(chunks, 9000))
+    rex = foster(add_dog("Rex", on: kibble))
+    expect send_days(rex, 10).status() == 201
+
+    expect put_diet(manager(), rex, restricted_to([kibble])).status() == 200
+    expect sheet().text_at("fosters.0.food_due_on") == "2027-03-03"
+    expect put_diet(manager(), rex, restricted_to([chunks])).status() == 200
+    expect sheet().text_at("fosters.0.food_due_on") == "2027-03-01"
+    expect send_days(rex, 1).int_at("meals.0.portions.0.food_id") == chunks
+  })
+}
+
+test "shipments and feedings at the same time never share a gram" {
+  with_server(() => {
+    kibble = add_food("Kibble")
+    id = donate(kibble, 1000)
+    (rex, fay, bo) = (foster(add_dog("Rex")), foster(add_dog("Fay")), add_dog("Bo"))
+    replies = tasks.map_index(3, at => match at {
+      0 => send_bag(rex, id)
+      1 => send_days(fay, 3)
+      else => feed(bo, [(kibble, 100)])
+    })
+
+    expect replies[0].status() == 201 and replies.all(reply => reply.status() is 201 | 409)
+    taken =
+      replies.filter(reply => reply.status() == 201).sum(reply => reply.int_at("bags.0.grams"))
+    expect taken == 1000 and grams_left(id) == 0
+  })
+}

@@ -32,6 +32,7 @@ pub data AnimalRow is Row {
   species: Text,
   kcal_per_day: KcalPerDay,
   kennel: Text?,
+  foster_home: Text?,
   is_restricted: Bool,
   approved_food_ids: List<FoodId>,
   arrival_food_id: FoodId?,
@@ -55,38 +56,39 @@ pub fn AnimalRow.animal(self, latest: MealRow?) -> Animal {
   }
 }
 
-pub fn check_may_eat(eater: Animal, given: Food) {
-  if not eater.may_eat(given) {
-    fail error.conflict("That food isn't approved for this animal.", code: "not_approved")
-  }
+pub fn not_approved() -> error.Error {
+  error.conflict("That food isn't approved for this animal.", code: "not_approved")
 }
 
-data AnimalView is Json {
+pub data AnimalView is Json {
   id: AnimalId,
   name: Text,
   species: Text,
   kcal_per_day: Int,
   kennel: Text?,
+  foster_home: Text?,
   diet: Diet,
   arrival_food_id: FoodId?,
   arrived_on: Date,
 }
 
 // An animal's row is kept after it leaves, so a repeated request may be shown its text again.
-AnimalView is row_ids.Searchable {
+pub AnimalView is row_ids.Searchable {
   skip name
   skip species
   skip kennel
+  skip foster_home
   skip arrived_on
 }
 
-fn AnimalRow.view(self) -> AnimalView {
+pub fn AnimalRow.view(self) -> AnimalView {
   AnimalView {
     id: @id,
     name: @name,
     species: @species,
     kcal_per_day: @kcal_per_day,
     kennel: @kennel,
+    foster_home: @foster_home,
     diet: @diet(),
     arrival_food_id: @arrival_food_id,
     arrived_on: @arrived_on,
@@ -168,7 +170,21 @@ fn set_diet(_: Manager, edit tx: Tx, id: AnimalId, new: NewDiet) -> AnimalView {
   }
 
   tx.save(access.animals(), before, after)
+  withdraw_unapproved_meals(edit tx, after)
   after.view()
+}
+
+// A foster home's supply stops counting from its first meal that the animal may no longer eat, so
+// that the home is due for other food on that day.
+fn withdraw_unapproved_meals(edit tx: Tx, patient: AnimalRow) {
+  eater = patient.animal(none)
+  for sent in handouts.meals_from(edit tx, patient.id, calendar.today()) {
+    food_ids = sent.portions.value.items.map(portion => portion.food_id)
+    in_bowl = tx.all<Food>("select * from {access.foods()} where id = any({food_ids})")
+    if not in_bowl.all(each => eater.may_eat(each)) {
+      handouts.cancel_sent_meals(edit tx, patient.id, sent.day)
+    }
+  }
 }
 
 // The animal has been adopted, or has left in some other way.

@@ -66,7 +66,13 @@ fn BagRow.view(self) -> BagView {
   BagView { stored: format.Flat(self), last_good_day: Date.from_day_number(@bag().last_good_day()) }
 }
 
-pub fn find(edit tx: Tx, id: BagId) -> BagRow { error.found(tx.find<BagRow>(access.bags(), id)) }
+// Finds a bag that a request's body refers to.
+pub fn named_in_body(edit tx: Tx, id: BagId) -> BagRow {
+  tx.find<BagRow>(access.bags(), id)
+    else fail error.new(422, "No bag has that id.", code: "unknown_bag")
+}
+
+fn find(edit tx: Tx, id: BagId) -> BagRow { error.found(tx.find<BagRow>(access.bags(), id)) }
 
 pub type SomeGrams = BagGrams where it > 0
 

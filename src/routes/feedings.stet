@@ -47,7 +47,7 @@ fn record_feeding(worker: Worker, edit tx: Tx, id: AnimalId, new: Feeding) -> Cr
   var bowl = List<Given>()
   for portion in new.portions {
     food = foods.named_in_body(edit tx, portion.food_id)
-    animals.check_may_eat(eater, food)
+    if not eater.may_eat(food) { fail animals.not_approved() }
     bowl.push(Given { food, grams: portion.grams })
   }
 

@@ -1,5 +1,5 @@
-// A handout is food that has left the shelf for one animal. It's stored as the meals that it stands
-// for, and the grams that it drew from each bag.
+// A handout is food that has left the shelf for one animal, in a bowl or for a foster home. It's
+// stored as the meals that it stands for, and the grams that it drew from each bag.
 import json { Json }
 import sql { Row }
 import time { Date }
@@ -15,8 +15,8 @@ import /src/core/stock { BagId, Stock }
 
 // ## Meals
 
-data Portions { items: List<Portion> }
-Portions is Json { is_saved = true }
+pub data Portions { items: List<Portion> }
+pub Portions is Json { is_saved = true }
 
 pub data MealRow is Row {
   animal_id: AnimalId,
@@ -54,6 +54,21 @@ fn MealGiven.row(self, animal_id: AnimalId, handout_id: Int) -> MealRow {
   }
 }
 
+pub fn meals_from(edit tx: Tx, animal_id: AnimalId, day: Date) -> List<MealRow> {
+  tx.all<MealRow>(
+    "select * from {access.meals()} where animal_id = {animal_id} and day >= {day} order by day"
+  )
+}
+
+// Forgets the meals that were sent to a foster home for this day and later. Their food stays out of
+// the stock.
+pub fn cancel_sent_meals(edit tx: Tx, animal_id: AnimalId, day: Date) {
+  tx.execute("""
+    delete from {access.meals()} where animal_id = {animal_id} and day >= {day} and handout_id in (
+      select id from {access.handouts()} where animal_id = {animal_id} and foster_home is not null)
+    """)
+}
+
 // ## Recording
 
 // The stock before and after a handout's draws, with the same bags in the same order.
@@ -67,10 +82,11 @@ pub fn record(
   animal_id: AnimalId,
   meals: [MealGiven],
   drawn: Drawn,
+  foster_home: Text? = none,
 ) -> HandoutView {
   handout = row.required(tx.execute_one<HandoutRow>("""
-    insert into {access.handouts()} (animal_id, recorded_on, recorded_by)
-    values ({animal_id}, {calendar.today()}, {worker.id}::bigint) returning *
+    insert into {access.handouts()} (animal_id, foster_home, recorded_on, recorded_by)
+    values ({animal_id}, {foster_home}, {calendar.today()}, {worker.id}::bigint) returning *
     """))
   _ = tx.insert_all(access.meals(), meals.map(each => each.row(animal_id, handout.id)))
 
@@ -96,21 +112,29 @@ pub fn record(
 
 // ## Showing
 
-data HandoutRow is Row { id: Int, animal_id: AnimalId, recorded_on: Date, recorded_by: Int }
+data HandoutRow is Row {
+  id: Int,
+  animal_id: AnimalId,
+  foster_home: Text?,
+  recorded_on: Date,
+  recorded_by: Int,
+}
 
 data MealView is Json { day: Date, portions: List<Portion>, changeover: Mix?, is_abrupt: Bool }
 
 pub data HandoutView is Json {
   id: Int,
   animal_id: AnimalId,
+  foster_home: Text?,
   recorded_on: Date,
   recorded_by: Int,
   meals: List<MealView>,
   bags: List<DrawRow>,
 }
 
-// Dates say nothing private, so a repeated request may be shown them again.
+// Any worker may see all of this, so a repeated request may be shown it again.
 pub HandoutView is row_ids.Searchable {
+  skip foster_home
   skip recorded_on
   skip meals
 }
@@ -121,6 +145,7 @@ fn view(edit tx: Tx, handout: HandoutRow) -> HandoutView {
   HandoutView {
     id: handout.id,
     animal_id: handout.animal_id,
+    foster_home: handout.foster_home,
     recorded_on: handout.recorded_on,
     recorded_by: handout.recorded_by,
     meals: meals.map(each => MealView {

@@ -71,13 +71,26 @@ data Line is Json {
 
 data BagToUse is Json { bag_id: BagId, food_id: FoodId, food: Text, grams: Int, is_sealed: Bool }
 
-data Sheet is Json { day: Date, animals: List<Line>, bags: List<BagToUse> }
+data FosterLine is Json { animal_id: AnimalId, name: Text, foster_home: Text, food_due_on: Date }
+
+data Sheet is Json {
+  day: Date,
+  animals: List<Line>,
+  bags: List<BagToUse>,
+  fosters: List<FosterLine>,
+}
 
 fn Sheet.new(found: Records) -> Sheet {
   planned = Plan.new(found.state)
-  var lines = List<Line>()
+  var lines = List<Line>(), fosters = List<FosterLine>()
   for at, each in found.rows {
     schedule = planned.schedules[at]
+    if each.foster_home is some(foster_home) {
+      food_due_on = Date.from_day_number(schedule.animal.next_due(found.state.today))
+      fosters.push(FosterLine { animal_id: each.id, name: each.name, foster_home, food_due_on })
+      continue
+    }
+
     lines.push(Line {
       animal_id: each.id,
       name: each.name,
@@ -89,7 +102,8 @@ fn Sheet.new(found: Records) -> Sheet {
   }
 
   lines.sort_by(line => (line.kennel is none, copy (line.kennel else "")))
-  Sheet { day: found.date(0), bags: bags_to_use(found.state, lines), animals: lines }
+  fosters.sort_by(line => line.food_due_on)
+  Sheet { day: found.date(0), bags: bags_to_use(found.state, lines), animals: lines, fosters }
 }
 
 // The bags that these meals will be taken from when they're recorded.
@@ -138,7 +152,21 @@ fn Sheet.printed(self) -> Text {
 
   meal_table = unicode.format_table(meals, [:left, :left, :left, :left, :left])
   bag_table = unicode.format_table(bags, [:left, :left, :right, :left])
-  "Feeding sheet for {@day}\n\n{meal_table}\n{bag_table}"
+  "Feeding sheet for {@day}\n\n{meal_table}\n{bag_table}{@printed_fosters()}"
+}
+
+fn Sheet.printed_fosters(self) -> Text {
+  if @fosters.is_empty() { return "" }
+  var rows: List<List<Text>> = [["Foster home", "Animal", "Needs food"]]
+  for line in @fosters {
+    rows.push([
+      line.foster_home,
+      line.name,
+      if line.food_due_on == @day { "TODAY" } else { "{line.food_due_on}" },
+    ])
+  }
+
+  "\n{unicode.format_table(rows, [:left, :left, :left])}"
 }
 
 fn Line.cells(self) -> List<Text> {
