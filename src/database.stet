@@ -104,5 +104,12 @@ pub Migrations is db.Schema {
         alter table handout add column foster_home text
         """,
     ),
+    db.step(
+      "add_draw_is_returnable",
+      """
+        alter table draw add column is_returnable boolean not null default true;
+        create index returnable_draw on draw (bag_id) where is_returnable
+        """,
+    ),
   ]
 }

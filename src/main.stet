@@ -18,6 +18,7 @@ import ./routes/bags
 import ./routes/feedings
 import ./routes/foods
 import ./routes/fosters
+import ./routes/handouts
 import ./routes/outlook
 import ./routes/sheet
 
@@ -30,6 +31,7 @@ fn add_routes(edit router: http.Router<Text>) {
   sheet.add_routes(edit router)
   outlook.add_routes(edit router)
   fosters.add_routes(edit router)
+  handouts.add_routes(edit router)
   router.health("/healthz", () => true)
 }
 

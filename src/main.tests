@@ -505,3 +505,43 @@ test "shipments and feedings at the same time never share a gram" {
     expect taken == 1000 and grams_left(id) == 0
   })
 }
+
+// ## Undoing
+
+fn undo(handout: Reply) -> Reply { manager().delete("/handouts/{handout.int_at("id")}") }
+
+test "undoing a feeding puts its food back once, and the changeover with it" {
+  with_server(() => {
+    (kibble, chunks) = (add_food("Kibble"), add_food("Chunks"))
+    (old_bag, new_bag) = (donate(kibble, 300), donate(chunks, 9000))
+    rex = add_dog("Rex", on: kibble)
+    fed = feed(rex, [(kibble, 75), (chunks, 25)])
+    expect manager().get("/animals/{rex}/handouts").json_at("items.0") == fed.body
+
+    expect tasks.map_index(2, _ => undo(fed).status()).sorted() == [204, 404]
+    expect (grams_left(old_bag), grams_left(new_bag)) == (300, 9000)
+    expect sheet().int_at("animals.0.meal.changeover.day") == 1
+    expect manager().get("/animals/{rex}/handouts").int_at("items.size") == 0
+  })
+}
+
+test "undoing doesn't refill a bag that has since been thrown away" {
+  with_server(() => {
+    kibble = add_food("Kibble")
+    id = donate(kibble, 500)
+    fed = feed(add_dog("Rex"), [(kibble, 100)])
+    expect manager().patch("/bags/{id}", `{"grams_left":0}`).status() == 200
+    expect undo(fed).status() == 204 and grams_left(id) == 0
+  })
+}
+
+test "shipments are undone from the latest back" {
+  with_server(() => {
+    id = donate(add_food("Kibble"), 9000)
+    rex = foster(add_dog("Rex"))
+    (first, second) = (send_days(rex, 3), send_days(rex, 3))
+    expect undo(first).text_at("code") == "not_latest"
+    expect undo(second).status() == 204 and undo(first).status() == 204
+    expect grams_left(id) == 9000 and sheet().text_at("fosters.0.food_due_on") == "2027-03-01"
+  })
+}

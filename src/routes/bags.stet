@@ -14,6 +14,7 @@ import /src/calendar
 import /src/core/food { FoodId }
 import /src/core/stock { Bag, BagGrams, BagId, Stock }
 import ./foods
+import ./handouts
 import ./inputs { Name, Paging }
 
 pub fn add_routes(edit router: http.Router<Text>) {
@@ -133,5 +134,6 @@ fn correct_bag(_: Worker, edit tx: Tx, id: BagId, correction: Correction) -> Bag
   }
 
   tx.save(access.bags(), before, after)
+  if correction.grams_left is not none { handouts.settle_draws(edit tx, id) }
   after.view()
 }

@@ -1,17 +1,27 @@
 // A handout is food that has left the shelf for one animal, in a bowl or for a foster home. It's
 // stored as the meals that it stands for, and the grams that it drew from each bag.
+import error
 import json { Json }
 import sql { Row }
 import time { Date }
-import server/db { Tx }
+import server/db { Page, Tx }
+import server/http
 import server/row
 import server/row_ids
+import server/verbs { Verbs }
 import /src/access { Worker }
 import /src/calendar
 import /src/core/animal { AnimalId }
 import /src/core/food { FoodId, Portion }
 import /src/core/meal { Menu, Mix, MixedDay }
 import /src/core/stock { BagId, Stock }
+import ./animals
+import ./inputs { Paging }
+
+pub fn add_routes(edit router: http.Router<Text>) {
+  router.query("GET /animals/:id/handouts", list_handouts)
+  router.change("DELETE /handouts/:id", undo)
+}
 
 // ## Meals
 
@@ -110,6 +120,36 @@ pub fn record(
   view(edit tx, handout)
 }
 
+// ## Undoing
+
+// Takes back a handout that was recorded by mistake. A bag that it opened stays open.
+fn undo(_: Worker, edit tx: Tx, id: Int) {
+  handout = error.found(tx.find<HandoutRow>(access.handouts(), id))
+
+  // An animal counts as fed up to its latest meal, so a gap before that would go unnoticed.
+  later = meals_from(edit tx, handout.animal_id, calendar.today())
+  if later.any(each => each.handout_id > id and each.day > calendar.today()) {
+    fail error.conflict("Undo the food that was sent after it first.", code: "not_latest")
+  }
+
+  returned =
+    tx.all<DrawRow>("select * from {access.draws()} where handout_id = {id} and is_returnable")
+  for each in returned {
+    tx.must_change(
+      "update {access.bags()} set grams_left = grams_left + {each.grams} where id = {each.bag_id}"
+    )
+  }
+
+  tx.must_change("delete from {access.handouts()} where id = {id}")
+}
+
+// A recount has the last word on what's in a bag, so undoing an earlier handout mustn't add to it.
+pub fn settle_draws(edit tx: Tx, bag_id: BagId) {
+  tx.execute(
+    "update {access.draws()} set is_returnable = false where bag_id = {bag_id} and is_returnable"
+  )
+}
+
 // ## Showing
 
 data HandoutRow is Row {
@@ -158,4 +198,11 @@ fn view(edit tx: Tx, handout: HandoutRow) -> HandoutView {
       "select * from {access.draws()} where handout_id = {handout.id} order by bag_id"
     ),
   }
+}
+
+// Lists the newest first.
+fn list_handouts(_: Worker, edit tx: Tx, id: AnimalId, paging: Paging) -> Page<HandoutView> {
+  rows = access.handouts().where("animal_id = {animals.find(edit tx, id).id}")
+  page = tx.page<HandoutRow>(rows, "id desc", paging.page())
+  Page { items: page.items.map(each => view(edit tx, each)), next: page.next }
 }
