@@ -1,0 +1,152 @@
+#!/usr/bin/env python3
+# Runs a very large shelter through the built server: 1,000 animals, 300 foods and 3,000 bags, with
+# eight hands recording at once. PROGRAM is the server, PORT is free, and DATABASE_URL is empty.
+import collections
+import concurrent.futures
+import datetime
+import http.client
+import json
+import os
+import random
+import socket
+import subprocess
+import time
+
+PORT = int(os.environ["PORT"])
+TOKEN = "the-manager-token-for-this-test"
+rng = random.Random(1)
+
+# It's about noon in the shelter's zone, so the day can't change during the test.
+HOURS_BEHIND_UTC = datetime.datetime.now(datetime.timezone.utc).hour - 12
+
+
+def start():
+    settings = {"ADMIN_TOKEN": TOKEN, "TZ": f"SHELTER{HOURS_BEHIND_UTC}"}
+    with open("server.log", "a") as log:
+        server = subprocess.Popen([os.environ["PROGRAM"]], env={**os.environ, **settings}, stderr=log)
+    while server.poll() is None:
+        try:
+            socket.create_connection(("127.0.0.1", PORT)).close()
+            return server
+        except ConnectionRefusedError:
+            time.sleep(0.05)
+    raise AssertionError("the server didn't start")
+
+
+def call(method, path, body=None):
+    headers = {"Content-Type": "application/json", "Authorization": f"Bearer {TOKEN}"}
+    connection = http.client.HTTPConnection("127.0.0.1", PORT, timeout=60)
+    connection.request(method, path, None if body is None else json.dumps(body), headers)
+    response = connection.getresponse()
+    text = response.read()
+    connection.close()
+    assert response.status in (200, 201), (method, path, response.status, text)
+    return text.decode() if path.endswith(".txt") else json.loads(text)
+
+
+def timed(method, path, body=None):
+    began = time.monotonic()
+    reply = call(method, path, body)
+    print(f"{method} {path}: {time.monotonic() - began:.2f} s", flush=True)
+    return reply
+
+
+def add_foods():
+    return [
+        call("POST", "/foods", {
+            "name": f"Food {n}",
+            "species": "cat" if n % 2 else "dog",
+            "kcal_per_kg": rng.randint(3000, 4500),
+            "is_prescription": n % 25 == 0,
+        })
+        for n in range(300)
+    ]
+
+
+def add_animal(n, foods):
+    species = rng.choice(["cat", "dog"])
+    suitable = [food["id"] for food in foods if food["species"] == species]
+    diet, arrival = {"type": "ordinary"}, rng.choice(suitable)
+    if n % 10 == 0:
+        diet = {"type": "restricted", "approved_food_ids": [arrival] + rng.sample(suitable, 2)}
+    return call("POST", "/animals", {
+        "name": f"Animal {n}",
+        "species": species,
+        "kcal_per_day": rng.randint(150, 350) if species == "cat" else rng.randint(300, 1800),
+        "kennel": f"K{n % 400:03}",
+        "diet": diet,
+        "arrival_food_id": arrival,
+    })
+
+
+def donate(count, foods, today):
+    for _ in range(count):
+        call("POST", "/bags", {
+            "food_id": rng.choice(foods)["id"],
+            "grams": rng.randint(300, 5000),
+            "expires_on": str(today + datetime.timedelta(days=rng.randint(-5, 150))),
+        })
+
+
+def check_reports(animals):
+    sheet = timed("GET", "/sheet")
+    assert len(sheet["animals"]) + len(sheet["fosters"]) == len(animals)
+    for line in sheet["animals"]:
+        approved = animals[line["animal_id"]]["diet"].get("approved_food_ids")
+        for portion in line["meal"]["portions"]:
+            assert approved is None or portion["food_id"] in approved, line
+
+    plan = timed("GET", "/plan")
+    assert all(food["planned_grams"] <= food["unexpired_grams"] for food in plan["foods"])
+    changes = [change for animal in plan["animals"] for change in animal["changes"]]
+    print(collections.Counter(change.get("abrupt", "gradual") for change in changes))
+
+    shopping = timed("GET", "/shopping-list")
+    for kind in ("must_buy", "for_gradual_changes"):
+        print(kind, sum(item["grams"] for item in shopping[kind]) // 1000, "kg")
+    return sheet, shopping
+
+
+def grams_on_hand():
+    return sum(food["unexpired_grams"] for food in call("GET", "/plan")["foods"])
+
+
+def feed(line):
+    portions = [{"food_id": p["food_id"], "grams": p["grams"]} for p in line["meal"]["portions"]]
+    call("POST", f"/animals/{line['animal_id']}/feedings", {"portions": portions})
+    return sum(portion["grams"] for portion in portions)
+
+
+server = start()
+try:
+    today = datetime.date.fromisoformat(call("GET", "/sheet")["day"])
+    foods = add_foods()
+    animals = {animal["id"]: animal for animal in (add_animal(n, foods) for n in range(1000))}
+
+    print("With food for about a week")
+    donate(500, foods, today)
+    _, shopping = check_reports(animals)
+    assert shopping["must_buy"]
+
+    print("With food for about a month")
+    donate(2500, foods, today)
+    sheet, _ = check_reports(animals)
+    assert timed("GET", "/sheet.txt").count("Animal ") >= len(animals)
+
+    before, began = grams_on_hand(), time.monotonic()
+    to_feed = [line for line in sheet["animals"] if line["meal"]["status"] == "to_feed"]
+    with concurrent.futures.ThreadPoolExecutor(8) as hands:
+        fed = sum(hands.map(feed, to_feed))
+    print(f"{len(to_feed)} feedings: {time.monotonic() - began:.2f} s")
+
+    call("PUT", "/animals/2/foster", {"home": "The Lees"})
+    sent = sum(bag["grams"] for bag in timed("POST", "/animals/2/foster/days", {"days": 7})["bags"])
+
+    server.kill()
+    server.wait()
+    server = start()
+    assert grams_on_hand() == before - fed - sent
+    assert all(line["meal"]["status"] != "to_feed" for line in call("GET", "/sheet")["animals"])
+finally:
+    server.kill()
+    server.wait()
