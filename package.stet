@@ -9,3 +9,6 @@ limits src/main.stet
   // One file says which rows a statement can reach. Plain SQL can reach any.
   only src/access may use server/tables
   nobody may use db.unchecked
+
+  // Every route but the health check needs a token.
+  nobody may use http.Anyone.admit, http.IfSignedIn.admit

@@ -282,6 +282,19 @@ test "when several hands record at once, no animal is fed twice and no bag is ov
   })
 }
 
+// This runs many times, with crashes, lost replies and a failing database.
+test "a feeding that's tried again after any failure takes its food once" {
+  set_time_limit(5m)
+  with_server(() => {
+    kibble = add_food("Kibble")
+    (first, second, rex) = (donate(kibble, 60), donate(kibble, 500), add_dog("Rex"))
+    _ = simulate(() => feed(rex, [(kibble, 100)]))
+    expect feed(rex, [(kibble, 100)]).status() is 201 | 409
+    expect (grams_left(first), grams_left(second)) == (0, 460)
+    expect manager().get("/animals/{rex}/handouts").int_at("items.size") == 1
+  })
+}
+
 // ## The feeding sheet
 
 fn sheet() -> Reply { manager().get("/sheet") }
