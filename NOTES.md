@@ -17,3 +17,52 @@
 4. Every animal gets its calories every day, or the plan says that it goes unfed, and the shopping
    list says what to buy for it.
 5. Food leaves the stock once: no animal is fed twice for one day, and no bag goes below zero.
+
+## Other rules
+**The plan**
+- It looks 28 days ahead, and on to the end of any changeover that's under way then. It's worked out
+  afresh for each request, so a sheet can change during the day, and a feeding names what was given.
+- An animal stays on its food as long as it can. Its changeover starts on the last day that leaves
+  enough old food for its own mixed days and for those of the others on that food.
+- If it's too late for that, or there's nothing to change to, it eats what's left. Less than a whole
+  ration is never planned.
+- A new food is one that would last the 28 days for everyone on it, or else the longest. Among
+  equals, it's one that no restricted diet names, and then the one that spoils first.
+- When food is short, changeovers that have begun come first. Next come today's meals, with
+  restricted diets ahead of the rest and then earlier arrivals, and last come new changeovers.
+- An ordinary animal leaves a food early if a restricted one needs it within the 28 days, provided
+  that another food would last it 14.
+- A food that loses its approval is dropped at once, and that's flagged as abrupt.
+- The first meal of an animal whose earlier food is unknown isn't flagged as a change.
+
+**Food and bags**
+- A prescription food only goes to animals that it's approved for.
+- A food's species and whether it's a prescription can't be changed. Write its bags off, and record
+  them under a new food.
+- A bag is good through its last day. The one that spoils first is used first, and taking from a
+  sealed bag opens it.
+
+**Feeding**
+- Stock only goes down, and a changeover only moves on, when a feeding is recorded.
+- A mix counts as a changeover's day if it has at least 80% of both of that day's portions, and no
+  day is skipped. Any other bowl counts as the food that gave most of its calories.
+- A missed day can be recorded later, back to the animal's arrival. It's taken from bags that were
+  on record and good on that day.
+- A feeding is refused if it has a food that the animal may not eat, or more than is on record.
+  Recount the bag to correct the stock.
+- Undoing a handout returns its food, except to a bag that has been recounted since. Shipments are
+  undone from the latest back.
+
+**Foster homes**
+- A fostered animal is planned for from the day that its supply ends. Planned days can be sent up to
+  the end of the 28.
+- A bag counts for the whole rations that it holds before it spoils. It's refused if another
+  animal's changeover has begun and needs it.
+- Sent meals stop counting from the first one that's no longer approved, or from the day that the
+  animal comes back. Food that comes back is recorded as a donation.
+- A change in calories doesn't alter meals that have been sent.
+
+**The shopping list**
+- It buys the food that an animal is on when it runs short, or else the first listed one that it may
+  eat. It supposes that each food arrives today, in one lot.
+- It's enough, but not always the least that would do.

@@ -1,4 +1,89 @@
 # Donated Food, Steady Diets
 
 An HTTP service on Postgres that assigns an animal shelter's donated food, so that each animal stays
-on one food, with enough left for a gradual change.
+on one food, with enough left for a gradual change. Staff record donations, opened bags, feedings
+and food for foster homes. From those records it works out today's feeding sheet, a four-week plan
+and a shopping list. NOTES.md has the rules that it goes by.
+
+## Running it
+`stet build` writes the server to tmp/main. It needs Postgres 14 or later, in DATABASE_URL, and makes
+its own tables. To try it out, kit/bin/with-database starts a database for it.
+
+    export ADMIN_TOKEN=$(openssl rand -hex 16)   # the first manager's token
+    export TZ=Europe/London                      # the shelter's time zone
+    kit/bin/with-database tmp/main &             # listens on 127.0.0.1:8080, or HOST and PORT
+
+Once it's ready:
+
+    api() { path=$1; shift; curl -s "127.0.0.1:8080$path" -H "Authorization: Bearer $ADMIN_TOKEN" "$@"; }
+    api /foods --json '{"name": "Lamb Kibble", "species": "dog", "kcal_per_kg": 4000}'
+    api /foods --json '{"name": "Chicken Bites", "species": "dog", "kcal_per_kg": 3500}'
+    api /bags --json '{"food_id": 1, "grams": 700, "expires_on": "2035-01-01"}'
+    api /bags --json '{"food_id": 2, "grams": 4000, "expires_on": "2035-01-01"}'
+    api /animals --json '{"name": "Rex", "species": "dog", "kcal_per_day": 800, "kennel": "A1",
+      "diet": {"type": "ordinary"}, "arrival_food_id": 1}'
+    api /sheet.txt
+    api /animals/1/feedings --json '{"portions": [{"food_id": 1, "grams": 150}, {"food_id": 2, "grams": 58}]}'
+    api /shopping-list
+
+Rex's kibble is nearly gone, so the sheet starts his changeover:
+
+         Kennel  Animal  Food                                    Notes
+    [ ]  A1      Rex     150 g Lamb Kibble + 58 g Chicken Bites  changeover day 1 of 6
+
+## The API
+Each route but `/healthz` needs a bearer token, and those marked * need a manager's. A field with `?`
+may be left out. Lists take `after` and `limit`. To retry a write safely, send an `idempotency-key`
+header.
+
+| Route | Body | What it does |
+|-|-|-|
+| `POST /accounts` * | `name`, `role` (`worker` or `manager`) | Adds an account |
+| `POST /accounts/:id/token` * | | Gives it a token, and ends its last one |
+| `POST /foods`, `GET /foods` | `name`, `species`, `kcal_per_kg`, `is_prescription?` | Adds or lists kinds of food |
+| `PATCH /foods/:id` * | `name?`, `kcal_per_kg?` | Corrects a food |
+| `POST /bags` | `food_id`, `grams`, `expires_on`, `opened_on?`, `donor?` | Records a donation or a purchase |
+| `GET /bags`, `GET /bags/:id` | | Shows bags with food left. `?food_id=` picks one food's |
+| `POST /bags/:id/open` | | Records that a bag was opened today |
+| `PATCH /bags/:id` | `grams_left?`, `expires_on?` | Recounts a bag, or writes it off with 0 |
+| `POST /animals` | `name`, `species`, `kcal_per_day`, `diet`, `kennel?`, `arrival_food_id?` | Admits an animal |
+| `GET /animals`, `GET /animals/:id` | | Shows those in the shelter's care |
+| `PATCH /animals/:id` | `name?`, `kcal_per_day?`, `kennel?` | Changes its details |
+| `PUT /animals/:id/diet` * | `diet` | Changes its diet |
+| `DELETE /animals/:id` | | Records that it has left |
+| `POST /animals/:id/feedings` | `portions`, `day?` | Records all that it was given on one day |
+| `PUT`, `DELETE /animals/:id/foster` | `home` | Moves it to a foster home, or back |
+| `POST /animals/:id/foster/days` | `days` | Sends its next planned days, and says what to pack |
+| `POST /animals/:id/foster/bags` | `bag_id`, `grams?` | Sends a bag, or part of one |
+| `GET /animals/:id/handouts` | | Lists its feedings and shipments |
+| `DELETE /handouts/:id` | | Undoes one that was a mistake |
+| `GET /sheet`, `GET /sheet.txt` | | Today's bowls, the bags to use, and when foster homes need food |
+| `GET /plan` | | Coming changes and unfed days, and who will eat how much of each food |
+| `GET /animals/:id/plan` | | One animal's meals, day by day |
+| `GET /shopping-list` * | | What must be bought, and what would make abrupt changes gradual |
+
+A `diet` is `{"type": "ordinary"}` or `{"type": "restricted", "approved_food_ids": [1, 2]}`.
+
+## How far it can be trusted
+**Proved**
+- A portion has the calories that it's meant to, with less than a gram too much. A mixed day's two
+  portions add up to a full day's calories, and no mixed day moves the new food's share by more than
+  a quarter.
+- The test of whether an animal may eat a food passes just the approved foods of its species for a
+  restricted diet, and no prescription food for an ordinary one.
+- Drawing a portion from a food's bags takes exactly its grams, never from an expired bag, and takes
+  nothing if there's too little. Loading and saving the bags is only tested.
+
+**Checked on every plan,** by src/core/plan.stet. It's proved that no plan can be made without
+passing these checks. The planner itself isn't proved, so a mistake in it would fail the request.
+- An animal on a restricted diet is assigned only approved food.
+- A planned changeover has all of its remaining mixed days, and any other change is flagged as abrupt.
+- For each food and day, the grams planned from that day on are no more than are unexpired on it.
+- Each animal has its full portions on each day, or is shown as unfed.
+
+**Kept by the database:** an animal has one meal for a day, and no bag goes below zero.
+
+**Only tested:** that the planner passes its checks and starts changeovers in time, that buying the
+shopping list ends every shortage (all on generated shelters too), that feedings and bags for foster
+homes are refused if they aren't approved, the routes and reports, and writes that race or crash.
+With 1,000 animals and 3,000 bags, the sheet takes about 0.2 s and the shopping list up to 4 s.
