@@ -1,5 +1,5 @@
 // The plan that staff are shown. The planner only proposes it, and the checks here decide. They use
-// none of the planner's code, so a mistake there fails the request and never reaches a bowl.
+// none of the planner's logic, so a mistake there fails the request and never reaches a bowl.
 import ./animal { Animal }
 import ./food { FoodId, Portion }
 import ./forecast { Schedule }
@@ -9,6 +9,7 @@ import ./shelter { Shelter, horizon_days }
 import ./stock
 
 pub type Plan { pub readonly state: Shelter, pub readonly schedules: List<Schedule> }
+  claim @schedules.map(schedule => schedule.animal) == @state.animals
   claim every schedule in @schedules { keeps_to_diet(@state, schedule) }
   claim every schedule in @schedules { changes_safely(schedule) }
   claim every schedule in @schedules { meets_needs(@state, schedule) }

@@ -15,6 +15,17 @@ pub fn Shelter.food(self, id: FoodId) -> read Food {
 }
 
 pub fn Shelter.portions(self, menu: Menu, kcal: KcalPerDay) -> List<Portion> {
+  // The planner and the plan's checks both rely on this. It's a full day's calories.
+  claim if menu is :single(food_id) {
+    result is [only] and only.grams * @food(food_id).kcal_per_kg >= kcal * 1000
+  }
+
+  claim if menu is :mixed(mix) {
+    result is [from, to]
+      and from.grams * @food(mix.from).kcal_per_kg + to.grams * @food(mix.to).kcal_per_kg
+        >= kcal * 1000
+  }
+
   match menu {
     :single(food_id) => [@food(food_id).portion(kcal)]
     :mixed(mix) => [
