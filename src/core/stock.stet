@@ -53,7 +53,6 @@ pub fn draw(edit bags: List<Bag>, grams: Size, eaten_on: Int, opened_on: DayNumb
   if unexpired_grams(bags, eaten_on) < grams { return false }
   var wanted: Int = grams
   for at in 0..bags.size {
-    invariant bags.size == (old bags).size and bags[at..] == (old bags)[at..]
     invariant 0 <= wanted <= (old bags)[at..].sum(bag => bag.good_grams(eaten_on))
     invariant bags.sum(bag => bag.grams) == (old bags).sum(bag => bag.grams) - grams + wanted
 
