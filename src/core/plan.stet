@@ -39,11 +39,20 @@ fn keeps_to_diet(state: Shelter, schedule: Schedule) -> Bool {
     }
   }
 
+  // No animal is assigned another species' food, or a prescription that isn't its own.
+  claim if result {
+    every serving in schedule.servings {
+      every portion in serving.portions() {
+        state.foods.get(portion.food_id) is some(food)
+          and food.species == schedule.animal.species
+          and not (food.is_prescription and schedule.animal.diet is :ordinary)
+      }
+    }
+  }
+
   schedule.servings.all(serving => {
     serving.portions().all(portion => {
-      state.foods.get(portion.food_id) is some(food)
-        and food.id == portion.food_id
-        and schedule.animal.may_eat(food)
+      state.foods.get(portion.food_id) is some(food) and schedule.animal.may_eat(food)
     })
   })
 }
@@ -96,9 +105,25 @@ fn follows_gently(last: Menu?, next: Menu) -> Bool {
 
 // ## Calories
 
-// Each day up to the horizon has its menu's full portions, or says that the animal goes unfed,
-// unless that day's food has been handed out already.
 fn meets_needs(state: Shelter, schedule: Schedule) -> Bool {
+  // Each of the 28 days has a full meal, or says that the animal goes unfed. The only exceptions
+  // are the days whose food has been handed out already, and those get no second meal.
+  claim if result { schedule.servings.size >= 28 }
+  claim if result {
+    every day, serving in schedule.servings {
+      (serving is :covered)
+        == (schedule.animal.fed_through is some(last) and state.today + day <= last)
+    }
+  }
+
+  claim if result {
+    every serving in schedule.servings {
+      if serving is :meal(given) {
+        state.is_full_meal(given.portions, given.menu, schedule.animal.kcal_per_day)
+      }
+    }
+  }
+
   if schedule.servings.size < horizon_days { return false }
   for day, serving in schedule.servings {
     is_handed_out = schedule.animal.fed_through is some(last) and state.today + day <= last

@@ -8,23 +8,17 @@ import ./stock { Stock }
 // How far ahead the plan looks.
 pub const horizon_days = 28
 
-pub data Shelter { today: DayNumber, foods: Map<FoodId, Food>, stock: Stock, animals: List<Animal> }
+pub type Foods = Map<FoodId, Food> where every id, food in it { food.id == id }
+
+pub data Shelter { today: DayNumber, foods: Foods, stock: Stock, animals: List<Animal> }
 
 pub fn Shelter.food(self, id: FoodId) -> read Food {
   @foods.get(id) else panic("a food is never deleted")
 }
 
 pub fn Shelter.portions(self, menu: Menu, kcal: KcalPerDay) -> List<Portion> {
-  // The planner and the plan's checks both rely on this. It's a full day's calories.
-  claim if menu is :single(food_id) {
-    result is [only] and only.grams * @food(food_id).kcal_per_kg >= kcal * 1000
-  }
-
-  claim if menu is :mixed(mix) {
-    result is [from, to]
-      and from.grams * @food(mix.from).kcal_per_kg + to.grams * @food(mix.to).kcal_per_kg
-        >= kcal * 1000
-  }
+  // The planner and the plan's checks both rely on this.
+  claim @is_full_meal(result, menu, kcal)
 
   match menu {
     :single(food_id) => [@food(food_id).portion(kcal)]
@@ -33,4 +27,22 @@ pub fn Shelter.portions(self, menu: Menu, kcal: KcalPerDay) -> List<Portion> {
       meal.new_portion(@food(mix.to), kcal, mix.day),
     ]
   }
+}
+
+// The portions are of the menu's own foods, and each has that food's share of a day's calories.
+pub spec fn Shelter.is_full_meal(self, portions: [Portion], menu: Menu, kcal: Int) -> Bool {
+  match menu {
+    :single(food_id) => portions is [only] and @supplies(only, food_id, kcal, 100)
+    :mixed(mix) => portions is [from, to]
+      and @supplies(from, mix.from, kcal, 100 - meal.new_share(mix.day))
+      and @supplies(to, mix.to, kcal, meal.new_share(mix.day))
+  }
+}
+
+// It's enough, and a gram less wouldn't be.
+spec fn Shelter.supplies(self, portion: Portion, food_id: FoodId, kcal: Int, percent: Int) -> Bool {
+  portion.food_id == food_id
+    and @foods.get(food_id) is some(food)
+    and (portion.grams - 1) * food.kcal_per_kg < kcal * percent * 10
+    and kcal * percent * 10 <= portion.grams * food.kcal_per_kg
 }
