@@ -71,8 +71,19 @@ fn changes_safely(schedule: Schedule) -> Bool {
     }
   }
 
+  // A meal is flagged as abrupt exactly when it isn't the same food or a changeover's next step.
+  claim if result {
+    every day, serving in schedule.servings {
+      if serving is :meal(given) {
+        (given.abrupt is none) == is_gradual(menu_before(schedule, day), given.menu)
+      }
+    }
+  }
+
   var last_menu = schedule.animal.last_menu
   for day, serving in schedule.servings {
+    invariant last_menu == menu_before(schedule, day)
+
     :meal(given) = serving else continue
     if (given.abrupt is none) != follows_gently(last_menu, given.menu) { return false }
 
@@ -86,6 +97,50 @@ fn changes_safely(schedule: Schedule) -> Bool {
   }
 
   true
+}
+
+// The latest menu that the animal has had by the morning of this day.
+spec fn menu_before(schedule: Schedule, day: Int) -> Menu? {
+  if day <= 0 { return schedule.animal.last_menu }
+  if schedule.servings.get(day - 1) is some(:meal(given)) { return given.menu }
+  menu_before(schedule, day - 1)
+}
+
+spec fn is_gradual(last: Menu?, next: Menu) -> Bool {
+  was = last else return next is :single(_)
+  if was is :mixed(mix) and mix.day < 6 {
+    return next is :mixed(then)
+      and (then.from, then.to, then.day) == (mix.from, mix.to, mix.day + 1)
+  }
+
+  match next {
+    :single(food_id) => food_id == was.food_id()
+    :mixed(mix) => mix.from == was.food_id() and mix.day == 1
+  }
+}
+
+// The harm that a changeover is there to prevent. Without a flag, no food's share of the calories
+// moves by more than a quarter from one meal to the next.
+pub proof fn an_unflagged_meal_is_much_like_the_last(
+  planned: Plan,
+  at: Size,
+  day: Size,
+  id: FoodId,
+) {
+  claim if planned.schedules.get(at) is some(schedule)
+      and schedule.servings.get(day) is some(:meal(given))
+      and given.abrupt is none
+      and menu_before(schedule, day) is some(last) {
+    -25 <= share_in(given.menu, id) - share_in(last, id) <= 25
+  }
+}
+
+spec fn share_in(menu: Menu, food_id: FoodId) -> Int {
+  match menu {
+    :single(only) => if only == food_id { 100 } else { 0 }
+    :mixed(mix) => (if mix.to == food_id { meal.new_share(mix.day) } else { 0 })
+      + (if mix.from == food_id { 100 - meal.new_share(mix.day) } else { 0 })
+  }
 }
 
 fn follows_gently(last: Menu?, next: Menu) -> Bool {

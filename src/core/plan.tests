@@ -21,6 +21,11 @@ fn single(food_id: Int, abrupt: meal.Abrupt? = none) -> Serving {
   :meal(Meal { menu: :single(FoodId(food_id)), portions: [dog_food(food_id).portion(400)], abrupt })
 }
 
+fn mixed(state: Shelter, from: Int, to: Int, day: meal.MixedDay) -> Serving {
+  menu = Menu.mixed(Mix { from: FoodId(from), to: FoodId(to), day })
+  :meal(Meal { menu, portions: state.portions(menu, 400) })
+}
+
 test "a food that isn't approved is refused" {
   expect passes((_, _) => {})
   expect not passes((state, _) => state.animals[0] = restricted(dog(1, on: 1), [1]))
@@ -45,6 +50,21 @@ test "a sudden change is refused unless it's flagged, and so is a false alarm" {
 
 test "a changeover that lacks a mixed day is refused, even with a flag" {
   expect not passes((_, servings) => servings[12] = single(2, :not_enough_food))
+}
+
+test "a changeover that the plan's last day leaves unfinished is refused" {
+  expect not passes((state, servings) => {
+    state.stock[FoodId(1)] = [bag(1, 2000)]
+    servings[27] = mixed(state, from: 2, to: 1, day: 1)
+  })
+}
+
+test "a changeover is refused if it skips its first days, or starts from an unknown food" {
+  expect not passes((_, servings) => for day in 7..9 { servings[day] = :unfed })
+  expect not passes((state, servings) => {
+    state.animals[0].last_menu = none
+    for day in 0..7 { servings[day] = :unfed }
+  })
 }
 
 test "a day that's left out, or a portion that's short, is refused" {
