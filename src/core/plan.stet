@@ -1,12 +1,12 @@
 // The plan that staff are shown. The planner only proposes it, and the checks here decide. They use
 // none of the planner's logic, so a mistake there fails the request and never reaches a bowl.
 import ./animal { Animal }
-import ./food { FoodId, Portion }
+import ./food { FoodId }
 import ./forecast { Schedule }
 import ./meal { Meal, Menu, Mix }
 import ./planner { Serving }
 import ./shelter { Shelter, horizon_days }
-import ./stock
+import ./supply { fits_stock }
 
 pub type Plan { pub readonly state: Shelter, pub readonly schedules: List<Schedule> }
   claim @schedules.map(schedule => schedule.animal) == @state.animals
@@ -193,27 +193,14 @@ fn meets_needs(state: Shelter, schedule: Schedule) -> Bool {
 
 // ## Stock
 
-// Grams that are to be eaten this many days from today.
-data Planned { day: Size, grams: Int }
+// Planned grams never exceed the unexpired grams on hand, for any food and from any day on.
+pub proof fn a_plan_is_within_the_stock(planned: Plan, food_id: FoodId, day: Size) {
+  spec bags = supply.bags_of(planned.state, food_id)
+  spec daily_grams = supply.daily_grams(planned.schedules, food_id)
 
-// For each food and day, what's planned from that day on is no more than is unexpired on it.
-fn fits_stock(state: Shelter, schedules: [Schedule]) -> Bool {
-  var by_food = Map<FoodId, List<Planned>>()
-  for schedule in schedules {
-    for day, serving in schedule.servings {
-      for portion in serving.portions() {
-        by_food.get_or_insert(portion.food_id, []).push(Planned { day, grams: portion.grams })
-      }
-    }
-  }
+  require day <= daily_grams.size
 
-  for food_id, planned in by_food {
-    bags = state.stock.get(food_id) else return false
-    for day in Set.of(planned.map(each => each.day)) {
-      from_then_on = planned.sum(each => if each.day >= day { each.grams } else { 0 })
-      if from_then_on > stock.unexpired_grams(bags, state.today + day) { return false }
-    }
-  }
+  claim daily_grams[day..].sum() <= supply.good_on(bags, planned.state.today + day)
 
-  true
+  supply.needs_are_within_stock(bags, daily_grams, planned.state.today, day)
 }

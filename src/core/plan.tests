@@ -2,6 +2,7 @@ import ./samples {
   Appetite, DrawnAnimal, DrawnBag, Hundreds, NearDay, bag, dog, dog_food, drawn_shelter, restricted,
   shelter_with,
 }
+import ./stock
 
 // ## The checks refuse bad plans
 
@@ -36,6 +37,32 @@ test "a gram too many is refused, and so is food that has expired by its day" {
   expect not passes((state, _) => state.stock[FoodId(2)] = [bag(2, 1799)])
   expect not passes((state, _) => state.stock[FoodId(2)] = [bag(2, 1701, 26), bag(3, 99)])
   expect not passes((state, _) => state.stock[FoodId(1)] = [bag(1, 1000, 11)])
+}
+
+test "a food that has never been donated is refused" {
+  expect not passes((state, _) => state.stock.retain((food_id, _) => food_id != FoodId(2)))
+}
+
+// Food 2 is first needed on day 7, so its bag is good through day 49.
+test "a sealed bag is refused six weeks after the plan opens it, and no sooner" {
+  expect passes_for(50, [bag(2, 9000)])
+  expect not passes_for(51, [bag(2, 9000)])
+  expect passes_for(51, [bag(2, 9000), bag(3, 100)])
+}
+
+fn passes_for(days: Size, of_food_2: [stock.Bag]) -> Bool {
+  passes((state, servings) => {
+    state.stock[FoodId(2)] = copy of_food_2
+    servings.grow_to(days, single(2))
+  })
+}
+
+test "animals that each fit the stock are refused if they don't together" {
+  var state = shelter_with([(1, bag(1, 5600))], [dog(1, on: 1), dog(2, on: 1)])
+  schedules = forecast.simulate_days(state)
+  expect Plan.checked(state, schedules) is not none
+  state.stock[FoodId(1)] = [bag(1, 5599)]
+  expect Plan.checked(state, schedules) is none
 }
 
 test "a sudden change is refused unless it's flagged, and so is a false alarm" {

@@ -42,13 +42,7 @@ pub fn in_order_of_use(bags: [Bag]) -> List<Bag> {
 pub fn draw(edit bags: List<Bag>, grams: Size, eaten_on: Int, opened_on: DayNumber) -> Bool {
   claim result == (grams <= unexpired_grams(old bags, eaten_on))
   claim if not result { bags == old bags }
-  claim if result {
-    bags.sum(bag => bag.grams) == (old bags).sum(bag => bag.grams) - grams
-  }
-
-  // No bag gains food, and an expired one is left alone.
-  claim bags.size == (old bags).size
-  claim every at in 0..bags.size { is_drawn_from((old bags)[at], bags[at], eaten_on) }
+  claim if result { is_draw(old bags, bags, grams, eaten_on, opened_on) }
 
   if unexpired_grams(bags, eaten_on) < grams { return false }
   var wanted: Int = grams
@@ -66,10 +60,20 @@ pub fn draw(edit bags: List<Bag>, grams: Size, eaten_on: Int, opened_on: DayNumb
   true
 }
 
-spec fn is_drawn_from(before: Bag, after: Bag, day: Int) -> Bool {
+// Just these grams are gone. No bag gains food, an expired one is left alone, and one that's taken
+// from is open.
+pub spec fn is_draw(before: [Bag], after: [Bag], grams: Int, day: Int, opened_on: Int) -> Bool {
+  after.sum(bag => bag.grams) == before.sum(bag => bag.grams) - grams
+    and after.size == before.size
+    and every at in 0..after.size { is_drawn_from(before[at], after[at], day, opened_on) }
+}
+
+spec fn is_drawn_from(before: Bag, after: Bag, day: Int, opened_on: Int) -> Bool {
   after == before
     or (after.id == before.id
       and after.expires_on == before.expires_on
+      and after.opened_on is some(opened)
+      and opened == (before.opened_on else opened_on)
       and after.grams < before.grams
       and day <= before.last_good_day())
 }

@@ -28,6 +28,7 @@ pub fn load(edit tx: Tx) -> Records {
   latest = Map.of(latest_meals, each => (each.animal_id, each))
   state = Shelter {
     today: today.day_number(),
+    // allow(slow-guard): it's one more pass over the foods that were just loaded
     foods: Map.of(foods, each => (each.id, each)),
     stock: bags.stock_of(on_hand),
     animals: rows.map(each => each.animal(latest.get(each.id))),
