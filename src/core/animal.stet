@@ -45,5 +45,8 @@ pub fn Animal.may_eat(self, food: Food) -> Bool {
 
 // Returns the first day, from `today` on, that it has no meal for.
 pub fn Animal.next_due(self, today: DayNumber) -> Int {
+  claim result >= today and not (@fed_through is some(day) and result <= day)
+  claim result == today or (@fed_through is some(day) and result == day + 1)
+
   if @fed_through is some(day) { max(today, day + 1) } else { today }
 }

@@ -67,5 +67,11 @@ pub fn Menu.familiar_food_ids(self) -> List<FoodId> {
 
 // Whether `next` drops a food that the animal was eating, with mixed days still to go.
 pub fn is_sudden(last: Menu?, next: Menu) -> Bool {
+  claim result == match (last, next) {
+    (some(:single(was)), :single(now)) => now != was
+    (some(:mixed(was)), :single(now)) => now != was.to or was.day < 6
+    else => false
+  }
+
   last is some(menu) and next is :single(food_id) and menu.familiar_food_ids() != [food_id]
 }

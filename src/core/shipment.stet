@@ -14,8 +14,23 @@ pub data Shipment { meals: List<SentMeal>, stock_left: Stock }
 
 pub type Refusal = beyond_plan | not_enough_food | not_approved | reserved
 
+// They're full meals that the animal may eat, one for each day from the first that it has none for.
+spec fn are_next_meals(state: Shelter, at: Int, meals: [SentMeal]) -> Bool {
+  state.animals.get(at) is some(eater) and every n, sent in meals {
+    sent.day == eater.next_due(state.today) + n
+      and state.is_full_meal(sent.portions, sent.menu, eater.kcal_per_day)
+      and every portion in sent.portions {
+        state.foods.get(portion.food_id) is some(food) and eater.may_eat(food)
+      }
+  }
+}
+
 // Packs the next `days` of the plan for the animal at this place in the shelter's list.
 pub fn as_planned(state: Shelter, at: Size, days: Size) -> Shipment {
+  claim if succeeds {
+    result.meals.size == days and are_next_meals(state, at, result.meals)
+  }
+
   first_day = state.animals[at].next_due(state.today) - state.today
   if days > horizon_days - first_day { fail Refusal.beyond_plan }
 
@@ -45,6 +60,35 @@ pub fn from_bag(
   bag_id: BagId,
   grams: BagGrams,
 ) -> Shipment {
+  claim if succeeds { are_next_meals(state, at, result.meals) }
+  claim (fails Refusal.not_approved) == not state.animals[at].may_eat(state.food(food_id))
+
+  // The meals are all of the bag's food, and are no more than was sent.
+  claim if succeeds {
+    every sent in result.meals { sent.menu == :single(food_id) }
+  }
+
+  claim if succeeds {
+    result.meals.sum(sent => sent.portions.sum(each => each.grams)) <= grams
+  }
+
+  // Just those grams leave the stock, from that bag, and no meal is for a day after it has spoiled.
+  claim if succeeds {
+    every other: FoodId {
+      other == food_id or result.stock_left.get(other) == state.stock.get(other)
+    }
+  }
+
+  claim if succeeds {
+    state.stock.get(food_id) is some(before)
+      and result.stock_left.get(food_id) is some(after)
+      and before.find_where(bag => bag.id == bag_id) is some(place)
+      and after.size == before.size
+      and after[place].grams == before[place].grams - grams
+      and (every other in 0..before.size { other == place or after[other] == before[other] })
+      and every sent in result.meals { sent.day <= after[place].last_good_day() }
+  }
+
   eater = state.animals[at]
   if not eater.may_eat(state.food(food_id)) { fail Refusal.not_approved }
 

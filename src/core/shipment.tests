@@ -1,6 +1,8 @@
 import ./animal { Animal }
 import ./meal { Mix }
-import ./samples { DrawnAnimal, DrawnBag, bag, dog, drawn_shelter, restricted, shelter_with }
+import ./samples {
+  DrawnAnimal, DrawnBag, Hundreds, bag, dog, drawn_shelter, restricted, shelter_with,
+}
 
 fn left(packed: Shipment, food_id: Int) -> List<Int> {
   packed.stock_left[FoodId(food_id)].map(each => Int(each.grams))
@@ -64,6 +66,66 @@ test "a bag isn't sent if it's unapproved, too small, expired or reserved" {
   expect send(state, 351) fails :reserved
 }
 
+// Animal 0 is sent one of the drawn bags. Any other changeover that had its food still has it.
+test "a bag is sent exactly when it may be, as all of the meals that it's good for" (
+  first_bag: DrawnBag,
+  bags: List<DrawnBag>,
+  first: DrawnAnimal,
+  others: List<DrawnAnimal>,
+  part: Hundreds?,
+) {
+  state = drawn_shelter([first_bag] + bags, [first] + others)
+  (eater, food_id) = (state.animals[0], FoodId(first_bag.food))
+  whole = state.stock[food_id].first_where(each => each.id == BagId(0)) else panic("it's drawn")
+  grams = part.map(hundreds => hundreds * 100) else whole.grams
+
+  first_day = max((first.fed_through else -1) + 1, 0)
+  opened_on = whole.opened_on else (if grams == whole.grams { first_day } else { 0 })
+  good_days = min(whole.expires_on, opened_on + 42) - first_day + 1
+  is_approved = first.approved?.has(first_bag.food) else (first_bag.food != 4)
+  is_there = grams <= whole.grams and good_days > 0
+
+  var rest = Shelter { ..state, animals: copy state.animals }
+  for edit each in rest.stock[food_id] {
+    if each.id == BagId(0) and is_there and grams > 0 { each.take_out(grams, 0) }
+  }
+
+  ration = state.food(food_id).grams_for(eater.kcal_per_day, 100)
+  if grams >= ration { rest.animals[0].last_menu = :single(food_id) }
+  is_reserved =
+    unfinished_changeovers(rest).any(at => at > 0 and not unfinished_changeovers(state).has(at))
+
+  packed = from_bag(state, 0, food_id, BagId(0), grams) catch refusal {
+    expect match refusal {
+      :not_approved => not is_approved
+      :not_enough_food => is_approved and not is_there
+      :reserved => is_approved and is_there and is_reserved
+      :beyond_plan => false
+    }
+
+    return
+  }
+
+  expect is_approved and is_there and not is_reserved
+  expect packed.meals.size == min(grams / ration, good_days)
+
+  was_on_it = match eater.last_menu {
+    none => true
+    some(:single(was)) => was == food_id
+    some(:mixed(mix)) => mix.to == food_id and mix.day == 6
+  }
+
+  for n, sent in packed.meals { expect sent.is_abrupt == (n == 0 and not was_on_it) }
+}
+
+// The places of the animals whose changeover has begun, and can't be finished.
+fn unfinished_changeovers(state: Shelter) -> List<Size> {
+  reserved = planner.reserved_changeovers(state)
+  List.filled_by(state.animals.size, at => Size(at)).filter(at => {
+    state.animals[at].last_menu?.next_mix() is not none and not reserved.has(at)
+  })
+}
+
 type FewDays = Int where 1 <= it <= 28
 
 test "packing planned days never takes another changeover's food" (
@@ -81,5 +143,37 @@ test "packing planned days never takes another changeover's food" (
   still_changing = planner.reserved_changeovers(after)
   for other in planner.reserved_changeovers(state) {
     expect other == 0 or still_changing.has(other)
+  }
+}
+
+test "planned days are packed as the plan has them, and take just their own grams" (
+  bags: List<DrawnBag>,
+  first: DrawnAnimal,
+  others: List<DrawnAnimal>,
+  days: FewDays,
+) {
+  state = drawn_shelter(bags, [first] + others)
+  first_day = max((first.fed_through else -1) + 1, 0)
+  planned = Plan.new(state).schedules[0].servings
+  packed = as_planned(state, 0, days) catch refusal {
+    if first_day + days > 28 {
+      expect refusal is :beyond_plan
+    } else {
+      expect refusal is :not_enough_food and planned[first_day..first_day + days].has(:unfed)
+    }
+
+    return
+  }
+
+  for sent in packed.meals {
+    expect planned[sent.day] is :meal(given)
+      and (given.menu, given.abrupt is not none) == (sent.menu, sent.is_abrupt)
+  }
+
+  for food_id, before in state.stock {
+    sent_grams =
+      packed.meals.flat_map(sent => sent.portions).filter(each => each.food_id == food_id)
+    expect before.sum(each => each.grams) - packed.stock_left[food_id].sum(each => each.grams)
+      == sent_grams.sum(each => each.grams)
   }
 }
