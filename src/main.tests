@@ -501,6 +501,19 @@ test "food at a foster home stops counting once it's no longer approved" {
   })
 }
 
+test "an approved supply still counts when this morning's bowl in the kennel no longer would" {
+  with_server(() => {
+    (kibble, chunks) = (add_food("Kibble"), add_food("Chunks"))
+    (_, of_chunks) = (donate(kibble, 500), donate(chunks, 500))
+    rex = add_dog("Rex", on: kibble)
+    expect feed(rex, [(kibble, 100)]).status() == 201
+    expect send_bag(foster(rex), of_chunks).int_at("meals.size") == 5
+
+    expect put_diet(manager(), rex, restricted_to([chunks])).status() == 200
+    expect sheet().text_at("fosters.0.food_due_on") == "2027-03-07"
+  })
+}
+
 test "shipments and feedings at the same time never share a gram" {
   with_server(() => {
     kibble = add_food("Kibble")

@@ -178,11 +178,11 @@ fn set_diet(_: Manager, edit tx: Tx, id: AnimalId, new: NewDiet) -> AnimalView {
 // that the home is due for other food on that day.
 fn withdraw_unapproved_meals(edit tx: Tx, patient: AnimalRow) {
   eater = patient.animal(none)
-  for sent in handouts.meals_from(edit tx, patient.id, calendar.today()) {
+  for sent in handouts.sent_meals_from(edit tx, patient.id, calendar.today()) {
     food_ids = sent.portions.value.items.map(portion => portion.food_id)
     in_bowl = tx.all<Food>("select * from {access.foods()} where id = any({food_ids})")
     if not in_bowl.all(each => eater.may_eat(each)) {
-      handouts.cancel_sent_meals(edit tx, patient.id, sent.day)
+      return handouts.cancel_sent_meals(edit tx, patient.id, sent.day)
     }
   }
 }

@@ -64,10 +64,19 @@ fn MealGiven.row(self, animal_id: AnimalId, handout_id: Int) -> MealRow {
   }
 }
 
-pub fn meals_from(edit tx: Tx, animal_id: AnimalId, day: Date) -> List<MealRow> {
+fn meals_from(edit tx: Tx, animal_id: AnimalId, day: Date) -> List<MealRow> {
   tx.all<MealRow>(
     "select * from {access.meals()} where animal_id = {animal_id} and day >= {day} order by day"
   )
+}
+
+// Those that were sent to a foster home, and not those that were put in a bowl here.
+pub fn sent_meals_from(edit tx: Tx, animal_id: AnimalId, day: Date) -> List<MealRow> {
+  tx.all<MealRow>("""
+    select * from {access.meals()} where animal_id = {animal_id} and day >= {day} and handout_id in (
+      select id from {access.handouts()} where animal_id = {animal_id} and foster_home is not null)
+    order by day
+    """)
 }
 
 // Forgets the meals that were sent to a foster home for this day and later. Their food stays out of
