@@ -47,7 +47,7 @@
 - A mix counts as a changeover's day if it has at least 80% of both of that day's portions, and no
   day is skipped. Any other bowl counts as the food that gave most of its calories.
 - A missed day can be recorded later, back to the animal's arrival. It's taken from bags that were
-  on record and good on that day.
+  on record and good on that day, and they count as open from then.
 - A feeding is refused if it has a food that the animal may not eat, or more than is on record.
   Recount the bag to correct the stock.
 - Undoing a handout returns its food, except to a bag that has been recounted since. Shipments are

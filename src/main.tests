@@ -259,6 +259,17 @@ test "a feeding says whether it was a mixed day or a sudden change" {
   })
 }
 
+test "a bag that a missed day is taken from has been open since that day" {
+  with_server(() => {
+    kibble = add_food("Kibble")
+    (id, rex) = (donate(kibble, 9000), add_dog("Rex"))
+    skip_days(3)
+    expect feed(rex, [(kibble, 100)]).status() == 201
+    expect feed(rex, [(kibble, 100)], "2027-03-01").status() == 201
+    expect manager().get("/bags/{id}").text_at("last_good_day") == "2027-04-12"
+  })
+}
+
 test "a missed day can be recorded later, from the bags that were good then" {
   with_server(() => {
     kibble = add_food("Kibble")

@@ -73,14 +73,15 @@ spec fn is_drawn_from(before: Bag, after: Bag, day: Int, opened_on: Int) -> Bool
     or (after.id == before.id
       and after.expires_on == before.expires_on
       and after.opened_on is some(opened)
-      and opened == (before.opened_on else opened_on)
+      and opened == min(before.opened_on else opened_on, opened_on)
       and after.grams < before.grams
       and day <= before.last_good_day())
 }
 
-pub fn Bag.take_out(edit self, grams: BagGrams, today: DayNumber) {
+// A feeding that's recorded late can show that the bag was opened sooner than was thought.
+pub fn Bag.take_out(edit self, grams: BagGrams, day: DayNumber) {
   require grams <= @grams
 
   @grams -= grams
-  if @opened_on is none { @opened_on = today }
+  @opened_on = min(@opened_on else day, day)
 }
