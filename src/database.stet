@@ -1,5 +1,6 @@
 // The tables.
 import server/db
+import server/db_rules
 import server/idempotency_sql
 
 pub type Migrations {}
@@ -109,6 +110,35 @@ pub Migrations is db.Schema {
       """
         alter table draw add column is_returnable boolean not null default true;
         create index returnable_draw on draw (bag_id) where is_returnable
+        """,
+    ),
+
+    // The routes keep to a restricted diet themselves. These rules fail one that forgets to. They
+    // read no third table, since that makes feedings take twice as long.
+    db_rules.on_insert(
+      "meal_is_approved",
+      "meal",
+      """
+        jsonb_array_length(new.portions -> 'items') = (
+          select count(*) from animal, jsonb_array_elements(new.portions -> 'items') as portions (item)
+          where animal.id = new.animal_id
+            and (not animal.is_restricted
+              or (portions.item ->> 'food_id')::bigint = any(animal.approved_food_ids)))
+        """,
+    ),
+    db_rules.on_update("meal_is_final", "meal", "false"),
+
+    // The database doesn't know the shelter's zone. A meal that's later than tomorrow in UTC is
+    // still to come in any zone, so it's one that was sent.
+    db_rules.on_update(
+      "sent_meals_stay_approved",
+      "animal",
+      """
+        not new.is_restricted or not exists (
+          select 1 from meal, jsonb_array_elements(meal.portions -> 'items') as portions (item)
+          where meal.animal_id = new.id
+            and meal.day > (now() at time zone 'UTC')::date + 1
+            and (portions.item ->> 'food_id')::bigint <> all(new.approved_food_ids))
         """,
     ),
   ]

@@ -2,6 +2,7 @@
 // clock starts on 2027-03-01.
 import json
 import keys { FakeKeys }
+import sql
 import tasks
 import server/db { Schema }
 import server/scenarios { Reply, TestClient, anonymous, as_user, day, kill, start, wait }
@@ -82,6 +83,11 @@ test "only the manager corrects a food, and not to another's name" {
 }
 
 fn add_food(name: Str) -> Int { post_food(manager(), name).int_at("id") }
+
+fn add_prescription(name: Str) -> Int {
+  body = json.object().put("name", name).put("species", "dog").put("kcal_per_kg", 4000)
+  manager().post("/foods", body.put("is_prescription", true).finish()).int_at("id")
+}
 
 // ## Bags
 
@@ -580,5 +586,75 @@ test "shipments are undone from the latest back" {
     expect undo(first).text_at("code") == "not_latest"
     expect undo(second).status() == 204 and undo(first).status() == 204
     expect grams_left(id) == 9000 and sheet().text_at("fosters.0.food_due_on") == "2027-03-01"
+  })
+}
+
+// ## What the database refuses
+// These go around the routes, as a route with a mistake in it might.
+
+fn refusal_of(statement: sql.Statement) -> Text {
+  with db.Pool = db.new_pool(), db.Db = test_db.of_scene() {
+    db.transaction(tx => tx.execute(statement)) catch e { return "{e}" }
+  }
+
+  "saved"
+}
+
+// Adds a meal to the animal's latest handout.
+fn refusal_of_meal(animal_id: Int, on_day: Str, food_ids: [Int]) -> Text {
+  items = food_ids.map(id => json.object().put("food_id", id).put("grams", 50).finish())
+  portions = json.object().raw("items", "[{items.join(",")}]").finish()
+  refusal_of("""
+    insert into meal (animal_id, day, handout_id, food_id, is_abrupt, portions)
+    select {animal_id}, {on_day}::text::date, max(id), {food_ids[0]}, false, {portions}::text::jsonb
+    from handout where animal_id = {animal_id}
+    """)
+}
+
+test "the database refuses a meal with any food that a restricted diet doesn't name" {
+  with_server(() => {
+    (kibble, chunks, renal) = (add_food("Kibble"), add_food("Chunks"), add_prescription("Renal"))
+    (_, fay) = (donate(kibble, 500), add_dog("Fay", diet: restricted_to([kibble, renal])))
+    expect feed(fay, [(kibble, 100)]).status() == 201
+
+    expect refusal_of_meal(fay, "2027-03-02", [kibble, chunks]).contains("meal_is_approved")
+    expect refusal_of_meal(fay, "2027-03-02", [kibble, renal]) == "saved"
+    expect refusal_of("update meal set food_id = {chunks}").contains("meal_is_final")
+  })
+}
+
+test "the database refuses a diet that leaves unapproved meals at a foster home" {
+  with_server(() => {
+    (kibble, renal) = (add_food("Kibble"), add_prescription("Renal"))
+    rex = foster(add_dog("Rex", diet: restricted_to([renal])))
+    expect send_bag(rex, donate(renal, 300)).int_at("meals.size") == 3
+    expect refusal_of("update animal set approved_food_ids = array[{kibble}::bigint]")
+      .contains("sent_meals_stay_approved")
+    expect refusal_of("update animal set approved_food_ids = array[{renal}::bigint]") == "saved"
+
+    // Meals that have been eaten stay on record.
+    skip_days(3)
+    expect put_diet(manager(), rex, restricted_to([kibble])).status() == 200
+  })
+}
+
+test "a diet can change after the day's feeding in a zone that's a day ahead of UTC" {
+  test_db.run(main, database.Migrations.steps, settings: ["TZ=LINT-14"], () => {
+    wait(2h)
+    kibble = add_food("Kibble")
+    (_, rex) = (donate(kibble, 500), add_dog("Rex"))
+    expect feed(rex, [(kibble, 100)]).text_at("meals.0.day") == "2027-03-02"
+    expect put_diet(manager(), rex, restricted_to([])).status() == 200
+  })
+}
+
+test "the database refuses a second meal for a day, and a bag below zero" {
+  with_server(() => {
+    kibble = add_food("Kibble")
+    (_, rex) = (donate(kibble, 500), add_dog("Rex"))
+    expect feed(rex, [(kibble, 100)]).status() == 201
+    expect refusal_of_meal(rex, "2027-03-01", [kibble]) == "it already exists"
+    expect refusal_of("update bag set grams_left = grams_left - 401") == "a value is invalid"
+    expect refusal_of("update bag set grams_left = grams_left - 400") == "saved"
   })
 }
