@@ -1,4 +1,7 @@
-import ./samples { bag, dog, restricted, shelter_with, summarize }
+import ./samples {
+  DrawnAnimal, DrawnBag, NearDay, bag, dog, drawn_shelter, restricted, shelter_with, summarize,
+}
+import ./shelter
 import ./stock { Bag }
 
 // Each dog eats 100 g a day.
@@ -76,4 +79,180 @@ test "it doesn't make way by going unfed, or for a scrap of another food" {
   // After seven days, just the two exits are left.
   expect month([(1, bag(1, 2000)), (2, bag(2, 500))], animals)
     == ["1 x7, 1>2 x6, 2 x2, unfed x13", "1 x10, unfed x18"]
+}
+
+// ## No change is made without need
+// A plan's checks would pass a planner that changed foods at whim, as long as it flagged them. So
+// these go through generated shelters, and ask for the reason behind each change.
+
+// Grams of one food that are wanted this many days from today.
+data Want { day: Int, grams: Int }
+
+const old_shares = [75, 75, 50, 50, 25, 25]
+
+// A run of days on which the animal gets these shares of its calories from the food.
+fn wants(state: Shelter, at: Size, food_id: FoodId, first_day: Int, shares: [Int]) -> List<Want> {
+  List.filled_by(shares.size, n => Want {
+    day: first_day + n,
+    grams: state.food(food_id).grams_for(state.animals[at].kcal_per_day, shares[n]),
+  })
+}
+
+fn first_day_due(state: Shelter, at: Size) -> Int {
+  state.animals[at].next_due(state.today) - state.today
+}
+
+// What an animal that has just had `last` wants of the food, to finish any changeover and then be
+// able to leave its food gradually.
+fn wants_after(
+  state: Shelter,
+  at: Size,
+  food_id: FoodId,
+  last: Menu?,
+  first_day: Int,
+) -> List<Want> {
+  menu = last else return []
+  mixes_left = old_shares[(menu.mix()?.day else 6)..]
+  if menu.food_id() == food_id {
+    return wants(state, at, food_id, first_day, mixes_left.map(share => 100 - share) + old_shares)
+  }
+
+  if menu.mix()?.from == food_id { wants(state, at, food_id, first_day, mixes_left) } else { [] }
+}
+
+// All that the other animals have a claim to, given today's servings.
+fn wants_of_others(state: Shelter, servings: [Serving], at: Size, food_id: FoodId) -> List<Want> {
+  var all = List<Want>()
+  for other, eater in state.animals {
+    if other == at or not eater.may_eat(state.food(food_id)) { continue }
+    if servings[other] is :meal(given) {
+      for portion in given.portions {
+        if portion.food_id == food_id { all.push(Want { day: 0, grams: portion.grams }) }
+      }
+
+      all += wants_after(state, other, food_id, given.menu, 1)
+    } else {
+      all += wants_after(state, other, food_id, eater.last_menu, first_day_due(state, other))
+    }
+  }
+
+  all
+}
+
+// Ordinary animals make way for what restricted ones may need within the 28 days.
+fn wants_of_restricted(state: Shelter, food_id: FoodId) -> List<Want> {
+  var all = List<Want>()
+  for at, eater in state.animals {
+    if eater.diet is :ordinary or not eater.may_eat(state.food(food_id)) { continue }
+    first_day = max(first_day_due(state, at), 1)
+    all += wants(state, at, food_id, first_day, List.filled(max(28 - first_day, 0), 100))
+  }
+
+  all
+}
+
+// A sealed bag may be opened today, so nothing is counted on past six weeks.
+fn is_enough(state: Shelter, food_id: FoodId, all: [Want]) -> Bool {
+  all.all(want => {
+    want.day <= 42
+      and all.filter(each => each.day >= want.day).sum(each => each.grams)
+        <= stock.unexpired_grams(state.stock[food_id], state.today + want.day)
+  })
+}
+
+fn expect_reason_for_any_change(state: Shelter, servings: [Serving], at: Size) {
+  eater = state.animals[at]
+  :meal(given) = servings[at] else return
+  last = eater.last_menu else return
+
+  // A diet is the reason whenever it rules out a food that the animal is on, and only then.
+  is_approved = last.familiar_food_ids().all(food_id => eater.may_eat(state.food(food_id)))
+  expect (given.abrupt is some(:not_approved)) == not is_approved
+  if not is_approved { return }
+
+  if last.next_mix() is some(mix) {
+    // A changeover is only cut short if one of its foods won't stretch to every one that has begun.
+    if given.abrupt is not none {
+      expect [mix.from, mix.to].any(
+        food_id => not is_enough(state, food_id, wants_of_changeovers(state, food_id))
+      )
+    }
+
+    return
+  }
+
+  food_id = last.food_id()
+  if given.menu == :single(food_id) { return }
+  others = wants_of_others(state, servings, at, food_id)
+  if given.abrupt is not none {
+    // A food is only dropped if there isn't even today's ration to spare.
+    expect not is_enough(state, food_id, others + wants(state, at, food_id, 0, [100]))
+  } else {
+    // A changeover only starts if tomorrow would be too late.
+    var staying =
+      others + wants(state, at, food_id, 0, [100]) + wants(state, at, food_id, 1, old_shares)
+    if eater.diet is :ordinary { staying += wants_of_restricted(state, food_id) }
+    expect not is_enough(state, food_id, staying)
+  }
+}
+
+fn wants_of_changeovers(state: Shelter, food_id: FoodId) -> List<Want> {
+  var all = List<Want>()
+  for at, eater in state.animals {
+    mix = eater.last_menu?.next_mix() else continue
+    if not (eater.may_eat(state.food(mix.from)) and eater.may_eat(state.food(mix.to))) { continue }
+    (first_day, shares) = (first_day_due(state, at), old_shares[mix.day - 1..])
+    if mix.from == food_id { all += wants(state, at, food_id, first_day, shares) }
+    if mix.to == food_id {
+      all += wants(state, at, food_id, first_day, shares.map(share => 100 - share))
+    }
+  }
+
+  all
+}
+
+test "an animal only leaves its food, or its changeover, when the food won't stretch" (
+  bags: List<DrawnBag>,
+  animals: List<DrawnAnimal>,
+) {
+  var state = drawn_shelter(bags, animals)
+  for _ in 0..horizon_days {
+    servings = planner.plan_day(state)
+    for at in 0..servings.size { expect_reason_for_any_change(state, servings, at) }
+    feed(edit state, servings)
+  }
+}
+
+// Food 3 is plentiful, and everyone may eat it. Of the others, there are the drawn bags, and just
+// what each animal needs to finish its changeover and leave, in bags that spoil as soon as it
+// could.
+test "in any shelter that has the food for gradual changes, none is abrupt" (
+  bags: List<DrawnBag>,
+  animals: List<DrawnAnimal>,
+) {
+  var state = drawn_shelter(bags, animals.map(each => with_a_way_out(each)))
+  for at, eater in copy state.animals {
+    state.stock[FoodId(3)].push(bag(-1, 20_000))
+    for food_id in eater.last_menu?.familiar_food_ids() else [] {
+      needed = wants_after(state, at, food_id, eater.last_menu, first_day_due(state, at))
+      state.stock[food_id].push(
+        bag(-1, needed.sum(each => each.grams), needed[needed.size - 1].day)
+      )
+    }
+  }
+
+  for _, edit of_food in state.stock { of_food = stock.in_order_of_use(of_food) }
+  for schedule in simulate_days(state) {
+    for serving in schedule.servings {
+      expect serving is :covered or (serving is :meal(given) and given.abrupt is none)
+    }
+  }
+}
+
+// It may eat food 3 and what it's on, and its foster supply is no longer than the plan.
+fn with_a_way_out(drawn: DrawnAnimal) -> DrawnAnimal {
+  var made = DrawnAnimal { ..drawn, fed_through: drawn.fed_through.map(day => min(day, 27)) }
+  on = [drawn.on, drawn.changing_to?.0].filter_map(number => number)
+  if drawn.approved is not none or on.has(4) { made.approved = (drawn.approved else []) + on + [3] }
+  made
 }
