@@ -41,10 +41,6 @@ pub fn shopping_list(state: Shelter) -> ShoppingList {
   ShoppingList { must_buy, for_gradual_changes, without_food }
 }
 
-// Shortages may be chased from one animal to the next, a few grams at a time. So after this many
-// rounds, each buys twice as much for a shortage as the last did, which soon ends any such chase.
-const exact_rounds = 3
-
 // Returns the purchases, most urgent first, and leaves `planned` as it would be with them.
 fn buy_until_enough(
   edit planned: Plan,
@@ -59,9 +55,11 @@ fn buy_until_enough(
     }
 
     round += 1
-    multiple = 2.pow(max(round - exact_rounds, 0))
-    for shortage in shortages {
-      add_to(edit basket, Purchase { ..shortage, grams: shortage.grams * multiple })
+    var short = Map<FoodId, Purchase>()
+    for shortage in shortages { add_to(edit short, shortage) }
+    for shortage in take short.values() {
+      grams = grams_to_add(shortage.grams, basket.get(shortage.food_id)?.grams else 0, round)
+      add_to(edit basket, Purchase { ..shortage, grams })
     }
 
     // Each food goes on the shelf in one lot, as it's listed. Opening a bag shortens its life, so a
@@ -70,6 +68,18 @@ fn buy_until_enough(
     for _, purchase in basket { put_on_shelf(edit state, purchase) }
     planned = Plan.new(state)
   }
+}
+
+// Shortages may be chased from one animal to the next, a few grams at a time. So after this many
+// rounds, each buys twice as much for a shortage as the last did, which soon ends any such chase.
+const exact_rounds = 3
+
+// Returns how much more to buy of a food that's still `short`, with `bought` on the list already.
+fn grams_to_add(short: Size, bought: Size, round: Size) -> Size {
+  // It's just what's short, or else it at most doubles an amount that has proved too little.
+  claim result == short or short < result <= bought
+
+  min(short * 2.pow(max(round - exact_rounds, 0)), max(short, bought))
 }
 
 fn add_to(edit basket: Map<FoodId, Purchase>, purchase: Purchase) {

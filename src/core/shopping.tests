@@ -31,6 +31,11 @@ test "an animal that no listed food suits is named" {
   expect list.without_food == [cat] and list.must_buy.is_empty()
 }
 
+test "a shortage that's first seen in a late round isn't bought many times over" {
+  expect grams_to_add(300, 0, 10) == 300
+  expect grams_to_add(300, 1000, 10) == 1000 and grams_to_add(300, 1000, 4) == 600
+}
+
 test "buying the list ends every shortage" (bags: List<DrawnBag>, animals: List<DrawnAnimal>) {
   expect_list_is_enough(drawn_shelter(bags, animals))
 }
