@@ -31,6 +31,10 @@ pub fn as_planned(state: Shelter, at: Size, days: Size) -> Shipment {
     result.meals.size == days and are_next_meals(state, at, result.meals)
   }
 
+  claim if succeeds {
+    every sent in result.meals { sent.day < state.today + 28 }
+  }
+
   first_day = state.animals[at].next_due(state.today) - state.today
   if days > horizon_days - first_day { fail Refusal.beyond_plan }
 

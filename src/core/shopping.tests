@@ -1,4 +1,8 @@
-import ./samples { DrawnAnimal, DrawnBag, bag, dog, drawn_shelter, restricted, shelter_with }
+import random
+import ./samples {
+  Appetite, DrawnAnimal, DrawnBag, FoodNumber, NearDay, bag, dog, drawn_shelter, restricted,
+  shelter_with,
+}
 
 // Each is a food, its grams and the first day that it's short.
 fn brief(purchases: [Purchase]) -> List<(Int, Int, Int)> {
@@ -69,4 +73,116 @@ fn expect_list_is_enough(take start: Shelter) {
       expect not (serving is :meal(given) and given.abrupt is some(:not_enough_food))
     }
   }
+}
+
+// ## It isn't far too much
+
+// The calories of the days that would go unfed.
+fn kcal_unfed(planned: Plan) -> Int {
+  planned.schedules.sum(
+    each => each.servings.count(serving => serving is :unfed) * each.animal.kcal_per_day
+  )
+}
+
+// A day's calories for each change that's abrupt for lack of food.
+fn kcal_of_abrupt_days(planned: Plan) -> Int {
+  planned.schedules.sum(each => {
+    each.animal.kcal_per_day * each.servings.count(serving => {
+      serving is :meal(given) and given.abrupt is some(:not_enough_food)
+    })
+  })
+}
+
+fn kcal_in(state: Shelter, purchases: [Purchase]) -> Int {
+  purchases.sum(each => each.grams * state.food(each.food_id).kcal_per_kg) / 1000
+}
+
+test "when no animal has a choice of food, just the unfed days are bought" (
+  bags: List<DrawnBag>,
+  animals: List<(Appetite, FoodNumber, NearDay?)>,
+) {
+  state = drawn_shelter(bags, animals.map(((appetite, food, fed_through)) => {
+    DrawnAnimal { appetite, on: food, changing_to: none, approved: [food], fed_through }
+  }))
+
+  (list, planned) = (shopping_list(state), Plan.new(state))
+  expect list.for_gradual_changes.is_empty()
+  for food_id, food in state.foods {
+    unfed_grams = planned.schedules.filter(each => each.animal.may_eat(food)).sum(each => {
+      each.servings.count(serving => serving is :unfed)
+        * food.grams_for(each.animal.kcal_per_day, 100)
+    })
+
+    expect list.must_buy.filter(each => each.food_id == food_id).sum(each => each.grams)
+      == unfed_grams
+  }
+}
+
+// Bought food can draw other animals onto it, so one shelter's list has no tight bound.
+test "nothing is bought without a shortage, or over twice what could be eaten" (
+  bags: List<DrawnBag>,
+  animals: List<DrawnAnimal>,
+) {
+  state = drawn_shelter(bags, animals.map(each => as_it_could_be_sent(each)))
+  (list, planned) = (shopping_list(state), Plan.new(state))
+  if kcal_unfed(planned) == 0 {
+    expect list.must_buy.is_empty()
+    expect list.for_gradual_changes.is_empty() == (kcal_of_abrupt_days(planned) == 0)
+  }
+
+  for purchase in list.must_buy + list.for_gradual_changes {
+    food = state.food(purchase.food_id)
+    eaters = state.animals.filter(each => each.may_eat(food))
+    expect purchase.animal_ids.all(id => eaters.any(each => each.id == id))
+    expect purchase.grams
+      <= 2 * (28 + 6) * eaters.sum(each => food.grams_for(each.kcal_per_day, 100))
+  }
+}
+
+// Only planned days can leave a changeover unfinished, and those past the 28 are refused.
+fn as_it_could_be_sent(drawn: DrawnAnimal) -> DrawnAnimal {
+  if drawn.changing_to is none { return drawn }
+  DrawnAnimal { ..drawn, fed_through: drawn.fed_through.map(day => min(day, 27)) }
+}
+
+// The mixed days take three days' calories of the old food, so that's the least for most changes.
+test "over many shelters, the list is close to what's short" {
+  var rng = random.new(1), unfed = 0, must_buy = 0, abrupt = 0, for_changes = 0
+  for _ in 0..200 {
+    var state = random_shelter(edit rng)
+    list = shopping_list(copy state)
+    unfed += kcal_unfed(Plan.new(state))
+    must_buy += kcal_in(state, list.must_buy)
+
+    for purchase in list.must_buy { put_on_shelf(edit state, purchase) }
+    abrupt += kcal_of_abrupt_days(Plan.new(state))
+    for_changes += kcal_in(state, list.for_gradual_changes)
+  }
+
+  expect 0 < must_buy <= unfed * 11 / 10
+  expect 0 < for_changes <= abrupt * 6
+}
+
+fn random_shelter(edit rng: random.Rng) -> Shelter {
+  var bags = List<DrawnBag>(), animals = List<DrawnAnimal>()
+  for _ in 0..rng.below(10) {
+    bags.push(DrawnBag {
+      food: 1 + rng.below(4),
+      hundreds: rng.below(41),
+      expires_on: if rng.below(2) == 0 { rng.below(45) } else { none },
+      opened_ago: if rng.below(3) == 0 { rng.below(45) } else { none },
+    })
+  }
+
+  for _ in 0..=rng.below(8) {
+    animals.push(DrawnAnimal {
+      appetite: 1 + rng.below(6),
+      on: if rng.below(4) > 0 { 1 + rng.below(4) } else { none },
+      changing_to: if rng.below(3) == 0 { (1 + rng.below(4), 1 + rng.below(6)) } else { none },
+      approved: if rng.below(3) == 0 { [1 + rng.below(4), 1 + rng.below(4)] } else { none },
+      fed_through: if rng.below(3) == 0 { rng.below(28) } else { none },
+    })
+  }
+
+  drawn_shelter(bags, animals)
 }
