@@ -10,5 +10,9 @@ limits src/main.stet
   only src/access may use server/tables
   nobody may use db.unchecked
 
+  // The planner's proposals only get out as a Plan, which has been checked.
+  only src/core/forecast may use src/core/planner.plan_day
+  only src/core/plan may use src/core/forecast.simulate_days
+
   // Every route but the health check needs a token.
   nobody may use http.Anyone.admit, http.IfSignedIn.admit

@@ -16,6 +16,8 @@ pub type Plan { pub readonly state: Shelter, pub readonly schedules: List<Schedu
   claim fits_stock(@state, @schedules)
 
 pub fn Plan.new(take state: Shelter) -> Plan {
+  claim identical(result.state, old state)
+
   schedules = forecast.simulate_days(state)
   Plan.checked(state, schedules) else panic("the planner broke a rule")
 }
