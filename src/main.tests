@@ -520,6 +520,51 @@ test "food at a foster home stops counting once it's no longer approved" {
   })
 }
 
+// The supply is two days of kibble, six mixed days, and two days of a prescription.
+test "after any new diet on any day, a supply counts up to its first meal that's ruled out" {
+  (days_on, approved) = (each(0, 1, 2, 7, 8, 9), each<List<Int>?>(none, [], [1], [2], [1, 2]))
+  with_server(() => {
+    (kibble, renal) = (add_food("Kibble"), add_prescription("Renal"))
+    _ = (donate(kibble, 500), donate(renal, 9000))
+    rex = foster(add_dog("Rex", on: kibble, diet: restricted_to([kibble, renal])))
+    expect send_days(rex, 10).int_at("meals.2.changeover.day") == 1
+    skip_days(days_on)
+
+    diet = approved.map(ids => restricted_to(ids)) else copy ordinary
+    expect put_diet(manager(), rex, diet).status() == 200
+
+    (may_eat, due) = (approved else [kibble], sheet().text_at("fosters.0.food_due_on"))
+    ruled_out = List.filled_by(10, n => n).first_where(n => {
+      n >= days_on and ((n < 8 and not may_eat.has(kibble)) or (n >= 2 and not may_eat.has(renal)))
+    })
+
+    expect due == date(ruled_out else 10)
+    expect manager().get("/animals/{rex}/handouts").int_at("items.0.meals.size")
+      == (ruled_out else 10)
+  })
+}
+
+// Sending takes longer, so it only wins with a head start.
+test "a bag that's sent as its food loses approval never counts" {
+  head_start = 10ms * each(0..=15)
+  with_server(() => {
+    id = donate(add_food("Kibble"), 500)
+    rex = foster(add_dog("Rex"))
+    replies = tasks.map_index(2, at => {
+      if at == 0 { return send_bag(rex, id) }
+      _ = tasks.sleep(head_start)
+      put_diet(manager(), rex, restricted_to([]))
+    })
+
+    expect replies[1].status() == 200 and sheet().text_at("fosters.0.food_due_on") == "2027-03-01"
+    if replies[0].status() == 201 {
+      expect grams_left(id) == 0
+    } else {
+      expect replies[0].text_at("code") == "not_approved" and grams_left(id) == 500
+    }
+  })
+}
+
 test "an approved supply still counts when this morning's bowl in the kennel no longer would" {
   with_server(() => {
     (kibble, chunks) = (add_food("Kibble"), add_food("Chunks"))
