@@ -8,6 +8,10 @@
   a recount.
 - **Who works out calorie needs?** Here staff enter each animal's kcal per day. Nothing is derived
   from its weight.
+- **Should a corrected date reach a foster home?** Here it doesn't. If a bag is written off, or turns
+  out to spoil sooner, the meals that were sent from it still count.
+- **Is there such a thing as too much new food in a mix?** Here a bowl counts as a changeover's day
+  if it has enough of both foods, so one with far more of the new food isn't flagged as abrupt.
 
 ## What must always hold
 1. An animal on a restricted diet is only given food that's approved for it.
@@ -50,8 +54,9 @@
   on record and good on that day, and they count as open from then.
 - A feeding is refused if it has a food that the animal may not eat, or more than is on record.
   Recount the bag to correct the stock.
-- Undoing a handout returns its food, except to a bag that has been recounted since. Shipments are
-  undone from the latest back.
+- Undoing a handout returns its food, except to a bag that has been recounted since. It's refused
+  while a later shipment for that animal has days to come. Food that has come back as a donation
+  would be counted twice, so undo only a shipment that never left.
 
 **Foster homes**
 - A fostered animal is planned for from the day that its supply ends. Planned days can be sent up to
@@ -65,4 +70,5 @@
 **The shopping list**
 - It buys the food that an animal is on when it runs short, or else the first listed one that it may
   eat. It supposes that each food arrives today, in one lot.
-- It's enough, but not always the least that would do.
+- It's enough, but not always the least that would do. Bought food can draw other animals onto it,
+  and the list then covers them too.

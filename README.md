@@ -66,24 +66,50 @@ A `diet` is `{"type": "ordinary"}` or `{"type": "restricted", "approved_food_ids
 
 ## How far it can be trusted
 **Proved**
-- A portion has the calories that it's meant to, with less than a gram too much. A mixed day's two
-  portions add up to a full day's calories, and no mixed day moves the new food's share by more than
-  a quarter.
+- A day's portions are of the menu's own foods, and each has its share of the calories, with less
+  than a gram too much. No mixed day moves the new food's share by more than a quarter.
 - The test of whether an animal may eat a food passes just the approved foods of its species for a
   restricted diet, and no prescription food for an ordinary one.
-- Drawing a portion from a food's bags takes exactly its grams, never from an expired bag, and takes
-  nothing if there's too little. Loading and saving the bags is only tested.
+- Drawing a portion from a food's bags takes exactly its grams, never from an expired bag, opens each
+  bag that it takes from, and takes nothing if there's too little.
+- What's packed for a foster home is full meals that the animal may eat, one a day from the first day
+  that it has none for. A bag that's sent loses just those grams, and counts for no more meals than
+  they make, and for none past its date. The six weeks of a bag that's sent sealed, the flag on a
+  sudden change and the food that's reserved for others are only tested.
+
+These are about plain values. Loading them from the database, saving them and writing the replies
+are only tested.
 
 **Checked on every plan,** by src/core/plan.stet. It's proved that no plan can be made without
-passing these checks. The planner itself isn't proved, so a mistake in it would fail the request.
-- An animal on a restricted diet is assigned only approved food.
-- A planned changeover has all of its remaining mixed days, and any other change is flagged as abrupt.
-- For each food and day, the grams planned from that day on are no more than are unexpired on it.
-- Each animal has its full portions on each day, or is shown as unfed.
+passing the checks, and that one which passes has all of the following. The planner itself isn't
+proved, so a mistake in it would fail the request.
+- An animal on a restricted diet is assigned only approved food. No animal is assigned another
+  species' food, or a prescription that isn't its own.
+- A planned changeover has all of its remaining mixed days, and just the other changes are flagged as
+  abrupt. So with no flag, no food's share moves by more than a quarter from an animal's last meal.
+- Each day's grams can be drawn from bags that are good on that day, counting the six weeks of those
+  that the plan opens. So for each food and day, the grams planned from that day on are no more than
+  are unexpired on it.
+- On each of the 28 days an animal has a full meal or is shown as unfed, unless that day's food has
+  been handed out already.
 
-**Kept by the database:** an animal has one meal for a day, and no bag goes below zero.
+**Checked by the database at each commit**
+- An animal has one meal for a day, and no bag goes below zero.
+- A meal for an animal on a restricted diet has only approved food.
+- A new restricted diet leaves no unapproved meal at a foster home for a day after tomorrow, in UTC.
+  Withdrawing the nearer ones, and keeping prescriptions from ordinary animals' saved meals, are only
+  tested.
 
-**Only tested:** that the planner passes its checks and starts changeovers in time, that buying the
-shopping list ends every shortage (all on generated shelters too), that feedings and bags for foster
-homes are refused if they aren't approved, the routes and reports, and writes that race or crash.
+**Only tested**
+- On generated shelters: that the planner passes its checks, leaves nobody unfed while a ration is
+  free, changes a food only when it won't stretch, and makes no abrupt change when there's enough
+  for gradual ones and a plentiful food to go to.
+- Also on those: that buying the shopping list ends every shortage. What must be bought is exact when
+  no animal has a choice of food, and within a tenth of the shortage over 200 mixed shelters. One
+  shelter's list can still be many times its shortage, since bought food draws other animals onto it.
+  There it's only held to twice what all who may eat a food could get through.
+- On generated days of work, through the routes and beside a plain model (src/model.tests): that each
+  gram leaves the stock once and comes back at most once, and which requests are refused.
+- On examples: the reports, how a bowl is read as a changeover's day, and writes that race or crash.
+
 With 1,000 animals and 3,000 bags, the sheet takes about 0.2 s and the shopping list up to 4 s.
