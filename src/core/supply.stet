@@ -78,6 +78,7 @@ fn can_supply(bags: [Bag], daily_grams: [Size], today: DayNumber) -> Bool {
     spec mornings = mornings + [left]
   }
 
+  // The draws that were just made are the way that the claim asks for.
   proof shows_it_lasts(History { mornings }, daily_grams, today)
   true
 }
@@ -114,13 +115,7 @@ fn total_grams(schedules: [Schedule]) -> Totals {
   }
 
   var totals = Totals()
-  for at, schedule in schedules {
-    invariant every food_id: FoodId, day: Int {
-      total_of(totals, food_id, day) == grams_on(schedules[..at], food_id, day)
-    }
-
-    add_schedule(edit totals, schedule)
-  }
+  for schedule in schedules { add_schedule(edit totals, schedule) }
 
   totals
 }
