@@ -74,8 +74,9 @@ A `diet` is `{"type": "ordinary"}` or `{"type": "restricted", "approved_food_ids
   bag that it takes from, and takes nothing if there's too little.
 - What's packed for a foster home is full meals that the animal may eat, one a day from the first day
   that it has none for. A bag that's sent loses just those grams, and counts for no more meals than
-  they make, and for none past its date. The six weeks of a bag that's sent sealed, the flag on a
-  sudden change and the food that's reserved for others are only tested.
+  they make, and for none after it has spoiled. Only tested are the six weeks of a bag that's sent
+  sealed, the grams that planned days take, the flag on a sudden change, and the food that's reserved
+  for others.
 
 These are about plain values. Loading them from the database, saving them and writing the replies
 are only tested.
@@ -95,7 +96,7 @@ proved, so a mistake in it would fail the request.
 
 **Checked by the database at each commit**
 - An animal has one meal for a day, and no bag goes below zero.
-- A meal for an animal on a restricted diet has only approved food.
+- When a meal is saved for an animal on a restricted diet, it has only approved food.
 - A new restricted diet leaves no unapproved meal at a foster home for a day after tomorrow, in UTC.
   Withdrawing the nearer ones, and keeping prescriptions from ordinary animals' saved meals, are only
   tested.
@@ -105,7 +106,7 @@ proved, so a mistake in it would fail the request.
   free, changes a food only when it won't stretch, and makes no abrupt change when there's enough
   for gradual ones and a plentiful food to go to.
 - Also on those: that buying the shopping list ends every shortage. What must be bought is exact when
-  no animal has a choice of food, and within a tenth of the shortage over 200 mixed shelters. One
+  no animal has a choice of food, and within a tenth of the total shortage of 200 mixed shelters. One
   shelter's list can still be many times its shortage, since bought food draws other animals onto it.
   There it's only held to twice what all who may eat a food could get through.
 - On generated days of work, through the routes and beside a plain model (src/model.tests): that each

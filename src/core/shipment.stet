@@ -90,6 +90,8 @@ pub fn from_bag(
       and after.size == before.size
       and after[place].grams == before[place].grams - grams
       and (every other in 0..before.size { other == place or after[other] == before[other] })
+      and after[place].last_good_day() <= before[place].last_good_day()
+      and (after[place].grams == 0 or after[place].opened_on is not none)
       and every sent in result.meals { sent.day <= after[place].last_good_day() }
   }
 
