@@ -39,6 +39,15 @@ test "the last ration goes to the animal that may eat nothing else" {
   expect today([(1, bag(1, 100))], [dog(1, on: 1), restricted(dog(2), [1])]) == ["unfed", "1"]
 }
 
+test "the last of a food goes to a restricted animal before one that could change gradually" {
+  large = restricted(dog(2, on: 1, kcal_per_day: 1000), [1])
+  expect today([(1, bag(1, 300)), (2, bag(2, 9000))], [dog(1, on: 1), large])
+    == ["2 not_enough_food", "1"]
+
+  newcomers = [2, 3, 4].map(id => restricted(dog(id), [1]))
+  expect today([(1, bag(1, 300))], [dog(1, on: 1)] + newcomers) == ["unfed", "1", "1", "1"]
+}
+
 test "an animal that has today's meal gets no other" {
   expect today([(1, bag(1, 900))], [Animal { ..dog(1, on: 1), fed_through: 0 }]) == ["covered"]
 }
