@@ -256,3 +256,55 @@ fn with_a_way_out(drawn: DrawnAnimal) -> DrawnAnimal {
   if drawn.approved is not none or on.has(4) { made.approved = (drawn.approved else []) + on + [3] }
   made
 }
+
+// ## Who goes without
+
+// The lowest is fed first. The shelter lists its animals in order of arrival.
+fn place_in_line(state: Shelter, at: Size) -> (Bool, Int, Int) {
+  :restricted(list) = state.animals[at].diet else return (true, 0, at)
+  (false, list.approved_food_ids.size, at)
+}
+
+// Today's rations of the food for those that are ahead of this animal. One that starts a changeover
+// would otherwise have had a ration of its old food.
+fn wants_of_those_ahead(
+  state: Shelter,
+  servings: [Serving],
+  at: Size,
+  food_id: FoodId,
+) -> List<Want> {
+  var all = List<Want>()
+  for other, serving in servings {
+    :meal(given) = serving else continue
+    is_on_it = match given.menu {
+      :single(only) => only == food_id
+      :mixed(mix) => mix.day == 1 and mix.from == food_id
+    }
+
+    if is_on_it and place_in_line(state, other) < place_in_line(state, at) {
+      all += wants(state, other, food_id, 0, [100])
+    }
+  }
+
+  all
+}
+
+test "an animal only goes unfed for changeovers that have begun, and for those ahead of it" (
+  bags: List<DrawnBag>,
+  animals: List<DrawnAnimal>,
+) {
+  var state = drawn_shelter(bags, animals)
+  for _ in 0..horizon_days {
+    servings = planner.plan_day(state)
+    for at, eater in state.animals {
+      for food_id, food in state.foods {
+        if servings[at] is not :unfed or not eater.may_eat(food) { continue }
+        before_it =
+          wants_of_changeovers(state, food_id) + wants_of_those_ahead(state, servings, at, food_id)
+        expect not is_enough(state, food_id, before_it + wants(state, at, food_id, 0, [100]))
+      }
+    }
+
+    feed(edit state, servings)
+  }
+}
