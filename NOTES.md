@@ -32,8 +32,9 @@
   ration is never planned.
 - A new food is one that would last the 28 days for everyone on it, or else the longest. Among
   equals, it's one that no restricted diet names, and then the one that spoils first.
-- When food is short, changeovers that have begun come first. Next come today's meals, with
-  restricted diets ahead of the rest and then earlier arrivals, and last come new changeovers.
+- When food is short, changeovers that have begun come first, then today's meals, and last new
+  changeovers. For today's meals, restricted diets are ahead of the rest, those with the fewest
+  approved foods first, and then earlier arrivals are.
 - An ordinary animal leaves a food early if a restricted one needs it within the 28 days, provided
   that another food would last it 14.
 - A food that loses its approval is dropped at once, and that's flagged as abrupt.

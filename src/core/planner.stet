@@ -26,6 +26,7 @@ pub fn plan_day(state: Shelter) -> List<Serving> {
 
   // A changeover that has begun comes before all else, and then today's meals come before new ones.
   changing = planner.continue_changeovers()
+  for_meals = copy planner.reserved
 
   var with_exit = List<Size>()
   for at in everyone {
@@ -36,7 +37,7 @@ pub fn plan_day(state: Shelter) -> List<Serving> {
     }
   }
 
-  for at in everyone { planner.feed_what_there_is(at) }
+  planner.feed_in_turn(everyone.filter(at => not changing.has(at)), for_meals, edit with_exit)
 
   _ = planner.stay_or_change(with_exit.filter(at => state.animals[at].diet is not :ordinary))
 
@@ -227,6 +228,38 @@ fn Planner.serve(edit self, at: Size, menu: Menu, abrupt: Abrupt? = none) {
 fn Planner.reserve(edit self, need: Need) {
   if not @reserved.try_hold(need) { panic("food is only reserved once it's known to be there") }
   @outlook.hold(need)
+}
+
+// Feeds those in `line` that have no meal yet. Those `with_exit` were served out of turn, so they
+// give their meals back if one that's ahead of them would otherwise go unfed.
+fn Planner.feed_in_turn(
+  edit self,
+  line: [Size],
+  take for_meals: Ledger,
+  edit with_exit: List<Size>,
+) {
+  var left = for_meals
+  for at in line {
+    @feed_what_there_is(at)
+    if @servings[at] is :unfed and @food_for_today(at, left) is some(food_id) {
+      @take_back_meals(@todays_need(at, food_id), edit with_exit)
+      @feed_what_there_is(at)
+    }
+
+    if @servings[at] is :meal(given) { left.hold(@todays_need(at, given.menu.food_id())) }
+  }
+}
+
+// Takes back meals and exits, from the end of the line, until there's enough for the need.
+fn Planner.take_back_meals(edit self, need: Need, edit with_exit: List<Size>) {
+  while not @reserved.covers(need) {
+    place = with_exit.find_last_where(at => @current_food(at) == need.food_id)
+      else panic("the rest of the food was served out of turn")
+    last = with_exit.remove(place)
+    @reserved.release(@todays_need(last, need.food_id))
+    @outlook.release(@exit_need(last, need.food_id, 0))
+    @servings[last] = :unfed
+  }
 }
 
 // Gives an animal that has no meal yet a day's ration of one food, if there's any that it may eat.
