@@ -374,6 +374,29 @@ test "a changeover waits for a day that wasn't recorded, and outlasts a restart"
   })
 }
 
+// Rex's six mixed days, from food 1 to food 2, ending yesterday.
+fn feed_whole_changeover(rex: Int) {
+  for new_grams in [25, 25, 50, 50, 75, 75] {
+    expect feed(rex, [(1, 100 - new_grams), (2, new_grams)]).status() == 201
+    skip_days(1)
+  }
+}
+
+test "using up the last scoop of the old food doesn't start a changeover back to it" {
+  with_server(() => {
+    (kibble, chunks) = (add_food("Kibble"), add_food("Chunks"))
+    _ = (donate(kibble, 325), donate(chunks, 9000))
+    rex = add_dog("Rex", on: kibble)
+    feed_whole_changeover(rex)
+    fed = feed(rex, [(kibble, 25), (chunks, 75)])
+    skip_days(1)
+
+    expect manager().get("/shopping-list").json_at("for_gradual_changes") == "[]"
+    expect manager().get("/plan").json_at("animals.0.changes") == "[]"
+    expect fed.json_at("meals.0.changeover") == `{"from":1,"to":2,"day":6}`
+  })
+}
+
 // ## The weeks ahead
 
 test "the plan shows each coming change, and what it takes of each food" {
