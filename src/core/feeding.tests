@@ -42,3 +42,20 @@ test "a changeover that's fed exactly as planned is read back, day by day" (
     expect last == mixed(day)
   }
 }
+
+test "any mix that an animal has had, given again, is still a day of the same changeover" (
+  old_energy: KcalPerKg,
+  new_energy: KcalPerKg,
+  kcal: KcalPerDay,
+  days: (MixedDay, MixedDay),
+) {
+  (from, to) = (dog_food(1, old_energy), dog_food(2, new_energy))
+  (repeated, latest) = (min(days.0, days.1), max(days.0, days.1))
+  bowl = [
+    Given { food: from, grams: meal.old_portion(from, kcal, repeated).grams },
+    Given { food: to, grams: meal.new_portion(to, kcal, repeated).grams },
+  ]
+  expect menu_given(mixed(latest), bowl, kcal) is :mixed(mix)
+    and (mix.from, mix.to) == (from.id, to.id)
+    and repeated <= mix.day <= latest + 1
+}
