@@ -51,6 +51,8 @@
 - Stock only goes down, and a changeover only moves on, when a feeding is recorded.
 - A mix counts as a changeover's day if it has at least 80% of both of that day's portions, and no
   day is skipped. Any other bowl counts as the food that gave most of its calories.
+- A changeover's last mix can be repeated. That only counts as the start of a changeover back to the
+  old food if today's sheet asks for one.
 - A missed day can be recorded later, back to the animal's arrival. It's taken from bags that were
   on record and good on that day, and they count as open from then.
 - A feeding is refused if it has a food that the animal may not eat, or more than is on record.

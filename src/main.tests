@@ -397,6 +397,21 @@ test "using up the last scoop of the old food doesn't start a changeover back to
   })
 }
 
+test "the same bowl does start a changeover back when that's what the sheet asks for" {
+  with_server(() => {
+    (kibble, chunks) = (add_food("Kibble"), add_food("Chunks"))
+    _ = (donate(kibble, 9000), donate(chunks, 650))
+    rex = add_dog("Rex", on: kibble)
+    feed_whole_changeover(rex)
+
+    back = `{"from":2,"to":1,"day":1}`
+    expect sheet().json_at("animals.0.meal.changeover") == back
+    expect feed(rex, [(kibble, 25), (chunks, 75)]).json_at("meals.0.changeover") == back
+    skip_days(1)
+    expect sheet().json_at("animals.0.meal.changeover") == `{"from":2,"to":1,"day":2}`
+  })
+}
+
 // ## The weeks ahead
 
 test "the plan shows each coming change, and what it takes of each food" {

@@ -17,27 +17,37 @@ pub fn menu_given(last: Menu?, bowl: [Given], kcal: KcalPerDay) -> Menu {
   :single(main.food.id)
 }
 
+// A changeover's last bowl is also the first of a changeover back to the old food. If `given`
+// repeats that bowl, this returns its other reading, which only the plan can tell apart.
+pub fn as_way_back(last: Menu?, given: Menu) -> Menu? {
+  :mixed(mix) = given else return none
+  if last != given or mix.day < meal.mixed_days { return none }
+  :mixed(Mix { from: mix.to, to: mix.from, day: 1 })
+}
+
 // Returns the latest day of a changeover that the bowl matches, without skipping one.
 fn mix_given(last: Menu, bowl: [Given], kcal: KcalPerDay) -> Mix? {
   if bowl.size != 2 { return none }
-  from_id = last.next_mix()?.from else last.food_id()
-  from = try bowl.first_where(each => each.food.id == from_id)
-  to = try bowl.first_where(each => each.food.id != from_id)
+  furthest = try furthest_mix(last, bowl)
+  from = try bowl.first_where(each => each.food.id == furthest.from)
+  to = try bowl.first_where(each => each.food.id == furthest.to)
 
-  var latest: MixedDay = 1
-  if last.next_mix() is some(next) {
-    if next.to != to.food.id { return none }
-    latest = next.day
-  }
-
-  for day in reverse 1..=latest {
+  for day in reverse 1..=furthest.day {
     if from.amounts_to(meal.old_portion(from.food, kcal, day))
         and to.amounts_to(meal.new_portion(to.food, kcal, day)) {
-      return Mix { from: from_id, to: to.food.id, day }
+      return Mix { ..furthest, day }
     }
   }
 
   none
+}
+
+// The changeover that a bowl of two foods could belong to, and how far it could take that.
+fn furthest_mix(last: Menu, bowl: [Given]) -> Mix? {
+  if last.next_mix() is some(next) { return next }
+  other = try bowl.first_where(each => each.food.id != last.food_id())
+  if last is :mixed(ended) and ended.from == other.food.id { return ended }
+  Mix { from: last.food_id(), to: other.food.id, day: 1 }
 }
 
 fn Given.amounts_to(self, planned: Portion) -> Bool {

@@ -11,15 +11,20 @@ import /src/calendar
 import /src/core/animal { AnimalId }
 import /src/core/feeding { Given }
 import /src/core/food { Portion }
-import /src/core/meal
+import /src/core/meal { Menu }
+import /src/core/plan { Plan }
 import /src/core/stock
 import ./animals
 import ./bags { BagRow }
 import ./foods
 import ./handouts { Drawn, HandoutView, MealGiven, MealRow }
+import ./records
 
 pub fn add_routes(edit router: http.Router<Text>) {
-  router.change("POST /animals/:id/feedings", record_feeding)
+  // Now and then, this plans for the whole shelter inside its transaction.
+  router.with(http.Options { cpu: 10s }, group => {
+    group.change("POST /animals/:id/feedings", record_feeding)
+  })
 }
 
 type Bowl = List<Portion>
@@ -51,11 +56,21 @@ fn record_feeding(worker: Worker, edit tx: Tx, id: AnimalId, new: Feeding) -> Cr
     bowl.push(Given { food, grams: portion.grams })
   }
 
-  menu = feeding.menu_given(eater.last_menu, bowl, eater.kcal_per_day)
+  var menu = feeding.menu_given(eater.last_menu, bowl, eater.kcal_per_day)
+  if feeding.as_way_back(eater.last_menu, menu) is some(back) and is_on_sheet(edit tx, id, back) {
+    menu = back
+  }
+
   is_abrupt = meal.is_sudden(eater.last_menu, menu)
   given = MealGiven { day, menu, portions: new.portions, is_abrupt }
   drawn = draw(edit tx, new.portions, day)
   Created(handouts.record(edit tx, worker, id, [given], drawn))
+}
+
+fn is_on_sheet(edit tx: Tx, id: AnimalId, menu: Menu) -> Bool {
+  Plan.new(records.load(edit tx).state).schedules.any(schedule => {
+    schedule.animal.id == id and schedule.servings[0] is :meal(planned) and planned.menu == menu
+  })
 }
 
 fn draw(edit tx: Tx, portions: [Portion], day: Date) -> Drawn {
