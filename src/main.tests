@@ -267,6 +267,16 @@ test "a feeding says whether it was a mixed day or a sudden change" {
   })
 }
 
+test "a bowl that's half a new food is flagged, whichever food is listed first" {
+  with_server(() => {
+    (kibble, chunks) = (add_food("Kibble"), add_food("Chunks"))
+    _ = (donate(kibble, 500), donate(chunks, 500))
+    for bowl in [[(chunks, 50), (kibble, 50)], [(kibble, 50), (chunks, 50)]] {
+      expect feed(add_dog("Rex", on: kibble), bowl).json_at("meals.0.is_abrupt") == "true"
+    }
+  })
+}
+
 test "a bag that a missed day is taken from has been open since that day" {
   with_server(() => {
     kibble = add_food("Kibble")
