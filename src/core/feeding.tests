@@ -59,3 +59,41 @@ test "any mix that an animal has had, given again, is still a day of the same ch
     and (mix.from, mix.to) == (from.id, to.id)
     and repeated <= mix.day <= latest + 1
 }
+
+// ## The flag
+
+// Every way to make up 100 g from three foods, in scoops of 5 g.
+fn every_bowl() -> List<List<Given>> {
+  var bowls = List<List<Given>>()
+  for first in 0..=100 by 5 {
+    for second in 0..=100 - first by 5 {
+      var bowl = List<Given>()
+      for at, grams in [first, second, 100 - first - second] {
+        if grams > 0 { bowl.push(Given { food: dog_food(at + 1), grams }) }
+      }
+
+      bowls.push(bowl)
+    }
+  }
+
+  bowls
+}
+
+// A changeover moves by 25 g at a time, and a scoop may be 15 g short of its 75.
+test "a bowl that replaces over 40% of the last meal is flagged, in any order" {
+  days_done = each(0..=6)
+  last = if days_done == 0 { single(1) } else { mixed(days_done) }
+  new_grams = [0, 25, 25, 50, 50, 75, 75][days_done]
+  last_grams = [100 - new_grams, new_grams, 0]
+
+  for bowl in every_bowl() {
+    menu = menu_given(last, bowl, 400)
+    replaced = bowl.sum(given => max(given.grams - last_grams[Int(given.food.id) - 1], 0))
+    is_flagged = meal.is_sudden(last, menu)
+    expect is_flagged or replaced <= 40
+
+    // Only dropping a food halfway through a changeover is flagged for less than a quarter.
+    if replaced <= 25 and (menu is :mixed(_) or days_done is 0 | 6) { expect not is_flagged }
+    expect menu_given(last, bowl.reversed(), 400) == menu
+  }
+}
