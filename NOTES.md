@@ -50,7 +50,10 @@
 **Feeding**
 - Stock only goes down, and a changeover only moves on, when a feeding is recorded.
 - A mix counts as a changeover's day if it has at least 80% of both of that day's portions, and no
-  day is skipped. Any other bowl counts as the food that gave most of its calories.
+  day is skipped. Any other bowl counts as the food that gave most of its calories, and in a tie, as
+  the one that the animal is on.
+- A feeding is flagged as abrupt if it counts as another food, cuts a changeover short, or replaces
+  more than a quarter of the last meal's calories. A changeover's day is judged by its planned shares.
 - A changeover's last mix can be repeated. That only counts as the start of a changeover back to the
   old food if today's sheet asks for one.
 - A missed day can be recorded later, back to the animal's arrival. It's taken from bags that were

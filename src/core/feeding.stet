@@ -8,13 +8,33 @@ pub data Given { food: Food, grams: PortionGrams }
 // Scoops aren't exact, so this much of a planned portion counts as that portion.
 const close_enough_percent = 80
 
-// A bowl that's no day of a changeover counts as the food that most of its calories came from.
+// A bowl that's no day of a changeover counts as the food that most of its calories came from. A
+// tie goes to the food that the animal is on, and then to the one that the shelter listed first.
 pub fn menu_given(last: Menu?, bowl: [Given], kcal: KcalPerDay) -> Menu {
   require not bowl.is_empty()
 
   if last is some(menu) and mix_given(menu, bowl, kcal) is some(mix) { return :mixed(mix) }
-  main = bowl.max_by(each => each.grams * each.food.kcal_per_kg) else panic("it isn't empty")
+  on = last?.food_id()
+  main = bowl.max_by(each => (each.energy(), on == each.food.id, -Int(each.food.id)))
+    else panic("it isn't empty")
   :single(main.food.id)
+}
+
+// Whether a bowl, which counts as `menu`, drops a food or replaces more than a quarter of the last
+// meal's calories.
+pub fn is_abrupt(last: Menu?, menu: Menu, bowl: [Given]) -> Bool {
+  was = last else return false
+  if meal.is_sudden(was, menu) { return true }
+
+  // A changeover's day is judged by its planned shares, since scoops aren't exact.
+  amounts = bowl.map(each => {
+    (each.food.id, if menu is :mixed(_) { menu.share_of(each.food.id) } else { each.energy() })
+  })
+
+  total = amounts.sum(((_, amount)) => amount)
+  replaced =
+    amounts.sum(((food_id, amount)) => max(amount * 100 - was.share_of(food_id) * total, 0))
+  replaced > 25 * total
 }
 
 // A changeover's last bowl is also the first of a changeover back to the old food. If `given`
@@ -49,6 +69,9 @@ fn furthest_mix(last: Menu, bowl: [Given]) -> Mix? {
   if last is :mixed(ended) and ended.from == other.food.id { return ended }
   Mix { from: last.food_id(), to: other.food.id, day: 1 }
 }
+
+// In thousandths of a kcal.
+fn Given.energy(self) -> Int { @grams * @food.kcal_per_kg }
 
 fn Given.amounts_to(self, planned: Portion) -> Bool {
   @grams * 100 >= planned.grams * close_enough_percent

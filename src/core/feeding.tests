@@ -24,6 +24,7 @@ test "any other bowl counts as its main food" {
   expect after(single(1), [(1, 5), (2, 100)]) == single(2)
   expect after(mixed(2), [(1, 40), (3, 60)]) == single(3)
   expect after(none, [(1, 75), (2, 25)]) == single(1)
+  expect after(single(2), [(1, 50), (2, 50)]) == single(2)
 }
 
 test "a changeover that's fed exactly as planned is read back, day by day" (
@@ -38,8 +39,9 @@ test "a changeover that's fed exactly as planned is read back, day by day" (
       Given { food: from, grams: meal.old_portion(from, kcal, day).grams },
       Given { food: to, grams: meal.new_portion(to, kcal, day).grams },
     ]
-    last = menu_given(last, bowl, kcal)
-    expect last == mixed(day)
+    menu = menu_given(last, bowl, kcal)
+    expect menu == mixed(day) and not is_abrupt(last, menu, bowl)
+    last = menu
   }
 }
 
@@ -89,7 +91,7 @@ test "a bowl that replaces over 40% of the last meal is flagged, in any order" {
   for bowl in every_bowl() {
     menu = menu_given(last, bowl, 400)
     replaced = bowl.sum(given => max(given.grams - last_grams[Int(given.food.id) - 1], 0))
-    is_flagged = meal.is_sudden(last, menu)
+    is_flagged = is_abrupt(last, menu, bowl)
     expect is_flagged or replaced <= 40
 
     // Only dropping a food halfway through a changeover is flagged for less than a quarter.

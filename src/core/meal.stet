@@ -23,6 +23,16 @@ pub fn Menu.food_id(self) -> FoodId {
   }
 }
 
+// The percentage of the calories that come from this food.
+pub fn Menu.share_of(self, food_id: FoodId) -> Int {
+  match self {
+    :single(only) if only == food_id => 100
+    :mixed(mix) if mix.to == food_id => new_share(mix.day)
+    :mixed(mix) if mix.from == food_id => 100 - new_share(mix.day)
+    else => 0
+  }
+}
+
 pub fn Menu.mix(self) -> Mix? {
   if self is :mixed(mix) { mix } else { none }
 }

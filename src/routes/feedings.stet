@@ -61,7 +61,7 @@ fn record_feeding(worker: Worker, edit tx: Tx, id: AnimalId, new: Feeding) -> Cr
     menu = back
   }
 
-  is_abrupt = meal.is_sudden(eater.last_menu, menu)
+  is_abrupt = feeding.is_abrupt(eater.last_menu, menu, bowl)
   given = MealGiven { day, menu, portions: new.portions, is_abrupt }
   drawn = draw(edit tx, new.portions, day)
   Created(handouts.record(edit tx, worker, id, [given], drawn))
