@@ -12,6 +12,16 @@
   out to spoil sooner, the meals that were sent from it still count.
 - **Is there such a thing as too much new food in a mix?** Here a bowl counts as a changeover's day
   if it has enough of both foods, so one with far more of the new food isn't flagged as abrupt.
+- **Should a changeover have some old food to spare?** Here it can start with none. A scoop that's a
+  gram over then cuts it short, and the animal goes straight to the new food, flagged as abrupt.
+- **Should one restricted diet make way for another?** Here only ordinary animals do. One that has
+  plenty of a second approved food can use up the only food of another, which then has to be bought.
+- **May a bag go to a foster home when a restricted animal depends on it?** Here it may, with no
+  warning, even if that animal then has no food today.
+- **Does a recount include a feeding that's recorded after it?** Here it doesn't. A missed day, or a
+  feeding that's undone and entered again, is taken from the recounted bag a second time.
+- **Who may approve a prescription?** Only a manager changes a diet, but any worker states one when
+  admitting an animal.
 
 ## What must always hold
 1. An animal on a restricted diet is only given food that's approved for it.
@@ -53,7 +63,7 @@
   day is skipped. Any other bowl counts as the food that gave most of its calories, and in a tie, as
   the one that the animal is on.
 - A feeding is flagged as abrupt if it counts as another food, cuts a changeover short, or replaces
-  more than a quarter of the last meal's calories. A changeover's day is judged by its planned shares.
+  more than a quarter of the last meal's calories. A mixed day is judged by its planned shares.
 - A changeover's last mix can be repeated. That only counts as the start of a changeover back to the
   old food if today's sheet asks for one.
 - A missed day can be recorded later, back to the animal's arrival. It's taken from bags that were
@@ -62,7 +72,8 @@
   Recount the bag to correct the stock.
 - Undoing a handout returns its food, except to a bag that has been recounted since. It's refused
   while a later shipment for that animal has days to come. Food that has come back as a donation
-  would be counted twice, so undo only a shipment that never left.
+  would be counted twice, so undo only a shipment that never left. A bag that it opened stays open.
+- Recording or undoing a day doesn't change what the meals after it count as.
 
 **Foster homes**
 - A fostered animal is planned for from the day that its supply ends. Planned days can be sent up to

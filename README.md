@@ -88,11 +88,12 @@ proved, so a mistake in it would fail the request.
   species' food, or a prescription that isn't its own.
 - A planned changeover has all of its remaining mixed days, and just the other changes are flagged as
   abrupt. So with no flag, no food's share moves by more than a quarter from an animal's last meal.
+  A recorded meal is taken to be the food or mixed day that it counts as, whatever else was in it.
 - Each day's grams can be drawn from bags that are good on that day, counting the six weeks of those
   that the plan opens. So for each food and day, the grams planned from that day on are no more than
   are unexpired on it.
 - On each of the 28 days an animal has a full meal or is shown as unfed, unless that day's food has
-  been handed out already.
+  been handed out already. Whether it had to go unfed is only tested.
 
 **Checked by the database at each commit**
 - An animal has one meal for a day, and no bag goes below zero.
@@ -103,14 +104,15 @@ proved, so a mistake in it would fail the request.
 
 **Only tested**
 - On generated shelters: that the planner passes its checks, leaves nobody unfed while a ration is
-  free, changes a food only when it won't stretch, and makes no abrupt change when there's enough
-  for gradual ones and a plentiful food to go to.
+  free or goes to an animal behind it in line, changes a food only when it won't stretch, and makes
+  no abrupt change when there's enough for gradual ones and a plentiful food to go to.
 - Also on those: that buying the shopping list ends every shortage. What must be bought is exact when
   no animal has a choice of food, and within a tenth of the total shortage of 200 mixed shelters. One
   shelter's list can still be many times its shortage, since bought food draws other animals onto it.
   There it's only held to twice what all who may eat a food could get through.
 - On generated days of work, through the routes and beside a plain model (src/model.tests): that each
   gram leaves the stock once and comes back at most once, and which requests are refused.
-- On examples: the reports, how a bowl is read as a changeover's day, and writes that race or crash.
+- On generated bowls: which food or mixed day a feeding counts as, and whether it's flagged.
+- On examples: the reports, and writes that race or crash.
 
-With 1,000 animals and 3,000 bags, the sheet takes about 0.2 s and the shopping list up to 4 s.
+With 1,000 animals and 3,000 bags, the sheet takes up to 0.5 s and the shopping list up to 6 s.
