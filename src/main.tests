@@ -644,6 +644,61 @@ test "shipments and feedings at the same time never share a gram" {
   })
 }
 
+// ## Food that spoils at a foster home
+
+fn redate(bag_id: Int, days_on: Int) {
+  body = json.object().put("expires_on", date(days_on)).finish()
+  expect manager().patch("/bags/{bag_id}", body).status() == 200
+}
+
+// An animal's plan as runs of days, such as "covered x4, no_food x24".
+fn statuses_of(dog_id: Int) -> Text {
+  var runs = List<Text>()
+  for run in plan_of(dog_id).chunks_by(each => copy each.status) {
+    runs.push("{run[0].status} x{run.size}")
+  }
+
+  runs.join(", ")
+}
+
+fn grams_to_buy() -> Int { manager().get("/shopping-list").int_at("must_buy.0.grams") }
+
+test "a sent bag stops counting after its corrected date, and a later date restores nothing" {
+  with_server(() => {
+    kibble = add_food("Kibble")
+    (id, rex) = (donate(kibble, 2000), foster(add_dog("Rex", on: kibble)))
+    expect send_bag(rex, id).status() == 201 and statuses_of(rex) == "covered x20, no_food x8"
+    expect manager().patch("/bags/{id}", `{"grams_left":0}`).status() == 200
+    expect statuses_of(rex) == "covered x20, no_food x8"
+
+    for days_on in [3, 365] {
+      redate(id, days_on)
+      expect statuses_of(rex) == "covered x4, no_food x24"
+      expect sheet().text_at("fosters.0.food_due_on") == date(4) and grams_to_buy() == 2400
+    }
+
+    redate(id, -1)
+    expect sheet().text_at("fosters.0.food_due_on") == date(0) and grams_to_buy() == 2800
+  })
+}
+
+test "days that were sent from two bags only count while both are good" {
+  with_server(() => {
+    kibble = add_food("Kibble")
+    (small, large) = (donate(kibble, 300, date(20)), donate(kibble, 5000))
+    rex = foster(add_dog("Rex", on: kibble))
+    expect send_days(rex, 10).json_at("bags")
+      == `[{"bag_id":1,"grams":300},{"bag_id":2,"grams":700}]`
+
+    redate(small, 9)
+    expect statuses_of(rex) == "covered x10, to_feed x18"
+    redate(small, 5)
+    expect statuses_of(rex) == "covered x6, to_feed x22"
+    expect plan_of(rex)[6].portions == [model.Portion { food_id: kibble, grams: 100 }]
+    expect grams_left(large) == 4300
+  })
+}
+
 // ## Undoing
 
 fn undo(handout: Reply) -> Reply { manager().delete("/handouts/{handout.int_at("id")}") }
