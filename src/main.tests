@@ -499,8 +499,10 @@ fn send_days(id: Int, days: Int) -> Reply {
   manager().post("/animals/{id}/foster/days", json.object().put("days", days).finish())
 }
 
-fn send_bag(id: Int, bag_id: Int) -> Reply {
-  manager().post("/animals/{id}/foster/bags", json.object().put("bag_id", bag_id).finish())
+fn send_bag(id: Int, bag_id: Int, part: Int? = none) -> Reply {
+  var body = json.object().put("bag_id", bag_id)
+  if part is some(grams) { body = body.put("grams", grams) }
+  manager().post("/animals/{id}/foster/bags", body.finish())
 }
 
 test "a foster home is sent its planned days, with the changeover in them" {
@@ -699,6 +701,86 @@ test "days that were sent from two bags only count while both are good" {
   })
 }
 
+// Rex's first shipment is two days of kibble, six mixed days and two days of chunks. His second is
+// three days from another bag. Fay has five days from the same chunks.
+test "after any bag's date is corrected on any day, a supply counts up to its first spoiled meal" {
+  (days_on, bag_id, last_good) = (each(0, 3, 8), each(1, 2), each(-1, 4, 7, 9))
+  with_server(() => {
+    (kibble, chunks) = (add_food("Kibble"), add_food("Chunks"))
+    _ = (donate(kibble, 530), donate(chunks, 9000))
+    (rex, fay) = (foster(add_dog("Rex", on: kibble)), foster(add_dog("Fay", on: chunks)))
+    expect send_days(rex, 10).int_at("meals.2.changeover.day") == 1
+    expect send_bag(rex, donate(chunks, 300)).status() == 201 and send_days(fay, 5).status() == 201
+    skip_days(days_on)
+    redate(bag_id, last_good)
+
+    (first_use, last_use) = if bag_id == 1 { (0, 7) } else { (2, 9) }
+    spoiled_from = max(days_on, last_good + 1)
+    for_rex = if spoiled_from <= last_use { max(spoiled_from, first_use) } else { 13 }
+    for_fay = if bag_id == 2 { min(spoiled_from, 5) } else { 5 }
+    expect (meals_on_record(rex), meals_on_record(fay)) == (for_rex, for_fay)
+  })
+}
+
+fn meals_on_record(dog_id: Int) -> Int {
+  shown = json.parse(manager().get("/animals/{dog_id}/handouts").body)
+  shown.at("items").items().map(each => each.at("meals").items().count()).sum()
+}
+
+test "a bag that was sent sealed stops counting six weeks after it's recorded as opened" {
+  with_server(() => {
+    (kibble, rex) = (add_food("Kibble"), foster(add_dog("Rex")))
+    (first, second) = (donate(kibble, 1000), donate(kibble, 9000))
+    expect send_bag(rex, first).status() == 201 and send_bag(rex, second).status() == 201
+    expect sheet().text_at("fosters.0.food_due_on") == date(53)
+    expect manager().post("/bags/{second}/open", "").text_at("last_good_day") == date(42)
+    expect sheet().text_at("fosters.0.food_due_on") == date(43)
+  })
+}
+
+test "part of a bag counts for less once a missed day shows that the bag was opened sooner" {
+  with_server(() => {
+    kibble = add_food("Kibble")
+    (id, rex, fay) = (donate(kibble, 9000), foster(add_dog("Rex")), add_dog("Fay"))
+    skip_days(3)
+    expect send_bag(rex, id, 8000).status() == 201
+    expect sheet().text_at("fosters.0.food_due_on") == date(46)
+    expect feed(fay, [(kibble, 100)], date(0)).status() == 201
+    expect sheet().text_at("fosters.0.food_due_on") == date(43)
+  })
+}
+
+test "a recount or a later date leaves sent days alone, even those that outlast the bag" {
+  with_server(() => {
+    kibble = add_food("Kibble")
+    (small, _) = (donate(kibble, 300, date(2)), donate(kibble, 5000))
+    rex = foster(add_dog("Rex", on: kibble))
+    expect send_days(rex, 10).int_at("bags.size") == 2
+    expect manager().patch("/bags/{small}", `{"grams_left":50}`).status() == 200
+    redate(small, 2)
+    redate(small, 5)
+    expect meals_on_record(rex) == 10
+  })
+}
+
+// Sending takes longer, so it only wins with a head start.
+test "a bag that's sent as it's recalled never counts" {
+  head_start = 10ms * each(0..=15)
+  with_server(() => {
+    (id, rex) = (donate(add_food("Kibble"), 500), foster(add_dog("Rex")))
+    _ = tasks.map_index(2, at => {
+      if at == 0 {
+        expect send_bag(rex, id).status() is 201 | 409
+      } else {
+        _ = tasks.sleep(head_start)
+        redate(id, -1)
+      }
+    })
+
+    expect meals_on_record(rex) == 0
+  })
+}
+
 // ## Undoing
 
 fn undo(handout: Reply) -> Reply { manager().delete("/handouts/{handout.int_at("id")}") }
@@ -826,6 +908,7 @@ type Action =
   | donate(FoodId, Fifties, FewDays?)
   | open(Back)
   | recount(Back, Fifties?)
+  | redate(Back, FewDays?)
   | feed(DogId, Bowl)
   | feed_late(DogId, Bowl, FewDays)
   | place(DogId)
@@ -878,15 +961,20 @@ fn act(edit expected: Model, edit handout_ids: List<Int>, action: Action) {
       expected.bags.push(model.Bag { id, food_id, grams, received_on: today, expires_on })
     }
     :open(back) => {
-      edit bag = expected.bags[expected.bag_id(back) - 1]
-      expect manager().post("/bags/{bag.id}/open", "").status() == 200
-      bag.opened_on = bag.opened_on else today
+      id = expected.bag_id(back)
+      expect manager().post("/bags/{id}/open", "").status() == 200
+      expected.open(id, today)
     }
     :recount(back, fifties) => {
       (id, grams) = (expected.bag_id(back), (fifties else 0) * 50)
       body = json.object().put("grams_left", grams).finish()
       expect manager().patch("/bags/{id}", body).status() == 200
       expected.recount(id, grams)
+    }
+    :redate(back, keeps) => {
+      (id, expires_on) = (expected.bag_id(back), today + (keeps.map(days => days * 2 - 1) else 300))
+      redate(id, expires_on)
+      expected.redate(id, expires_on)
     }
     :feed(dog_id, bowl) => handout_ids.extend(feed_both(edit expected, dog_id, bowl, today))
     :feed_late(dog_id, bowl, days) => {
@@ -967,10 +1055,7 @@ fn feed_both(edit expected: Model, dog_id: Int, bowl: Bowl, on_day: Int) -> List
 fn send_bag_on_both(edit expected: Model, dog_id: Int, bag_id: Int, part: Int?) -> List<Int> {
   bag = copy expected.bags[bag_id - 1]
   others_before = plan_of(3 - dog_id).first_where(each => each.status != "covered")
-
-  var body = json.object().put("bag_id", bag_id)
-  if part is some(grams) { body = body.put("grams", grams) }
-  reply = manager().post("/animals/{dog_id}/foster/bags", body.finish())
+  reply = send_bag(dog_id, bag_id, part)
 
   // The model has no changeovers, so it's the other dog's plan that has to justify this refusal.
   if reply.status() == 409 and reply.text_at("code") == "reserved" {
@@ -1015,10 +1100,15 @@ fn expect_same_handouts(expected: Model, dog_id: Int) {
 
     expect meals == handout.meals.map(each => (date(each.day), each.portions))
 
-    // Whatever led here, no foster home is counted on to feed what's no longer approved.
+    // Whatever led here, no foster home is counted on to feed what's no longer approved, or what
+    // will have spoiled.
+    sent_from = handout.draws.map(each => expected.bags[each.bag_id - 1])
     for each in handout.meals {
       if handout.is_sent and each.day >= expected.today {
         expect each.portions.all(portion => expected.dogs[dog_id - 1].may_eat(portion.food_id))
+        expect each.portions.all(portion => {
+          sent_from.any(bag => bag.food_id == portion.food_id and each.day <= bag.last_good_day())
+        })
       }
     }
   }

@@ -115,9 +115,8 @@ pub fn Model.bag_to_send(self, dog_id: Int, bag_id: Int, part: Int?) -> Handout 
 // A bag that's sent whole has no `opened_on`.
 pub fn Model.record(edit self, id: Int, handout: Handout, opened_on: Int?) {
   for draw in handout.draws {
-    edit bag = @bags[draw.bag_id - 1]
-    bag.grams -= draw.grams
-    if opened_on is some(day) { bag.opened_on = min(bag.opened_on else day, day) }
+    @bags[draw.bag_id - 1].grams -= draw.grams
+    if opened_on is some(day) { @open(draw.bag_id, day) }
   }
 
   @handouts[id] = handout
@@ -148,6 +147,29 @@ pub fn Model.recount(edit self, bag_id: Int, grams: Int) {
     for edit draw in handout.draws {
       if draw.bag_id == bag_id { draw.is_returnable = false }
     }
+  }
+}
+
+pub fn Model.open(edit self, bag_id: Int, day: Int) {
+  bag = @bags[bag_id - 1]
+  @replace_bag(Bag { ..bag, opened_on: min(bag.opened_on else day, day) })
+}
+
+pub fn Model.redate(edit self, bag_id: Int, expires_on: Int) {
+  @replace_bag(Bag { ..@bags[bag_id - 1], expires_on })
+}
+
+fn Model.replace_bag(edit self, bag: Bag) {
+  spoils_sooner = bag.last_good_day() < @bags[bag.id - 1].last_good_day()
+  @bags[bag.id - 1] = bag
+  if not spoils_sooner { return }
+
+  for handout in @handouts.values() {
+    if not (handout.is_sent and handout.draws.any(draw => draw.bag_id == bag.id)) { continue }
+    spoiled = handout.meals
+      .filter(meal => meal.day >= @today and meal.day > bag.last_good_day())
+      .filter(meal => meal.portions.any(each => each.food_id == bag.food_id))
+    if spoiled.first() is some(meal) { @cancel_sent_meals(handout.dog_id, meal.day) }
   }
 }
 
