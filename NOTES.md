@@ -8,8 +8,6 @@
   a recount.
 - **Who works out calorie needs?** Here staff enter each animal's kcal per day. Nothing is derived
   from its weight.
-- **Should a corrected date reach a foster home?** Here it doesn't. If a bag is written off, or turns
-  out to spoil sooner, the meals that were sent from it still count.
 - **Is there such a thing as too much new food in a mix?** Here a bowl counts as a changeover's day
   if it has enough of both foods, so one with far more of the new food isn't flagged as abrupt.
 - **Should a changeover have some old food to spare?** Here it can start with none. A scoop that's a
@@ -27,7 +25,8 @@
 1. An animal on a restricted diet is only given food that's approved for it.
 2. A changeover that's shown as gradual has enough of both foods for every mixed day. Any other
    change of food is flagged as abrupt.
-3. The plan never counts on food that isn't on hand, or that will have expired by the day it's fed.
+3. The plan never counts on food that isn't on hand. No meal counts on food that will have spoiled
+   by its day, here or in a foster home.
 4. Every animal gets its calories every day, or the plan says that it goes unfed, and the shopping
    list says what to buy for it.
 5. Food leaves the stock once: no animal is fed twice for one day, and no bag goes below zero.
@@ -82,6 +81,11 @@
   animal's changeover has begun and needs it.
 - Sent meals stop counting from the first one that's no longer approved, or from the day that the
   animal comes back. Food that comes back is recorded as a donation.
+- When a bag's last good day comes forward, each shipment that drew on it is looked at. The animal's
+  sent meals stop counting from that shipment's first meal, today or later, that has the bag's food
+  and falls after the new day. A corrected date can do that, and so can recording that the bag was
+  opened, or a missed day that shows it was opened sooner.
+- A later date restores no sent meals, and a recount doesn't touch them.
 - A change in calories doesn't alter meals that have been sent.
 
 **The shopping list**

@@ -45,7 +45,7 @@ header.
 | `POST /bags` | `food_id`, `grams`, `expires_on`, `opened_on?`, `donor?` | Records a donation or a purchase |
 | `GET /bags`, `GET /bags/:id` | | Shows bags with food left. `?food_id=` picks one food's |
 | `POST /bags/:id/open` | | Records that a bag was opened today |
-| `PATCH /bags/:id` | `grams_left?`, `expires_on?` | Recounts a bag, or writes it off with 0 |
+| `PATCH /bags/:id` | `grams_left?`, `expires_on?` | Recounts a bag, writes it off with 0, or corrects its date |
 | `POST /animals` | `name`, `species`, `kcal_per_day`, `diet`, `kennel?`, `arrival_food_id?` | Admits an animal |
 | `GET /animals`, `GET /animals/:id` | | Shows those in the shelter's care |
 | `PATCH /animals/:id` | `name?`, `kcal_per_day?`, `kennel?` | Changes its details |
@@ -63,6 +63,13 @@ header.
 | `GET /shopping-list` * | | What must be bought, and what would make abrupt changes gradual |
 
 A `diet` is `{"type": "ordinary"}` or `{"type": "restricted", "approved_food_ids": [1, 2]}`.
+
+## For staff
+- **Record a recall by dating the bag yesterday.** That also stops counting what was sent from it to
+  foster homes, which a recount doesn't. The sheet then shows which homes need food.
+- We can't know which bag a foster home uses first. So when one bag of a shipment turns out to spoil
+  sooner, the home's supply ends at the first meal of that food after the new date, even if other
+  bags were sent with it.
 
 ## How far it can be trusted
 **Proved**
@@ -111,7 +118,8 @@ proved, so a mistake in it would fail the request.
   shelter's list can still be many times its shortage, since bought food draws other animals onto it.
   There it's only held to twice what all who may eat a food could get through.
 - On generated days of work, through the routes and beside a plain model (src/model.tests): that each
-  gram leaves the stock once and comes back at most once, and which requests are refused.
+  gram leaves the stock once and comes back at most once, that sent meals stop counting when their
+  bag spoils sooner, and which requests are refused.
 - On generated bowls: which food or mixed day a feeding counts as, and whether it's flagged.
 - On examples: the reports, and writes that race or crash.
 

@@ -141,5 +141,6 @@ pub Migrations is db.Schema {
             and (portions.item ->> 'food_id')::bigint <> all(new.approved_food_ids))
         """,
     ),
+    db.step("add_draw_by_bag", "create index draw_by_bag on draw (bag_id)"),
   ]
 }

@@ -75,6 +75,11 @@ pub fn named_in_body(edit tx: Tx, id: BagId) -> BagRow {
 
 fn find(edit tx: Tx, id: BagId) -> BagRow { error.found(tx.find<BagRow>(access.bags(), id)) }
 
+fn save(edit tx: Tx, before: BagRow, after: BagRow) {
+  tx.save(access.bags(), before, after)
+  handouts.withdraw_spoiled_meals(edit tx, after.food_id, before.bag(), after.bag())
+}
+
 pub type SomeGrams = BagGrams where it > 0
 
 data Donation is Json {
@@ -118,13 +123,13 @@ fn show_bag(_: Worker, edit tx: Tx, id: BagId) -> BagView { find(edit tx, id).vi
 fn open_bag(_: Worker, edit tx: Tx, id: BagId) -> BagView {
   before = find(edit tx, id)
   after = BagRow { ..before, opened_on: before.opened_on else calendar.today() }
-  tx.save(access.bags(), before, after)
+  save(edit tx, before, after)
   after.view()
 }
 
 data Correction is Json { grams_left: BagGrams? = none, expires_on: Date? = none }
 
-// A bag that has been thrown away or recalled is recounted as 0.
+// A bag that has been thrown away is recounted as 0, and one that's recalled is dated yesterday.
 fn correct_bag(_: Worker, edit tx: Tx, id: BagId, correction: Correction) -> BagView {
   before = find(edit tx, id)
   after = BagRow {
@@ -133,7 +138,7 @@ fn correct_bag(_: Worker, edit tx: Tx, id: BagId, correction: Correction) -> Bag
     expires_on: correction.expires_on else before.expires_on,
   }
 
-  tx.save(access.bags(), before, after)
+  save(edit tx, before, after)
   if correction.grams_left is not none { handouts.settle_draws(edit tx, id) }
   after.view()
 }

@@ -14,7 +14,7 @@ import /src/calendar
 import /src/core/animal { AnimalId }
 import /src/core/food { FoodId, Portion }
 import /src/core/meal { Menu, Mix, MixedDay }
-import /src/core/stock { BagId, Stock }
+import /src/core/stock { Bag, BagId, Stock }
 import ./animals
 import ./inputs { Paging }
 
@@ -88,6 +88,26 @@ pub fn cancel_sent_meals(edit tx: Tx, animal_id: AnimalId, day: Date) {
     """)
 }
 
+// This follows every change to a bag. We can't know which bag a foster home uses first, so if this
+// one now spoils sooner, any later meal of its food in a shipment that drew on it may be spoiled.
+pub fn withdraw_spoiled_meals(edit tx: Tx, food_id: FoodId, before: Bag, after: Bag) {
+  if after.last_good_day() >= before.last_good_day() { return }
+
+  last_good_day = Date.from_day_number(after.last_good_day())
+  later = tx.all<MealRow>("""
+    select * from {access.meals()}
+    where day >= {calendar.today()} and day > {last_good_day}
+      and handout_id in (select handout_id from {access.draws()} where bag_id = {after.id})
+      and handout_id in (select id from {access.handouts()} where foster_home is not null)
+    order by day
+    """)
+
+  spoiled = later.filter(sent => sent.portions.value.items.any(each => each.food_id == food_id))
+  for animal_id, meals in spoiled.group_by(sent => sent.animal_id) {
+    cancel_sent_meals(edit tx, animal_id, meals[0].day)
+  }
+}
+
 // ## Recording
 
 // The stock before and after a handout's draws, with the same bags in the same order.
@@ -111,7 +131,8 @@ pub fn record(
 
   for food_id, bags in drawn.after {
     for at, bag in bags {
-      grams = drawn.before[food_id][at].grams - bag.grams
+      before = drawn.before[food_id][at]
+      grams = before.grams - bag.grams
       if grams == 0 { continue }
 
       opened_on = bag.opened_on.map(day => Date.from_day_number(day))
@@ -119,6 +140,7 @@ pub fn record(
         update {access.bags()} set grams_left = grams_left - {grams}, opened_on = {opened_on}
         where id = {bag.id}
         """)
+      withdraw_spoiled_meals(edit tx, food_id, before, bag)
       tx.execute("""
         insert into {access.draws()} (handout_id, bag_id, grams)
         values ({handout.id}, {bag.id}, {grams})
