@@ -540,6 +540,20 @@ test "a bag goes to a foster home once, unless a changeover needs it" {
   })
 }
 
+test "a restricted animal's only bag isn't sent away, though a part that it won't need can be" {
+  with_server(() => {
+    (kibble, chunks) = (add_food("Kibble"), add_food("Chunks"))
+    (id, _) = (donate(kibble, 5000), donate(chunks, 9000))
+    fay = add_dog("Fay", on: kibble, diet: restricted_to([kibble]))
+    rex = foster(add_dog("Rex", on: chunks))
+
+    refused = send_bag(rex, id)
+    expect refused.status() == 409 and refused.text_at("code") == "reserved"
+    expect grams_left(id) == 5000 and meals_on_record(rex) == 0
+    expect send_bag(rex, id, 1000).status() == 201 and statuses_of(fay) == "to_feed x28"
+  })
+}
+
 test "an animal that comes back early takes up its changeover where it had got to" {
   with_server(() => {
     (kibble, chunks) = (add_food("Kibble"), add_food("Chunks"))
