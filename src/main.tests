@@ -660,6 +660,18 @@ test "shipments and feedings at the same time never share a gram" {
   })
 }
 
+test "two bags that are sent at once can't both go if a restricted animal needs one" {
+  with_server(() => {
+    kibble = add_food("Kibble")
+    bag_ids = [donate(kibble, 2800), donate(kibble, 2800)]
+    _ = donate(add_food("Chunks"), 9000)
+    fay = add_dog("Fay", on: kibble, diet: restricted_to([kibble]))
+    dogs = [foster(add_dog("Rex")), foster(add_dog("Bo"))]
+    expect tasks.map_index(2, at => send_bag(dogs[at], bag_ids[at]).status()).sorted() == [201, 409]
+    expect statuses_of(fay) == "to_feed x28"
+  })
+}
+
 // ## Food that spoils at a foster home
 
 fn redate(bag_id: Int, days_on: Int) {
@@ -1068,15 +1080,23 @@ fn feed_both(edit expected: Model, dog_id: Int, bowl: Bowl, on_day: Int) -> List
 
 fn send_bag_on_both(edit expected: Model, dog_id: Int, bag_id: Int, part: Int?) -> List<Int> {
   bag = copy expected.bags[bag_id - 1]
-  others_before = plan_of(3 - dog_id).first_where(each => each.status != "covered")
+  other_id = 3 - dog_id
+  others_plan = plan_of(other_id)
   reply = send_bag(dog_id, bag_id, part)
 
-  // The model has no changeovers, so it's the other dog's plan that has to justify this refusal.
+  is_other_restricted = expected.dogs[other_id - 1].approved is not none
+  if is_other_restricted {
+    expect unfed_days(plan_of(other_id)) <= unfed_days(others_plan)
+  }
+
+  // The model has no planner, so the other dog's diet or changeover has to justify this refusal.
+  // core/shipment.tests says exactly when it's due.
   if reply.status() == 409 and reply.text_at("code") == "reserved" {
     expect expected.bag_to_send(dog_id, bag_id, part) succeeds
-    expect others_before is some(next)
+    is_in_changeover = others_plan.first_where(each => each.status != "covered") is some(next)
       and next.portions.size == 2
       and next.portions.any(each => each.food_id == bag.food_id)
+    expect is_other_restricted or is_in_changeover
     return []
   }
 
@@ -1090,6 +1110,8 @@ fn plan_of(dog_id: Int) -> List<ShownMeal> {
   shown = json.parse(manager().get("/animals/{dog_id}/plan").body)
   shown.at("days").items().map(each => each.at("meal").decode<ShownMeal>())
 }
+
+fn unfed_days(days: [ShownMeal]) -> Int { days[..28].count(each => each.status == "no_food") }
 
 fn expect_same_bags(expected: Model) {
   stored = test_db.rows("select grams_left, opened_on from bag order by id")

@@ -66,7 +66,29 @@ test "a bag isn't sent if it's unapproved, too small, expired or reserved" {
   expect send(state, 351) fails :reserved
 }
 
-// Animal 0 is sent one of the drawn bags. Any other changeover that had its food still has it.
+test "a bag is kept for just the days that another restricted animal would lose" {
+  patient = restricted(dog(2, on: 1), [1])
+  state = shelter_with([(1, bag(1, 5000)), (2, bag(2, 9000))], [dog(1, on: 1), patient])
+  expect send(state, 2201) fails :reserved
+
+  // It's short already, but the odd 50 g make no meal.
+  short = shelter_with([(1, bag(1, 1050)), (2, bag(2, 9000))], [dog(1, on: 2), patient])
+  expect left(send(short, 50), 1) == [1000]
+  expect send(short, 51) fails :reserved
+
+  expect send(shelter_with([(1, bag(1, 1000))], [patient, dog(3, on: 1)]), 1000).meals.size == 10
+}
+
+// Once the 20 days are over, the dog's changeover back would take another 300 g.
+test "a bag is kept if it would draw its animal onto a restricted animal's food" {
+  animals = [dog(1, on: 2), restricted(dog(2, on: 1), [1])]
+  state = shelter_with([(1, bag(1, 5000)), (2, bag(2, 9000))], animals)
+  expect send(state, 1900).meals.size == 19
+  expect send(state, 2000) fails :reserved
+}
+
+// Animal 0 is sent one of the drawn bags. Any other changeover that had its food still has it, and
+// no other restricted animal goes unfed for longer.
 test "a bag is sent exactly when it may be, as all of the meals that it's good for" (
   first_bag: DrawnBag,
   bags: List<DrawnBag>,
@@ -90,10 +112,18 @@ test "a bag is sent exactly when it may be, as all of the meals that it's good f
     if each.id == BagId(0) and is_there and grams > 0 { each.take_out(grams, 0) }
   }
 
-  ration = state.food(food_id).grams_for(eater.kcal_per_day, 100)
-  if grams >= ration { rest.animals[0].last_menu = :single(food_id) }
-  is_reserved =
-    unfinished_changeovers(rest).any(at => at > 0 and not unfinished_changeovers(state).has(at))
+  rest.stock[food_id] = stock.in_order_of_use(rest.stock[food_id].filter(each => each.grams > 0))
+  days = min(grams / state.food(food_id).grams_for(eater.kcal_per_day, 100), good_days)
+  if days > 0 {
+    rest.animals[0] = Animal {
+      ..eater,
+      last_menu: :single(food_id),
+      fed_through: first_day + days - 1,
+    }
+  }
+
+  is_reserved = starves_another(state, rest)
+    or unfinished_changeovers(rest).any(at => at > 0 and not unfinished_changeovers(state).has(at))
 
   packed = from_bag(state, 0, food_id, BagId(0), grams) catch refusal {
     expect match refusal {
@@ -107,7 +137,7 @@ test "a bag is sent exactly when it may be, as all of the meals that it's good f
   }
 
   expect is_approved and is_there and not is_reserved
-  expect packed.meals.size == min(grams / ration, good_days)
+  expect packed.meals.size == days
 
   was_on_it = match eater.last_menu {
     none => true
@@ -124,6 +154,17 @@ fn unfinished_changeovers(state: Shelter) -> List<Size> {
   List.filled_by(state.animals.size, at => Size(at)).filter(at => {
     state.animals[at].last_menu?.next_mix() is not none and not reserved.has(at)
   })
+}
+
+// Whether a restricted animal, other than the first, has more unfed days in the next four weeks.
+fn starves_another(before: Shelter, after: Shelter) -> Bool {
+  (was, now) = (Plan.new(before).schedules, Plan.new(after).schedules)
+  for at in 1..was.size {
+    unfed = [was[at], now[at]].map(each => each.servings[..28].count(serving => serving is :unfed))
+    if before.animals[at].diet is not :ordinary and unfed[1] > unfed[0] { return true }
+  }
+
+  false
 }
 
 type FewDays = Int where 1 <= it <= 28
