@@ -14,8 +14,6 @@
   gram over then cuts it short, and the animal goes straight to the new food, flagged as abrupt.
 - **Should one restricted diet make way for another?** Here only ordinary animals do. One that has
   plenty of a second approved food can use up the only food of another, which then has to be bought.
-- **May a bag go to a foster home when a restricted animal depends on it?** Here it may, with no
-  warning, even if that animal then has no food today.
 - **Does a recount include a feeding that's recorded after it?** Here it doesn't. A missed day, or a
   feeding that's undone and entered again, is taken from the recounted bag a second time.
 - **Who may approve a prescription?** Only a manager changes a diet, but any worker states one when
@@ -30,6 +28,7 @@
 4. Every animal gets its calories every day, or the plan says that it goes unfed, and the shopping
    list says what to buy for it.
 5. Food leaves the stock once: no animal is fed twice for one day, and no bag goes below zero.
+6. Sending one animal a bag never gives another, on a restricted diet, more unfed days.
 
 ## Other rules
 **The plan**
@@ -78,7 +77,8 @@
 - A fostered animal is planned for from the day that its supply ends. Planned days can be sent up to
   the end of the 28.
 - A bag counts for the whole rations that it holds before it spoils. It's refused if another
-  animal's changeover has begun and needs it.
+  animal's changeover has begun and needs it, or if any other restricted animal would have more
+  unfed days within the 28. The same goes for part of a bag.
 - Sent meals stop counting from the first one that's no longer approved, or from the day that the
   animal comes back. Food that comes back is recorded as a donation.
 - When a bag's last good day comes forward, each shipment that drew on it is looked at. The animal's

@@ -102,6 +102,9 @@ proved, so a mistake in it would fail the request.
 - On each of the 28 days an animal has a full meal or is shown as unfed, unless that day's food has
   been handed out already. Whether it had to go unfed is only tested.
 
+**Checked whenever a bag is sent,** by src/core/shipment.stet. The check itself is only tested.
+- No other animal on a restricted diet has more unfed days in the plan afterwards than before.
+
 **Checked by the database at each commit**
 - An animal has one meal for a day, and no bag goes below zero.
 - When a meal is saved for an animal on a restricted diet, it has only approved food.

@@ -142,6 +142,11 @@ try:
     call("PUT", "/animals/2/foster", {"home": "The Lees"})
     sent = sum(bag["grams"] for bag in timed("POST", "/animals/2/foster/days", {"days": 7})["bags"])
 
+    # Less than a meal, of a food that nobody could have used, so it isn't reserved.
+    treats = call("POST", "/foods", {"name": "Treats", "species": animals[2]["species"], "kcal_per_kg": 3000})
+    scrap = call("POST", "/bags", {"food_id": treats["id"], "grams": 1, "expires_on": "9999-01-01"})
+    timed("POST", "/animals/2/foster/bags", {"bag_id": scrap["id"]})
+
     server.kill()
     server.wait()
     server = start()

@@ -19,6 +19,10 @@ pub fn Schedule.menu_before(self, day: Size) -> Menu? {
   @animal.last_menu
 }
 
+pub fn Schedule.unfed_days(self) -> Size {
+  @servings[..horizon_days].count(serving => serving is :unfed)
+}
+
 // Returns what will be fed if staff follow each day's sheet, and nothing else happens.
 pub fn simulate_days(start: Shelter) -> List<Schedule> {
   var state = copy start

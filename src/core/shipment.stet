@@ -123,5 +123,32 @@ pub fn from_bag(
     if other != at and not still_changing.has(other) { fail Refusal.reserved }
   }
 
-  Shipment { meals, stock_left: after.stock }
+  packed = Shipment { meals, stock_left: after.stock }
+  if costs_a_restricted_diet_days(state, at, packed) { fail Refusal.reserved }
+  packed
+}
+
+// Whether another animal, on a restricted diet, would go unfed for longer. It needn't eat the food
+// that's sent, since those that lose that food move to others.
+fn costs_a_restricted_diet_days(state: Shelter, at: Size, packed: Shipment) -> Bool {
+  others = List
+    .filled_by(state.animals.size, other => other)
+    .filter(other => { other != at and state.animals[other].diet is not :ordinary })
+  if others.is_empty() { return false }
+
+  before = Plan.new(state).schedules
+  after = Plan.new(once_sent(state, at, packed)).schedules
+  others.any(other => after[other].unfed_days() > before[other].unfed_days())
+}
+
+// The shelter as the next request will find it.
+fn once_sent(state: Shelter, at: Size, packed: Shipment) -> Shelter {
+  var after = Shelter { ..state, stock: packed.stock_left }
+  for _, edit bags in after.stock { bags = stock.in_order_of_use(bags) }
+  if packed.meals.last() is some(last) {
+    after.animals[at].last_menu = last.menu
+    after.animals[at].fed_through = last.day
+  }
+
+  after
 }

@@ -95,6 +95,9 @@ fn as_error(refusal: Refusal) -> error.Error {
     :beyond_plan => error.conflict("The plan doesn't reach that far ahead.", code: "beyond_plan")
     :not_enough_food => bags.not_enough()
     :not_approved => animals.not_approved()
-    :reserved => error.conflict("That food is reserved for a changeover.", code: "reserved")
+    :reserved => error.conflict(
+      "That food is reserved for a changeover or a restricted diet.",
+      code: "reserved",
+    )
   }
 }
