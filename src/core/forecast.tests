@@ -81,6 +81,12 @@ test "it doesn't make way by going unfed, or for a scrap of another food" {
     == ["1 x7, 1>2 x6, 2 x2, unfed x13", "1 x10, unfed x18"]
 }
 
+test "a restricted animal makes way for one with fewer approved foods" {
+  animals = [restricted(dog(1, on: 1), [1, 2]), restricted(dog(2, on: 1), [1])]
+  expect month([(1, bag(1, 2800)), (2, bag(2, 9000))], animals)
+    == ["1>2 x6, 2 x22", "1 x25, unfed x3"]
+}
+
 // ## No change is made without need
 // A plan's checks would pass a planner that changed foods at whim, as long as it flagged them. So
 // these go through generated shelters, and ask for the reason behind each change.
