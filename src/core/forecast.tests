@@ -1,5 +1,8 @@
+import random
+import ./animal { Diet }
 import ./samples {
-  DrawnAnimal, DrawnBag, NearDay, bag, dog, drawn_shelter, restricted, shelter_with, summarize,
+  DrawnAnimal, DrawnBag, NearDay, bag, dog, drawn_shelter, random_shelter, restricted, shelter_with,
+  summarize,
 }
 import ./shelter
 import ./stock { Bag }
@@ -87,6 +90,29 @@ test "a restricted animal makes way for one with fewer approved foods" {
     == ["1>2 x6, 2 x22", "1 x25, unfed x3"]
 }
 
+test "those with equally many approved foods don't make way for each other" {
+  animals = [restricted(dog(1, on: 1), [1, 2]), restricted(dog(2, on: 1), [1, 3])]
+  expect month([(1, bag(1, 2860)), (2, bag(2, 9000))], animals)
+    == ["1 x11, 1>2 x6, 2 x11", "1 x14, unfed x14"]
+}
+
+// An ordinary diet is foods 1 to 3, and the drawn diets have two. The added dogs name all three, so
+// that naming them again can't change which food is preferred.
+test "an animal makes way for stricter diets in the same way, whether or not it's restricted" (
+  seed: u64,
+) {
+  var rng = random.new(seed)
+  var state = random_shelter(edit rng)
+  state.animals += [restricted(dog(-1), [1, 2]), restricted(dog(-2), [3])]
+  as_ordinary = simulate_days(state).map(schedule => summarize(schedule))
+
+  for edit each in state.animals {
+    if each.diet is :ordinary { each = restricted(each, [1, 2, 3]) }
+  }
+
+  expect simulate_days(state).map(schedule => summarize(schedule)) == as_ordinary
+}
+
 // ## No change is made without need
 // A plan's checks would pass a planner that changed foods at whim, as long as it flagged them. So
 // these go through generated shelters, and ask for the reason behind each change.
@@ -145,11 +171,16 @@ fn wants_of_others(state: Shelter, servings: [Serving], at: Size, food_id: FoodI
   all
 }
 
-// Ordinary animals make way for what restricted ones may need within the 28 days.
-fn wants_of_restricted(state: Shelter, food_id: FoodId) -> List<Want> {
+// An animal makes way for what those with fewer approved foods may need within the 28 days.
+fn wants_of_stricter(state: Shelter, than: Diet, food_id: FoodId) -> List<Want> {
   var all = List<Want>()
   for at, eater in state.animals {
-    if eater.diet is :ordinary or not eater.may_eat(state.food(food_id)) { continue }
+    :restricted(list) = eater.diet else continue
+    if than is :restricted(own) and own.approved_food_ids.size <= list.approved_food_ids.size {
+      continue
+    }
+
+    if not eater.may_eat(state.food(food_id)) { continue }
     first_day = max(first_day_due(state, at), 1)
     all += wants(state, at, food_id, first_day, List.filled(max(28 - first_day, 0), 100))
   }
@@ -195,10 +226,9 @@ fn expect_reason_for_any_change(state: Shelter, servings: [Serving], at: Size) {
     expect not is_enough(state, food_id, others + wants(state, at, food_id, 0, [100]))
   } else {
     // A changeover only starts if tomorrow would be too late.
-    var staying =
-      others + wants(state, at, food_id, 0, [100]) + wants(state, at, food_id, 1, old_shares)
-    if eater.diet is :ordinary { staying += wants_of_restricted(state, food_id) }
-    expect not is_enough(state, food_id, staying)
+    staying = wants(state, at, food_id, 0, [100]) + wants(state, at, food_id, 1, old_shares)
+    stricter = wants_of_stricter(state, eater.diet, food_id)
+    expect not is_enough(state, food_id, others + stricter + staying)
   }
 }
 

@@ -1,4 +1,5 @@
 // Values that the core's tests build on.
+import random
 import time { DayNumber }
 import ./animal { Animal, AnimalId, Approved }
 import ./food { Food, FoodId, KcalPerDay, KcalPerKg }
@@ -106,4 +107,29 @@ pub fn drawn_shelter(bags: [DrawnBag], animals: [DrawnAnimal]) -> Shelter {
   }
 
   state
+}
+
+// Generated values lean towards tiny bags and animals with no food yet. These shelters are busier.
+pub fn random_shelter(edit rng: random.Rng) -> Shelter {
+  var bags = List<DrawnBag>(), animals = List<DrawnAnimal>()
+  for _ in 0..rng.below(10) {
+    bags.push(DrawnBag {
+      food: 1 + rng.below(4),
+      hundreds: rng.below(41),
+      expires_on: if rng.below(2) == 0 { rng.below(45) } else { none },
+      opened_ago: if rng.below(3) == 0 { rng.below(45) } else { none },
+    })
+  }
+
+  for _ in 0..=rng.below(8) {
+    animals.push(DrawnAnimal {
+      appetite: 1 + rng.below(6),
+      on: if rng.below(4) > 0 { 1 + rng.below(4) } else { none },
+      changing_to: if rng.below(3) == 0 { (1 + rng.below(4), 1 + rng.below(6)) } else { none },
+      approved: if rng.below(3) == 0 { [1 + rng.below(4), 1 + rng.below(4)] } else { none },
+      fed_through: if rng.below(3) == 0 { rng.below(28) } else { none },
+    })
+  }
+
+  drawn_shelter(bags, animals)
 }

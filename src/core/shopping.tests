@@ -1,7 +1,7 @@
 import random
 import ./samples {
-  Appetite, DrawnAnimal, DrawnBag, FoodNumber, NearDay, bag, dog, drawn_shelter, restricted,
-  shelter_with,
+  Appetite, DrawnAnimal, DrawnBag, FoodNumber, NearDay, bag, dog, drawn_shelter, random_shelter,
+  restricted, shelter_with,
 }
 
 // Each is a food, its grams and the first day that it's short.
@@ -161,28 +161,4 @@ test "over many shelters, the list is close to what's short" {
 
   expect 0 < must_buy <= unfed * 11 / 10
   expect 0 < for_changes <= abrupt * 6
-}
-
-fn random_shelter(edit rng: random.Rng) -> Shelter {
-  var bags = List<DrawnBag>(), animals = List<DrawnAnimal>()
-  for _ in 0..rng.below(10) {
-    bags.push(DrawnBag {
-      food: 1 + rng.below(4),
-      hundreds: rng.below(41),
-      expires_on: if rng.below(2) == 0 { rng.below(45) } else { none },
-      opened_ago: if rng.below(3) == 0 { rng.below(45) } else { none },
-    })
-  }
-
-  for _ in 0..=rng.below(8) {
-    animals.push(DrawnAnimal {
-      appetite: 1 + rng.below(6),
-      on: if rng.below(4) > 0 { 1 + rng.below(4) } else { none },
-      changing_to: if rng.below(3) == 0 { (1 + rng.below(4), 1 + rng.below(6)) } else { none },
-      approved: if rng.below(3) == 0 { [1 + rng.below(4), 1 + rng.below(4)] } else { none },
-      fed_through: if rng.below(3) == 0 { rng.below(28) } else { none },
-    })
-  }
-
-  drawn_shelter(bags, animals)
 }
