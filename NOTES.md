@@ -12,8 +12,6 @@
   if it has enough of both foods, so one with far more of the new food isn't flagged as abrupt.
 - **Should a changeover have some old food to spare?** Here it can start with none. A scoop that's a
   gram over then cuts it short, and the animal goes straight to the new food, flagged as abrupt.
-- **Should one restricted diet make way for another?** Here only ordinary animals do. One that has
-  plenty of a second approved food can use up the only food of another, which then has to be bought.
 - **Does a recount include a feeding that's recorded after it?** Here it doesn't. A missed day, or a
   feeding that's undone and entered again, is taken from the recounted bag a second time.
 - **Who may approve a prescription?** Only a manager changes a diet, but any worker states one when
@@ -44,7 +42,8 @@
   changeovers. For today's meals, restricted diets are ahead of the rest, those with the fewest
   approved foods first, and then earlier arrivals are.
 - An ordinary animal leaves a food early if a restricted one needs it within the 28 days, provided
-  that another food would last it 14.
+  that another food would last it 14. So does a restricted animal, for one with fewer approved
+  foods. Those with equally many don't make way for each other.
 - A food that loses its approval is dropped at once, and that's flagged as abrupt.
 - The first meal of an animal whose earlier food is unknown isn't flagged as a change.
 

@@ -3,7 +3,7 @@
 // An animal stays on its food for as long as there will still be an *exit* tomorrow, which is
 // enough of that food for the mixed days of a changeover. Once there won't be, its changeover
 // starts today, while there still is.
-import ./animal { Animal }
+import ./animal { Animal, Diet }
 import ./food { FoodId, Portion }
 import ./ledger { Ledger, Need }
 import ./meal { Abrupt, Meal, Menu, Mix, MixedDay, mixed_days }
@@ -39,14 +39,19 @@ pub fn plan_day(state: Shelter) -> List<Serving> {
 
   planner.feed_in_turn(everyone.filter(at => not changing.has(at)), for_meals, edit with_exit)
 
-  _ = planner.stay_or_change(with_exit.filter(at => state.animals[at].diet is not :ordinary))
+  // The strictest diets choose first, and the rest make way for them.
+  var kept_back = List<Need>()
+  for equals in everyone.chunks_by(at => rank(state.animals[at].diet)) {
+    diet = state.animals[equals[0]].diet
+    choosing = with_exit.filter(at => rank(state.animals[at].diet) == rank(diet))
+    if diet is not :ordinary and kept_back.is_empty() {
+      _ = planner.stay_or_change(choosing)
+    } else {
+      planner.make_way(choosing, kept_back)
+    }
 
-  // The others make way for restricted diets, but only if they have a good food to go to.
-  kept_back = planner.keep_back_for_restricted(everyone)
-  ordinary = with_exit.filter(at => state.animals[at].diet is :ordinary)
-  stuck = planner.stay_or_change(ordinary, least_days: days_worth_a_change)
-  for need in kept_back { planner.outlook.release(need) }
-  _ = planner.stay_or_change(stuck)
+    kept_back += planner.keep_back_for_restricted(equals)
+  }
 
   planner.servings
 }
@@ -60,10 +65,15 @@ pub fn reserved_changeovers(state: Shelter) -> Set<Size> {
 
 // Those with the fewest foods to choose from go first, and then those that came first.
 fn by_priority(animals: [Animal]) -> List<Size> {
-  List.filled_by(animals.size, at => Size(at)).sorted_by(at => match animals[at].diet {
+  List.filled_by(animals.size, at => Size(at)).sorted_by(at => rank(animals[at].diet))
+}
+
+// A stricter diet has a lower rank.
+fn rank(diet: Diet) -> (Int, Int) {
+  match diet {
     :restricted(list) => (0, list.approved_food_ids.size)
     :ordinary => (1, 0)
-  })
+  }
 }
 
 // Its methods take an animal by its place in the shelter's list.
@@ -120,7 +130,7 @@ fn in_order_of_choice(state: Shelter, food_ids: [FoodId]) -> List<FoodId> {
     ranked.push((depended_on.has(food_id), last_bag.last_good_day(), Int(food_id)))
   }
 
-  ranked.sorted().map(rank => FoodId(rank.2))
+  ranked.sorted().map(each => FoodId(each.2))
 }
 
 // ## Needs
@@ -394,11 +404,21 @@ fn Planner.can_change_to(self, at: Size, food_id: FoodId) -> Bool {
 
 // ## Restricted diets
 
+// Has these animals leave a food that's kept back, but only if they have a good food to go to.
+fn Planner.make_way(edit self, with_exit: [Size], kept_back: [Need]) {
+  stuck = @stay_or_change(with_exit, least_days: days_worth_a_change)
+  if stuck.is_empty() { return }
+
+  for need in kept_back { @outlook.release(need) }
+  _ = @stay_or_change(stuck)
+  for need in kept_back { @outlook.hold(need) }
+}
+
 // Holds what there is of each restricted animal's meals from tomorrow to the horizon, in its own
 // food and then in the others that are approved for it. Returns what it held.
-fn Planner.keep_back_for_restricted(edit self, everyone: [Size]) -> List<Need> {
+fn Planner.keep_back_for_restricted(edit self, animals: [Size]) -> List<Need> {
   var held = List<Need>()
-  for at in everyone {
+  for at in animals {
     patient = @state.animals[at]
     :restricted(list) = patient.diet else continue
     own = patient.last_menu?.food_id()
