@@ -384,6 +384,36 @@ test "a changeover waits for a day that wasn't recorded, and outlasts a restart"
   })
 }
 
+test "a changeover starts while there's a tenth to spare, or else at once" {
+  grams = each(430, 429, 400, 300)
+  with_server(() => {
+    (kibble, chunks) = (add_food("Kibble"), add_food("Chunks"))
+    _ = (donate(kibble, grams), donate(chunks, 9000), add_dog("Rex", on: kibble))
+
+    planned = manager().get("/plan")
+    expect planned.text_at("animals.0.changes.0.day") == date(if grams == 430 { 1 } else { 0 })
+    expect planned.int_at("animals.0.changes.size") == 1 and not planned.contains("abrupt")
+    list = manager().get("/shopping-list")
+    expect list.json_at("must_buy") == "[]" and list.json_at("for_gradual_changes") == "[]"
+  })
+}
+
+test "a gram too many doesn't break a changeover that the sheet started" {
+  with_server(() => {
+    (kibble, chunks) = (add_food("Kibble"), add_food("Chunks"))
+    _ = (donate(kibble, 400), donate(chunks, 9000))
+    rex = add_dog("Rex", on: kibble)
+    while not sheet().contains("changeover") {
+      expect feed(rex, [(kibble, 100)]).status() == 201
+      skip_days(1)
+    }
+
+    expect feed(rex, [(kibble, 76), (chunks, 25)]).status() == 201
+    skip_days(1)
+    expect not sheet().contains("abrupt") and sheet().int_at("animals.0.meal.changeover.day") == 2
+  })
+}
+
 // Rex's six mixed days, from food 1 to food 2, ending yesterday.
 fn feed_whole_changeover(rex: Int) {
   for new_grams in [25, 25, 50, 50, 75, 75] {
