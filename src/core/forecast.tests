@@ -1,8 +1,8 @@
 import random
 import ./animal { Diet }
 import ./samples {
-  DrawnAnimal, DrawnBag, NearDay, bag, dog, drawn_shelter, random_shelter, restricted, shelter_with,
-  summarize,
+  Appetite, DrawnAnimal, DrawnBag, NearDay, bag, dog, drawn_shelter, random_shelter, restricted,
+  shelter_with, summarize,
 }
 import ./shelter
 import ./stock { Bag }
@@ -291,6 +291,39 @@ fn with_a_way_out(drawn: DrawnAnimal) -> DrawnAnimal {
   on = [drawn.on, drawn.changing_to?.0].filter_map(number => number)
   if drawn.approved is not none or on.has(4) { made.approved = (drawn.approved else []) + on + [3] }
   made
+}
+
+// ## Scoops aren't exact
+
+type Appetites = List<Appetite> where it.size <= 12
+type PercentOff = Int where -5 <= it <= 5
+type Scoops = List<PercentOff> where not it.is_empty()
+type ExtraGrams = Int where 0 <= it <= 5000
+
+// Each dog eats 100 g for each unit of its appetite. All are on food 1, which has their mixed days
+// and a tenth more, and some extra. Food 2 is plentiful.
+test "with scoops that are up to 5% off, no change is abrupt" (
+  appetites: Appetites,
+  extra: ExtraGrams,
+  scoops: Scoops,
+) {
+  dogs = List.filled_by(appetites.size, id => dog(id, 1, appetites[id] * 400))
+  var state = shelter_with([(1, bag(1, appetites.sum() * 330 + extra)), (2, bag(2, 900_000))], dogs)
+  var scooped = 0
+  for _ in 0..horizon_days {
+    var servings = planner.plan_day(state)
+    for edit serving in servings {
+      expect serving is :meal(planned) and planned.abrupt is none
+      if edit serving is :meal(given) {
+        for edit portion in given.portions {
+          portion.grams += portion.grams * scoops[scooped % scoops.size] / 100
+          scooped += 1
+        }
+      }
+    }
+
+    feed(edit state, servings)
+  }
 }
 
 // ## Who goes without
