@@ -1,6 +1,10 @@
 # Notes
 
 ## Open questions
+- **Should a changeover start early for its spare when the new food is short too?** Here it does. That
+  can leave a whole ration of the old food, and use up the new one a day sooner. The animal then goes
+  back to that ration, flagged as abrupt. If the ration has spoiled, the day is unfed, and rule 4
+  puts it on the shopping list, though the spare is its only cause.
 - **How gradual is a changeover?** The spec doesn't say. Here it's six mixed days: two each with a
   quarter, a half and three quarters of the calories from the new food.
 - **How long does an opened bag keep?** Here it's 42 days, or until its printed date if that's
@@ -10,8 +14,6 @@
   from its weight.
 - **Is there such a thing as too much new food in a mix?** Here a bowl counts as a changeover's day
   if it has enough of both foods, so one with far more of the new food isn't flagged as abrupt.
-- **Should a changeover have some old food to spare?** Here it can start with none. A scoop that's a
-  gram over then cuts it short, and the animal goes straight to the new food, flagged as abrupt.
 - **Does a recount include a feeding that's recorded after it?** Here it doesn't. A missed day, or a
   feeding that's undone and entered again, is taken from the recounted bag a second time.
 - **Who may approve a prescription?** Only a manager changes a diet, but any worker states one when
@@ -33,9 +35,12 @@
 - It looks 28 days ahead, and on to the end of any changeover that's under way then. It's worked out
   afresh for each request, so a sheet can change during the day, and a feeding names what was given.
 - An animal stays on its food as long as it can. Its changeover starts on the last day that leaves
-  enough old food for its own mixed days and for those of the others on that food.
-- If it's too late for that, or there's nothing to change to, it eats what's left. Less than a whole
-  ration is never planned.
+  a tenth more old food, rounded up, than its own mixed days need, and likewise for the others on that
+  food. For a changeover that has begun, that's a tenth of the days that are left.
+- If the mixed days are there but the tenth isn't, it starts at once, and is still gradual. The spare
+  is never held back from another animal's meal or mixed days.
+- If it's too late for the mixed days, or there's nothing to change to, it eats what's left. Less
+  than a whole ration is never planned.
 - A new food is one that would last the 28 days for everyone on it, or else the longest. Among
   equals, it's one that no restricted diet names, and then the one that spoils first.
 - When food is short, changeovers that have begun come first, then today's meals, and last new
@@ -92,3 +97,5 @@
   eat. It supposes that each food arrives today, in one lot.
 - It's enough, but not always the least that would do. Bought food can draw other animals onto it,
   and the list then covers them too.
+- The lack of a spare alone puts nothing on it. If no animal of a species would be short of anything
+  with no spares, nothing is bought for that species' abrupt changes.

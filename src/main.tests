@@ -462,12 +462,12 @@ test "the plan shows each coming change, and what it takes of each food" {
     _ = (add_dog("Rex", on: kibble), add_dog("Fay", on: scrap))
 
     planned = manager().get("/plan")
-    expect planned.json_at("animals.0.changes") == `[{"day":"2027-03-08","from":1,"to":2}]`
+    expect planned.json_at("animals.0.changes") == `[{"day":"2027-03-07","from":1,"to":2}]`
     expect planned.json_at("animals.1.changes")
       == `[{"day":"2027-03-03","from":3,"to":2,"abrupt":"not_enough_food"}]`
     expect planned.int_at("foods.0.unexpired_grams") == 1000
-    expect planned.int_at("foods.0.planned_grams") == 1000
-    expect planned.text_at("foods.0.last_planned_day") == "2027-03-13"
+    expect planned.int_at("foods.0.planned_grams") == 900
+    expect planned.text_at("foods.0.last_planned_day") == "2027-03-12"
     expect planned.json_at("foods.1.animal_ids") == "[1,2]"
     expect manager().get("/animals/3/plan").status() == 404
   })
@@ -538,7 +538,7 @@ fn send_bag(id: Int, bag_id: Int, part: Int? = none) -> Reply {
 test "a foster home is sent its planned days, with the changeover in them" {
   with_server(() => {
     (kibble, chunks) = (add_food("Kibble"), add_food("Chunks"))
-    (old_bag, new_bag) = (donate(kibble, 500), donate(chunks, 9000))
+    (old_bag, new_bag) = (donate(kibble, 530), donate(chunks, 9000))
     rex = add_dog("Rex", on: kibble)
     expect send_days(rex, 5).text_at("code") == "not_fostered"
 
@@ -546,7 +546,7 @@ test "a foster home is sent its planned days, with the changeover in them" {
     expect manager().get("/sheet.txt").body.ends_with("The Lees     Rex     TODAY\n")
     sent = send_days(rex, 5)
     expect sent.int_at("meals.size") == 5 and sent.int_at("meals.4.changeover.day") == 3
-    expect (grams_left(old_bag), grams_left(new_bag)) == (100, 8900)
+    expect (grams_left(old_bag), grams_left(new_bag)) == (130, 8900)
     expect sheet().int_at("animals.size") == 0
     expect sheet().text_at("fosters.0.food_due_on") == "2027-03-06"
 
@@ -602,7 +602,7 @@ test "an animal that comes back early takes up its changeover where it had got t
 test "food at a foster home stops counting once it's no longer approved" {
   with_server(() => {
     (kibble, chunks) = (add_food("Kibble"), add_food("Chunks"))
-    _ = (donate(kibble, 500), donate(chunks, 9000))
+    _ = (donate(kibble, 530), donate(chunks, 9000))
     rex = foster(add_dog("Rex", on: kibble))
     expect send_days(rex, 10).status() == 201
 
@@ -619,7 +619,7 @@ test "after any new diet on any day, a supply counts up to its first meal that's
   (days_on, approved) = (each(0, 1, 2, 7, 8, 9), each<List<Int>?>(none, [], [1], [2], [1, 2]))
   with_server(() => {
     (kibble, renal) = (add_food("Kibble"), add_prescription("Renal"))
-    _ = (donate(kibble, 500), donate(renal, 9000))
+    _ = (donate(kibble, 530), donate(renal, 9000))
     rex = foster(add_dog("Rex", on: kibble, diet: restricted_to([kibble, renal])))
     expect send_days(rex, 10).int_at("meals.2.changeover.day") == 1
     skip_days(days_on)

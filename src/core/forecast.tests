@@ -12,20 +12,25 @@ fn month(donated: [(Int, Bag)], animals: [Animal]) -> List<Text> {
   simulate_days(shelter_with(donated, animals)).map(schedule => summarize(schedule))
 }
 
-test "a food is used up by the end of its changeover" {
-  donated = [(1, bag(1, 1000)), (2, bag(2, 90_000))]
+test "a food is used up by the end of its changeover, apart from the spare" {
+  donated = [(1, bag(1, 1030)), (2, bag(2, 90_000))]
   expect month(donated, [dog(1, on: 1)]) == ["1 x7, 1>2 x6, 2 x15"]
 }
 
 test "animals that share a food all leave it gradually" {
-  donated = [(1, bag(1, 2000)), (2, bag(2, 90_000))]
+  donated = [(1, bag(1, 2090)), (2, bag(2, 90_000))]
   expect month(donated, [dog(1, on: 1), dog(2, on: 1), dog(3, on: 1)])
     == ["1 x4, 1>2 x6, 2 x18", "1 x4, 1>2 x6, 2 x18", "1 x3, 1>2 x6, 2 x19"]
 }
 
 test "an animal goes from bag to bag, and is unfed after the last" {
-  donated = [(1, bag(1, 500)), (2, bag(2, 800)), (3, bag(3, 700))]
+  donated = [(1, bag(1, 530)), (2, bag(2, 830)), (3, bag(3, 700))]
   expect month(donated, [dog(1, on: 1)]) == ["1 x2, 1>2 x6, 2 x2, 2>3 x6, 3 x4, unfed x8"]
+}
+
+test "a ration that's left over from a changeover is eaten rather than go unfed" {
+  expect month([(1, bag(1, 400)), (2, bag(2, 800))], [dog(1, on: 1)])
+    == ["1>2 x6, 2 x5, 1 not_enough_food x1, unfed x16"]
 }
 
 test "a change that will be abrupt is known in advance" {
@@ -39,7 +44,7 @@ test "an open bag's six weeks count as its expiry" {
 }
 
 test "a changeover that starts on the last day is planned to its end" {
-  donated = [(1, bag(1, 3000)), (2, bag(2, 90_000))]
+  donated = [(1, bag(1, 3030)), (2, bag(2, 90_000))]
   expect month(donated, [dog(1, on: 1)]) == ["1 x27, 1>2 x6"]
 }
 
@@ -70,7 +75,7 @@ test "an ordinary animal makes way on a food that a restricted one needs" {
 }
 
 test "it also makes way on the food that a restricted one will change to" {
-  donated = [(1, bag(1, 1000)), (2, bag(2, 2400)), (3, bag(3, 90_000))]
+  donated = [(1, bag(1, 1030)), (2, bag(2, 2400)), (3, bag(3, 90_000))]
   expect month(donated, [dog(1, on: 2), restricted(dog(2, on: 1), [1, 2])])
     == ["2>3 x6, 3 x22", "1 x7, 1>2 x6, 2 x15"]
 }
@@ -79,8 +84,8 @@ test "it doesn't make way by going unfed, or for a scrap of another food" {
   animals = [dog(1, on: 1), restricted(dog(2, on: 1), [1])]
   expect month([(1, bag(1, 2000))], animals) == ["1 x10, unfed x18", "1 x10, unfed x18"]
 
-  // After seven days, just the two exits are left.
-  expect month([(1, bag(1, 2000)), (2, bag(2, 500))], animals)
+  // After seven days, just the two exits and their spares are left.
+  expect month([(1, bag(1, 2060)), (2, bag(2, 500))], animals)
     == ["1 x7, 1>2 x6, 2 x2, unfed x13", "1 x10, unfed x18"]
 }
 
@@ -171,6 +176,24 @@ fn wants_of_others(state: Shelter, servings: [Serving], at: Size, food_id: FoodI
   all
 }
 
+// A tenth of the food that each animal's mixed days take after today, if this one stays on it.
+fn spares_wanted(state: Shelter, servings: [Serving], at: Size, food_id: FoodId) -> List<Want> {
+  var all = List<Want>()
+  for other, eater in state.animals {
+    wanted = if servings[other] is :meal(given) {
+      wants_after(state, other, food_id, if other == at { eater.last_menu } else { given.menu }, 1)
+    } else {
+      wants_after(state, other, food_id, eater.last_menu, first_day_due(state, other))
+    }
+
+    if eater.may_eat(state.food(food_id)) and wanted.last() is some(last) {
+      all.push(Want { ..last, grams: wanted.last_items(6).sum(each => each.grams).ceil_div(10) })
+    }
+  }
+
+  all
+}
+
 // An animal makes way for what those with fewer approved foods may need within the 28 days.
 fn wants_of_stricter(state: Shelter, than: Diet, food_id: FoodId) -> List<Want> {
   var all = List<Want>()
@@ -225,10 +248,11 @@ fn expect_reason_for_any_change(state: Shelter, servings: [Serving], at: Size) {
     // A food is only dropped if there isn't even today's ration to spare.
     expect not is_enough(state, food_id, others + wants(state, at, food_id, 0, [100]))
   } else {
-    // A changeover only starts if tomorrow would be too late.
+    // A changeover only starts if tomorrow would be too late to have the spares.
     staying = wants(state, at, food_id, 0, [100]) + wants(state, at, food_id, 1, old_shares)
     stricter = wants_of_stricter(state, eater.diet, food_id)
-    expect not is_enough(state, food_id, others + stricter + staying)
+    spares = spares_wanted(state, servings, at, food_id)
+    expect not is_enough(state, food_id, others + stricter + spares + staying)
   }
 }
 

@@ -8,7 +8,7 @@ import ./stock
 
 // The dog has seven days of food 1, six mixed days, and then food 2, of which 100 g is left over.
 fn example() -> Shelter {
-  shelter_with([(1, bag(1, 1000, 12)), (2, bag(2, 1900))], [restricted(dog(1, on: 1), [1, 2])])
+  shelter_with([(1, bag(1, 1030, 12)), (2, bag(2, 1900))], [restricted(dog(1, on: 1), [1, 2])])
 }
 
 fn passes(spoil: fn(edit Shelter, edit List<Serving>)) -> Bool {

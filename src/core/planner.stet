@@ -1,8 +1,8 @@
 // Decides what each animal eats today. Days are counted from today, which is 0.
 //
 // An animal stays on its food for as long as there will still be an *exit* tomorrow, which is
-// enough of that food for the mixed days of a changeover. Once there won't be, its changeover
-// starts today, while there still is.
+// enough of that food for the mixed days of a changeover, with a *spare* for scoops that are too
+// full. Once there won't be, its changeover starts today, while there still is.
 import ./animal { Animal, Diet }
 import ./food { FoodId, Portion }
 import ./ledger { Ledger, Need }
@@ -45,7 +45,7 @@ pub fn plan_day(state: Shelter) -> List<Serving> {
     diet = state.animals[equals[0]].diet
     choosing = with_exit.filter(at => rank(state.animals[at].diet) == rank(diet))
     if diet is not :ordinary and kept_back.is_empty() {
-      _ = planner.stay_or_change(choosing)
+      planner.settle(choosing)
     } else {
       planner.make_way(choosing, kept_back)
     }
@@ -93,6 +93,11 @@ type Planner {
   // Has all of that, and the exits too. An exit is only a wish, and an animal that would otherwise
   // go unfed may eat into it.
   outlook: Ledger,
+
+  // By food and animal, the spare that goes with each exit and each changeover's old food. These
+  // only decide when a changeover starts, so they're in neither ledger, and anyone may be planned
+  // them.
+  spares: Map<FoodId, Map<Size, Need>> = Map(),
 }
 
 fn Planner.new(state: Shelter) -> Planner {
@@ -188,6 +193,19 @@ fn Planner.new_food_need(
   Need { food_id, first_day, grams }
 }
 
+// It's spread so that on each mixed day there's the spare for the days that are left, in bags that
+// are still good.
+fn Planner.note_spare(edit self, at: Size, old_food: Need) {
+  var spare = copy old_food, needed = 0, spared = 0
+  for day, grams in reverse old_food.grams {
+    needed += grams
+    spare.grams[day] = (needed * @state.spare_percent).ceil_div(100) - spared
+    spared += spare.grams[day]
+  }
+
+  @spares.get_or_insert(old_food.food_id, Map())[at] = spare
+}
+
 // ## Choosing a food
 
 // Returns for how many days the food would feed this animal as well as those that are on it.
@@ -268,6 +286,7 @@ fn Planner.take_back_meals(edit self, need: Need, edit with_exit: List<Size>) {
     last = with_exit.remove(place)
     @reserved.release(@todays_need(last, need.food_id))
     @outlook.release(@exit_need(last, need.food_id, 0))
+    _ = @spares[need.food_id].swap_remove(last)
     @servings[last] = :unfed
   }
 }
@@ -277,7 +296,7 @@ fn Planner.feed_what_there_is(edit self, at: Size) {
   if @servings[at] is not :unfed { return }
   food_id = @food_for_today(at, @outlook) else @food_for_today(at, @reserved) else return
   @reserve(@todays_need(at, food_id))
-  _ = @outlook.try_hold(@exit_need(at, food_id, 1))
+  _ = @hold_exit(at, food_id, 1)
   @serve(at, :single(food_id), @why_abrupt(at, food_id))
 }
 
@@ -292,6 +311,14 @@ fn Planner.why_abrupt(self, at: Size, food_id: FoodId) -> Abrupt? {
 
 // ## Staying on a food
 
+// Returns false if there isn't enough for it.
+fn Planner.hold_exit(edit self, at: Size, food_id: FoodId, first_day: Size) -> Bool {
+  exit = @exit_need(at, food_id, first_day)
+  if not @outlook.try_hold(exit) { return false }
+  @note_spare(at, exit)
+  true
+}
+
 // Holds an exit for an animal that's settled on a food it may eat, and serves it that food if it's
 // due today. Returns true if it did both.
 fn Planner.keep_on_its_food(edit self, at: Size) -> Bool {
@@ -300,7 +327,7 @@ fn Planner.keep_on_its_food(edit self, at: Size) -> Bool {
   if last_menu.next_mix() is not none or not @may_eat(at, food_id) { return false }
 
   first_day = @first_day_due(at)
-  if not @outlook.try_hold(@exit_need(at, food_id, first_day)) or first_day > 0 { return false }
+  if not @hold_exit(at, food_id, first_day) or first_day > 0 { return false }
 
   // The exit is three days' rations, so today's is there.
   @reserved.hold(@todays_need(at, food_id))
@@ -314,7 +341,7 @@ fn Planner.current_food(self, at: Size) -> FoodId {
 
 // Has each of these animals stay another day, or else start a changeover to a food that would last
 // `least_days`. Returns those that can do neither, which are still served their food today.
-fn Planner.stay_or_change(edit self, with_exit: [Size], least_days: Size = 0) -> List<Size> {
+fn Planner.stay_or_change(edit self, with_exit: [Size], least_days: Size) -> List<Size> {
   var stuck = List<Size>()
   for at in @extend_stays(with_exit) {
     if not @start_changeover(at, least_days) { stuck.push(at) }
@@ -323,21 +350,51 @@ fn Planner.stay_or_change(edit self, with_exit: [Size], least_days: Size = 0) ->
   stuck
 }
 
-// Puts each of these animals' exits off until tomorrow, and returns those whose food won't allow
-// it.
+// As `stay_or_change`, but any food will do. One that has none to go to stays without its spare.
+fn Planner.settle(edit self, with_exit: [Size]) {
+  for at in @stay_or_change(with_exit, least_days: 0) { _ = @put_off_exit(at) }
+}
+
+// Puts each of these animals' exits off until tomorrow, and returns those whose food won't allow it
+// and still leave everyone's spare.
 fn Planner.extend_stays(edit self, with_exit: [Size]) -> List<Size> {
+  food_ids = Set.of(with_exit.map(at => @current_food(at)))
+  for food_id in food_ids {
+    for _, spare in @spares[food_id] { @outlook.hold(spare) }
+  }
+
   var leaving = List<Size>()
   for at in with_exit {
-    food_id = @current_food(at)
-    exit = @exit_need(at, food_id, 0)
-    @outlook.release(exit)
-    if not @outlook.try_hold(Need { ..exit, grams: @todays_need(at, food_id).grams + exit.grams }) {
-      @outlook.hold(exit)
+    @move_spare(at, first_day: 1)
+    if not @put_off_exit(at) {
+      @move_spare(at, first_day: 0)
       leaving.push(at)
     }
   }
 
+  for food_id in food_ids {
+    for _, spare in @spares[food_id] { @outlook.release(spare) }
+  }
+
   leaving
+}
+
+// This is for while the spares are held.
+fn Planner.move_spare(edit self, at: Size, first_day: Size) {
+  food_id = @current_food(at)
+  edit spare = @spares[food_id][at]
+  @outlook.release(spare)
+  spare.first_day = first_day
+  @outlook.hold(spare)
+}
+
+fn Planner.put_off_exit(edit self, at: Size) -> Bool {
+  food_id = @current_food(at)
+  exit = @exit_need(at, food_id, 0)
+  @outlook.release(exit)
+  fits = @outlook.try_hold(Need { ..exit, grams: @todays_need(at, food_id).grams + exit.grams })
+  if not fits { @outlook.hold(exit) }
+  fits
 }
 
 // ## Changeovers
@@ -366,12 +423,13 @@ fn Planner.continue_changeover(edit self, at: Size) -> Bool {
 
   @reserve(old_food)
   @reserve(new_food)
+  @note_spare(at, old_food)
   if first_day == 0 { @serve(at, :mixed(mix)) }
   true
 }
 
 fn Planner.hold_exit_after_changeover(edit self, at: Size) {
-  _ = @outlook.try_hold(@exit_need(at, @current_food(at), @first_settled_day(at)))
+  _ = @hold_exit(at, @current_food(at), @first_settled_day(at))
 }
 
 // Turns an animal's exit into a changeover that starts today. Returns false, and leaves it on its
@@ -390,7 +448,7 @@ fn Planner.start_changeover(edit self, at: Size, least_days: Size) -> Bool {
   }
 
   @reserve(@new_food_need(at, to, 0, 1))
-  _ = @outlook.try_hold(@exit_need(at, to, mixed_days))
+  _ = @hold_exit(at, to, mixed_days)
   @serve(at, :mixed(Mix { from, to, day: 1 }))
   true
 }
@@ -410,7 +468,7 @@ fn Planner.make_way(edit self, with_exit: [Size], kept_back: [Need]) {
   if stuck.is_empty() { return }
 
   for need in kept_back { @outlook.release(need) }
-  _ = @stay_or_change(stuck)
+  @settle(stuck)
   for need in kept_back { @outlook.hold(need) }
 }
 

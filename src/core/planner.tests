@@ -61,8 +61,9 @@ fn changing(id: Int, days_done: MixedDay) -> Animal {
   Animal { ..dog(id), last_menu: :mixed(Mix { from: FoodId(1), to: FoodId(2), day: days_done }) }
 }
 
-test "a changeover starts on the last day that leaves enough for every mixed day" {
-  expect today([(1, bag(1, 400)), plenty], [dog(1, on: 1)]) == ["1"]
+test "a changeover starts on the last day that leaves a tenth more than its mixed days need" {
+  expect today([(1, bag(1, 430)), plenty], [dog(1, on: 1)]) == ["1"]
+  expect today([(1, bag(1, 429)), plenty], [dog(1, on: 1)]) == ["1>2 day 1"]
   expect today([(1, bag(1, 399)), plenty], [dog(1, on: 1)]) == ["1>2 day 1"]
   expect today([(1, bag(1, 300)), plenty], [dog(1, on: 1)]) == ["1>2 day 1"]
 }
@@ -79,7 +80,8 @@ test "an animal that's too late for a changeover, or has nothing to change to, e
 
 test "nobody stays an extra day on food that another needs for its changeover" {
   dogs = [dog(1, on: 1), dog(2, on: 1), dog(3, on: 1)]
-  expect today([(1, bag(1, 1000)), plenty], dogs) == ["1", "1>2 day 1", "1>2 day 1"]
+  expect today([(1, bag(1, 1090)), plenty], dogs) == ["1", "1>2 day 1", "1>2 day 1"]
+  expect today([(1, bag(1, 1089)), plenty], dogs) == ["1>2 day 1", "1>2 day 1", "1>2 day 1"]
 }
 
 test "a changeover that has begun keeps its old food from everyone else" {
@@ -107,4 +109,53 @@ test "an exit is held for an animal whose foster supply is still to run out" {
 test "nothing is reserved for a day that its bag, once opened, wouldn't last until" {
   far_off = Animal { ..changing(1, 2), fed_through: 39 }
   expect today([(1, bag(1, 150)), plenty], [far_off, restricted(dog(2), [1])]) == ["covered", "1"]
+}
+
+// ## The spare
+
+// The least of food 1 with which the first of these animals stays on it today.
+fn least_to_stay(animals: [Animal]) -> Int? {
+  for grams in reverse 0..2000 {
+    if today([(1, bag(1, grams)), plenty], animals)[0] != "1" { return grams + 1 }
+  }
+
+  none
+}
+
+// It eats 101 g a day, and its mixed days take 306 g.
+test "the tenth is rounded up, once" {
+  expect least_to_stay([dog(1, on: 1, kcal_per_day: 404)]) == 101 + 306 + 31
+}
+
+test "the others on a food have their tenth too, even if they're fostered or changing" {
+  expect least_to_stay([dog(1, on: 1), Animal { ..dog(2, on: 1), fed_through: 9 }]) == 430 + 330
+  expect least_to_stay([dog(1, on: 1), changing(2, 2)]) == 430 + 165
+  expect least_to_stay([restricted(dog(1, on: 1), [1, 2]), dog(2, on: 1)]) == 430 + 330
+}
+
+// Tomorrow's changeover would end on day 6, with 25 g.
+test "a spare that would spoil before the last mixed day is no use to that day" {
+  soon = (1, bag(1, 9000, 5))
+  expect today([soon, (1, bag(2, 28)), plenty], [dog(1, on: 1)]) == ["1"]
+  expect today([soon, (1, bag(2, 27)), plenty], [dog(1, on: 1)]) == ["1>2 day 1"]
+}
+
+test "a spare is never held back from another animal's meal or mixed days" {
+  dogs = [dog(1, on: 1), dog(2, on: 1)]
+  expect today([(1, bag(1, 600)), plenty], dogs) == ["1>2 day 1", "1>2 day 1"]
+  expect today([(1, bag(1, 450)), plenty], [changing(1, 2), dogs[1]]) == ["1>2 day 3", "1>2 day 1"]
+
+  newcomer = restricted(dog(2), [1])
+  expect today([(1, bag(1, 400)), plenty], [dogs[0], newcomer]) == ["1>2 day 1", "1"]
+  expect today([(1, bag(1, 250)), plenty], [changing(1, 2), newcomer]) == ["1>2 day 3", "1"]
+
+  joining = restricted(dog(2, on: 3), [1, 3])
+  expect today([(1, bag(1, 550)), plenty, (3, bag(3, 300))], [changing(1, 2), joining])
+    == ["1>2 day 3", "3>1 day 1"]
+}
+
+// The exits take 2,100 g, which leaves the large dog's 600 g but not the other's 100 g as well.
+test "one that has nothing to change to stays without its spare, and the others allow for that" {
+  large = restricted(dog(2, on: 1, kcal_per_day: 2400), [1])
+  expect today([(1, bag(1, 2750)), plenty], [dog(1, on: 1), large]) == ["1>2 day 1", "1"]
 }

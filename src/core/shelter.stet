@@ -10,7 +10,16 @@ pub const horizon_days = 28
 
 pub type Foods = Map<FoodId, Food> where every id, food in it { food.id == id }
 
-pub data Shelter { today: DayNumber, foods: Foods, stock: Stock, animals: List<Animal> }
+pub data Shelter {
+  today: DayNumber,
+  foods: Foods,
+  stock: Stock,
+  animals: List<Animal>,
+
+  // Scoops aren't exact, so a changeover starts while there's this much more old food than it
+  // needs.
+  spare_percent: Size = 10,
+}
 
 pub fn Shelter.food(self, id: FoodId) -> read Food {
   @foods.get(id) else panic("a food is never deleted")

@@ -10,10 +10,10 @@ fn left(packed: Shipment, food_id: Int) -> List<Int> {
 
 test "planned days include the mixed ones, and start after the last supply" {
   fostered = Animal { ..dog(1, on: 1), fed_through: 1 }
-  packed = as_planned(shelter_with([(1, bag(1, 400)), (2, bag(2, 9000))], [fostered]), 0, 4)
+  packed = as_planned(shelter_with([(1, bag(1, 430)), (2, bag(2, 9000))], [fostered]), 0, 4)
   expect packed.meals.map(each => each.day) == [2, 3, 4, 5]
   expect packed.meals.map(each => each.menu.mix()?.day) == [none, 1, 2, 3]
-  expect left(packed, 1) == [100] and left(packed, 2) == [8900]
+  expect left(packed, 1) == [130] and left(packed, 2) == [8900]
 }
 
 test "each planned day comes from a bag that's still good then" {

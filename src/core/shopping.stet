@@ -21,7 +21,7 @@ pub data ShoppingList {
   // With these, no animal goes unfed before the horizon, apart from those `without_food`.
   must_buy: List<Purchase>,
 
-  // With these as well, no change is abrupt for lack of food.
+  // With these as well, no change is abrupt for lack of food, unless only a spare is lacking.
   for_gradual_changes: List<Purchase>,
 
   // None of the foods that the shelter has listed suits these animals.
@@ -29,10 +29,12 @@ pub data ShoppingList {
 }
 
 pub fn shopping_list(state: Shelter) -> ShoppingList {
+  short_species = species_short_of_more_than_spares(state)
   var planned = Plan.new(state)
   must_buy = buy_until_enough(edit planned, schedule => for_hunger(state, schedule))
   for_gradual_changes = buy_until_enough(edit planned, schedule => {
-    for_hunger(state, schedule) + for_abrupt_change(state, schedule)
+    if not short_species.has(schedule.animal.species) { return for_hunger(state, schedule) }
+    for_any_shortage(state, schedule)
   })
 
   without_food = planned.schedules
@@ -103,6 +105,18 @@ fn put_on_shelf(edit state: Shelter, purchase: Purchase) {
 }
 
 // ## Shortages
+
+// A changeover that starts early for its spare takes more of the new food. That alone is no reason
+// to buy for an abrupt change, so this plans without spares. Two species never share a food.
+fn species_short_of_more_than_spares(state: Shelter) -> Set<Text> {
+  schedules = Plan.new(Shelter { ..state, spare_percent: 0 }).schedules
+  short = schedules.filter(schedule => not for_any_shortage(state, schedule).is_empty())
+  Set.of(short.map(schedule => schedule.animal.species))
+}
+
+fn for_any_shortage(state: Shelter, schedule: Schedule) -> List<Purchase> {
+  for_hunger(state, schedule) + for_abrupt_change(state, schedule)
+}
 
 // An animal's unfed days, in the food that it's on by then if it may still eat that.
 fn for_hunger(state: Shelter, schedule: Schedule) -> List<Purchase> {

@@ -1,4 +1,5 @@
 import random
+import ./planner { Serving }
 import ./samples {
   Appetite, DrawnAnimal, DrawnBag, FoodNumber, NearDay, bag, dog, drawn_shelter, random_shelter,
   restricted, shelter_with,
@@ -12,6 +13,21 @@ fn brief(purchases: [Purchase]) -> List<(Int, Int, Int)> {
 test "nothing is bought while donations will do" {
   list = shopping_list(shelter_with([(1, bag(1, 900)), (2, bag(2, 1900))], [dog(1, on: 1)]))
   expect list == ShoppingList { must_buy: [], for_gradual_changes: [], without_food: [] }
+}
+
+// Each pair is just 28 days' food. The cat's shortage has nothing to do with the dog.
+test "nothing is bought for lack of a spare alone" {
+  (old_food, new_food) = each((300, 2500), (329, 2500), (400, 2400), (429, 2400), (430, 2400))
+  cat = Animal { ..dog(2), species: "cat" }
+  var state = shelter_with([(1, bag(1, old_food)), (2, bag(2, new_food))], [dog(1, on: 1), cat])
+  state.foods[FoodId(4)].species = "cat"
+  list = shopping_list(state)
+  expect brief(list.must_buy) == [(4, 2800, 0)] and list.for_gradual_changes.is_empty()
+}
+
+test "an unfed day is bought even if it's because a spare has spoiled" {
+  list = shopping_list(shelter_with([(1, bag(1, 900, 15)), (2, bag(2, 1900))], [dog(1, on: 1)]))
+  expect brief(list.must_buy) == [(2, 100, 27)] and list.for_gradual_changes.is_empty()
 }
 
 test "the unfed days are bought in the food that the animals are on" {
@@ -57,6 +73,11 @@ test "a list that takes several rounds is enough when each food comes in one bag
 }
 
 fn expect_list_is_enough(take start: Shelter) {
+  lacks_only_spares = Plan.new(Shelter { ..start, spare_percent: 0 }).schedules.all(schedule => {
+    start.foods.all((_, food) => not schedule.animal.may_eat(food))
+      or schedule.servings.all(serving => serving is not :unfed and not is_abrupt_for_lack(serving))
+  })
+
   var state = start
   list = shopping_list(state)
   expect list.without_food.all(each => state.foods.all((_, food) => not each.may_eat(food)))
@@ -70,9 +91,13 @@ fn expect_list_is_enough(take start: Shelter) {
   for schedule in Plan.new(state).schedules {
     for serving in schedule.servings {
       expect list.without_food.has(schedule.animal) or serving is not :unfed
-      expect not (serving is :meal(given) and given.abrupt is some(:not_enough_food))
+      expect lacks_only_spares or not is_abrupt_for_lack(serving)
     }
   }
+}
+
+fn is_abrupt_for_lack(serving: Serving) -> Bool {
+  serving is :meal(given) and given.abrupt is some(:not_enough_food)
 }
 
 // ## It isn't far too much
@@ -87,9 +112,7 @@ fn kcal_unfed(planned: Plan) -> Int {
 // A day's calories for each change that's abrupt for lack of food.
 fn kcal_of_abrupt_days(planned: Plan) -> Int {
   planned.schedules.sum(each => {
-    each.animal.kcal_per_day * each.servings.count(serving => {
-      serving is :meal(given) and given.abrupt is some(:not_enough_food)
-    })
+    each.animal.kcal_per_day * each.servings.count(serving => is_abrupt_for_lack(serving))
   })
 }
 
