@@ -277,6 +277,18 @@ test "a bowl that's half a new food is flagged, whichever food is listed first" 
   })
 }
 
+test "a mixed day that's over 40% new food is flagged, and still counts as that day" {
+  with_server(() => {
+    (kibble, chunks) = (add_food("Kibble"), add_food("Chunks"))
+    _ = (donate(kibble, 9000), donate(chunks, 9000))
+    for (old_grams, new_grams, is_abrupt) in [(75, 50, false), (75, 51, true), (60, 500, true)] {
+      fed = feed(add_dog("Rex", on: kibble), [(kibble, old_grams), (chunks, new_grams)])
+      expect fed.json_at("meals.0.changeover") == `{"from":1,"to":2,"day":1}`
+      expect fed.json_at("meals.0.is_abrupt") == "{is_abrupt}"
+    }
+  })
+}
+
 test "a bag that a missed day is taken from has been open since that day" {
   with_server(() => {
     kibble = add_food("Kibble")
