@@ -99,3 +99,36 @@ test "a bowl that replaces over 40% of the last meal is flagged, in any order" {
     expect menu_given(last, bowl.reversed(), 400) == menu
   }
 }
+
+type PercentOfPlan = Int where 80 <= it <= 2000
+
+// Either scoop is anything from a fifth short to twenty times too much.
+test "a mixed day is flagged exactly when it's off the plan and its calories move by over 40%" (
+  old_energy: KcalPerKg,
+  new_energy: KcalPerKg,
+  kcal: KcalPerDay,
+  day: MixedDay,
+  scoops: (PercentOfPlan, PercentOfPlan),
+) {
+  (from, to) = (dog_food(1, old_energy), dog_food(2, new_energy))
+  planned = (meal.old_portion(from, kcal, day).grams, meal.new_portion(to, kcal, day).grams)
+
+  // A larger portion is refused.
+  old_grams = PortionGrams.of((planned.0 * scoops.0).ceil_div(100)) else return
+  new_grams = PortionGrams.of((planned.1 * scoops.1).ceil_div(100)) else return
+  bowl = [Given { food: from, grams: old_grams }, Given { food: to, grams: new_grams }]
+
+  last = if day == 1 { single(1) } else { mixed(day - 1) }
+  expect menu_given(last, bowl, kcal) == mixed(day)
+
+  total = old_grams * old_energy + new_grams * new_energy
+  moved = (100 * new_grams * new_energy - [0, 25, 25, 50, 50, 75][day - 1] * total).abs()
+  expect is_abrupt(last, mixed(day), bowl)
+    == (moved > 40 * total and (old_grams, new_grams) != planned)
+}
+
+// A gram of the new food has more calories than all 8 g of the old.
+test "the planned portions aren't flagged, even where whole grams make them a large step" {
+  bowl = [Given { food: dog_food(1, 100), grams: 8 }, Given { food: dog_food(2), grams: 1 }]
+  expect menu_given(single(1), bowl, 1) == mixed(1) and not is_abrupt(single(1), mixed(1), bowl)
+}
