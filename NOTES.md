@@ -12,8 +12,6 @@
   a recount.
 - **Who works out calorie needs?** Here staff enter each animal's kcal per day. Nothing is derived
   from its weight.
-- **Is there such a thing as too much new food in a mix?** Here a bowl counts as a changeover's day
-  if it has enough of both foods, so one with far more of the new food isn't flagged as abrupt.
 - **Does a recount include a feeding that's recorded after it?** Here it doesn't. A missed day, or a
   feeding that's undone and entered again, is taken from the recounted bag a second time.
 - **Who may approve a prescription?** Only a manager changes a diet, but any worker states one when
@@ -66,6 +64,10 @@
   the one that the animal is on.
 - A feeding is flagged as abrupt if it counts as another food, cuts a changeover short, or replaces
   more than a quarter of the last meal's calories. A mixed day is judged by its planned shares.
+- A mixed day is also flagged if its real calories replace more than 40% of the last meal, unless it's
+  exactly that day's planned portions. It still counts as that day.
+- For both flags, the last meal is taken to be the food or mixed day that it counts as. A saved
+  feeding keeps its flag.
 - A changeover's last mix can be repeated. That only counts as the start of a changeover back to the
   old food if today's sheet asks for one.
 - A missed day can be recorded later, back to the animal's arrival. It's taken from bags that were

@@ -1,6 +1,6 @@
 // Reads a menu from what was really put in a bowl. A changeover only moves on as it's fed, so a
 // missed or a repeated day never makes it steeper.
-import ./food { Food, KcalPerDay, Portion, PortionGrams }
+import ./food { Food, FoodId, KcalPerDay, Percent, Portion, PortionGrams }
 import ./meal { Menu, Mix, MixedDay }
 
 pub data Given { food: Food, grams: PortionGrams }
@@ -20,21 +20,31 @@ pub fn menu_given(last: Menu?, bowl: [Given], kcal: KcalPerDay) -> Menu {
   :single(main.food.id)
 }
 
-// Whether a bowl, which counts as `menu`, drops a food or replaces more than a quarter of the last
-// meal's calories.
-pub fn is_abrupt(last: Menu?, menu: Menu, bowl: [Given]) -> Bool {
+// Whether a bowl, which counts as `menu`, drops a food or replaces too much of the last meal's
+// calories.
+pub fn is_abrupt(last: Menu?, menu: Menu, bowl: [Given], kcal: KcalPerDay) -> Bool {
   was = last else return false
   if meal.is_sudden(was, menu) { return true }
 
-  // A changeover's day is judged by its planned shares, since scoops aren't exact.
-  amounts = bowl.map(each => {
-    (each.food.id, if menu is :mixed(_) { menu.share_of(each.food.id) } else { each.energy() })
-  })
+  calories = bowl.map(each => (each.food.id, each.energy()))
+  if menu is :single(_) { return replaces_over(25, was, calories) }
 
+  // Scoops aren't exact, so on a changeover's day only the planned shares are held to a quarter.
+  shares = bowl.map(each => (each.food.id, menu.share_of(each.food.id)))
+  if replaces_over(25, was, shares) { return true }
+
+  // Whole grams can put a tiny animal's planned portions far from their shares.
+  is_as_planned =
+    bowl.all(each => each.grams == each.food.grams_for(kcal, menu.share_of(each.food.id)))
+  not is_as_planned and replaces_over(40, was, calories)
+}
+
+// Whether a meal with these amounts of each food replaces more than this much of the last one.
+fn replaces_over(percent: Percent, last: Menu, amounts: [(FoodId, Int)]) -> Bool {
   total = amounts.sum(((_, amount)) => amount)
   replaced =
-    amounts.sum(((food_id, amount)) => max(amount * 100 - was.share_of(food_id) * total, 0))
-  replaced > 25 * total
+    amounts.sum(((food_id, amount)) => max(amount * 100 - last.share_of(food_id) * total, 0))
+  replaced > percent * total
 }
 
 // A changeover's last bowl is also the first of a changeover back to the old food. If `given`

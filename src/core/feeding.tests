@@ -40,7 +40,7 @@ test "a changeover that's fed exactly as planned is read back, day by day" (
       Given { food: to, grams: meal.new_portion(to, kcal, day).grams },
     ]
     menu = menu_given(last, bowl, kcal)
-    expect menu == mixed(day) and not is_abrupt(last, menu, bowl)
+    expect menu == mixed(day) and not is_abrupt(last, menu, bowl, kcal)
     last = menu
   }
 }
@@ -91,7 +91,7 @@ test "a bowl that replaces over 40% of the last meal is flagged, in any order" {
   for bowl in every_bowl() {
     menu = menu_given(last, bowl, 400)
     replaced = bowl.sum(given => max(given.grams - last_grams[Int(given.food.id) - 1], 0))
-    is_flagged = is_abrupt(last, menu, bowl)
+    is_flagged = is_abrupt(last, menu, bowl, 400)
     expect is_flagged or replaced <= 40
 
     // Only dropping a food halfway through a changeover is flagged for less than a quarter.
@@ -123,12 +123,12 @@ test "a mixed day is flagged exactly when it's off the plan and its calories mov
 
   total = old_grams * old_energy + new_grams * new_energy
   moved = (100 * new_grams * new_energy - [0, 25, 25, 50, 50, 75][day - 1] * total).abs()
-  expect is_abrupt(last, mixed(day), bowl)
+  expect is_abrupt(last, mixed(day), bowl, kcal)
     == (moved > 40 * total and (old_grams, new_grams) != planned)
 }
 
 // A gram of the new food has more calories than all 8 g of the old.
 test "the planned portions aren't flagged, even where whole grams make them a large step" {
   bowl = [Given { food: dog_food(1, 100), grams: 8 }, Given { food: dog_food(2), grams: 1 }]
-  expect menu_given(single(1), bowl, 1) == mixed(1) and not is_abrupt(single(1), mixed(1), bowl)
+  expect menu_given(single(1), bowl, 1) == mixed(1) and not is_abrupt(single(1), mixed(1), bowl, 1)
 }

@@ -61,7 +61,7 @@ fn record_feeding(worker: Worker, edit tx: Tx, id: AnimalId, new: Feeding) -> Cr
     menu = back
   }
 
-  is_abrupt = feeding.is_abrupt(eater.last_menu, menu, bowl)
+  is_abrupt = feeding.is_abrupt(eater.last_menu, menu, bowl, eater.kcal_per_day)
   given = MealGiven { day, menu, portions: new.portions, is_abrupt }
   drawn = draw(edit tx, new.portions, day)
   Created(handouts.record(edit tx, worker, id, [given], drawn))
