@@ -277,6 +277,17 @@ test "a bowl that's half a new food is flagged, whichever food is listed first" 
   })
 }
 
+test "a feeding is flagged by its calories, and not by its weight" {
+  with_server(() => {
+    (stew, chunks) = (post_food(manager(), "Stew", "dog", 1000).int_at("id"), add_food("Chunks"))
+    _ = (donate(stew, 90_000), donate(chunks, 9000))
+    rex = add_dog("Rex", on: stew)
+    fed = feed(rex, [(stew, 200), (chunks, 50)])
+    expect fed.json_at("meals.0.is_abrupt") == "true" and not fed.contains("changeover")
+    expect plan_of(rex)[1].portions == [model.Portion { food_id: stew, grams: 400 }]
+  })
+}
+
 test "a mixed day that's over 40% new food is flagged, and still counts as that day" {
   with_server(() => {
     (kibble, chunks) = (add_food("Kibble"), add_food("Chunks"))
@@ -461,6 +472,25 @@ test "the same bowl does start a changeover back when that's what the sheet asks
     expect feed(rex, [(kibble, 25), (chunks, 75)]).json_at("meals.0.changeover") == back
     skip_days(1)
     expect sheet().json_at("animals.0.meal.changeover") == `{"from":2,"to":1,"day":2}`
+  })
+}
+
+test "it's only the animal's own line on the sheet that starts a changeover back" {
+  with_server(() => {
+    (kibble, chunks) = (add_food("Kibble"), add_food("Chunks"))
+    (old_bag, new_bag) = (donate(kibble, 9000), donate(chunks, 1080))
+    rex = add_dog("Rex", on: kibble)
+    feed_whole_changeover(rex)
+    expect (grams_left(old_bag), grams_left(new_bag)) == (8700, 780)
+
+    _ = add_dog("Bo", on: chunks)
+    expect sheet().json_at("animals.0.meal.portions")
+      == `[{"food_id":2,"food":"Chunks","grams":100}]`
+    expect sheet().json_at("animals.1.meal.changeover") == `{"from":2,"to":1,"day":1}`
+
+    fed = feed(rex, [(kibble, 25), (chunks, 75)])
+    expect fed.json_at("meals.0.changeover") == `{"from":1,"to":2,"day":6}`
+    expect fed.json_at("meals.0.is_abrupt") == "false"
   })
 }
 
