@@ -426,11 +426,7 @@ test "a gram too many doesn't break a changeover that the sheet started" {
     (kibble, chunks) = (add_food("Kibble"), add_food("Chunks"))
     _ = (donate(kibble, 400), donate(chunks, 9000))
     rex = add_dog("Rex", on: kibble)
-    while not sheet().contains("changeover") {
-      expect feed(rex, [(kibble, 100)]).status() == 201
-      skip_days(1)
-    }
-
+    expect sheet().int_at("animals.0.meal.changeover.day") == 1
     expect feed(rex, [(kibble, 76), (chunks, 25)]).status() == 201
     skip_days(1)
     expect not sheet().contains("abrupt") and sheet().int_at("animals.0.meal.changeover.day") == 2

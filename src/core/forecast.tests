@@ -176,14 +176,19 @@ fn wants_of_others(state: Shelter, servings: [Serving], at: Size, food_id: FoodI
   all
 }
 
-// A tenth of the food that each animal's mixed days take after today, if this one stays on it.
+// A tenth of the food that each animal's mixed days still take, today's included, if this one stays
+// on it.
 fn spares_wanted(state: Shelter, servings: [Serving], at: Size, food_id: FoodId) -> List<Want> {
   var all = List<Want>()
   for other, eater in state.animals {
-    wanted = if servings[other] is :meal(given) {
-      wants_after(state, other, food_id, if other == at { eater.last_menu } else { given.menu }, 1)
-    } else {
-      wants_after(state, other, food_id, eater.last_menu, first_day_due(state, other))
+    wanted = match servings[other] {
+      :meal(_) if other == at => wants(state, at, food_id, 1, old_shares)
+      :meal(given) => if given.menu is :mixed(mix) and mix.from == food_id {
+        wants(state, other, food_id, 0, old_shares[mix.day - 1..])
+      } else {
+        wants_after(state, other, food_id, given.menu, 1)
+      }
+      else => wants_after(state, other, food_id, eater.last_menu, first_day_due(state, other))
     }
 
     if eater.may_eat(state.food(food_id)) and wanted.last() is some(last) {
@@ -275,7 +280,16 @@ test "an animal only leaves its food, or its changeover, when the food won't str
   bags: List<DrawnBag>,
   animals: List<DrawnAnimal>,
 ) {
-  var state = drawn_shelter(bags, animals)
+  expect_reasons_for_changes(drawn_shelter(bags, animals))
+}
+
+test "the same goes for a busy shelter" (seed: u64) {
+  var rng = random.new(seed)
+  expect_reasons_for_changes(random_shelter(edit rng))
+}
+
+fn expect_reasons_for_changes(take start: Shelter) {
+  var state = start
   for _ in 0..horizon_days {
     servings = planner.plan_day(state)
     for at in 0..servings.size { expect_reason_for_any_change(state, servings, at) }
