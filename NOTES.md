@@ -1,21 +1,14 @@
 # Notes
 
 ## Open questions
-- **Should a changeover start early for its spare when the new food is short too?** Here it does. That
-  can leave a whole ration of the old food, and use up the new one a day sooner. The animal then goes
-  back to that ration, flagged as abrupt. If the ration has spoiled, the day is unfed, and rule 4
-  puts it on the shopping list, though the spare is its only cause.
-- **How gradual is a changeover?** The spec doesn't say. Here it's six mixed days: two each with a
-  quarter, a half and three quarters of the calories from the new food.
-- **How long does an opened bag keep?** Here it's 42 days, or until its printed date if that's
-  sooner. That suits dry food. Wet food that spoils within days of opening has to be written off by
-  a recount.
-- **Who works out calorie needs?** Here staff enter each animal's kcal per day. Nothing is derived
-  from its weight.
-- **Does a recount include a feeding that's recorded after it?** Here it doesn't. A missed day, or a
-  feeding that's undone and entered again, is taken from the recounted bag a second time.
-- **Who may approve a prescription?** Only a manager changes a diet, but any worker states one when
-  admitting an animal.
+- **Should a changeover start early for its spare when the new food is short too?** Here it does.
+  That can leave a whole ration of the old food, and use up the new one a day sooner. The animal
+  then goes back to that ration, flagged as abrupt. If the ration has spoiled, the day is unfed, and
+  rule 4 puts it on the shopping list, though the spare is its only cause.
+- **Should planned days be refused for a restricted animal's sake, as a bag is?** Here they aren't,
+  since the plan had given that food to the fostered animal. But the plan is worked out afresh once
+  they've gone, and when food is short, a restricted animal can come out of that with more unfed
+  days.
 
 ## What must always hold
 1. An animal on a restricted diet is only given food that's approved for it.
@@ -29,14 +22,21 @@
 6. Sending one animal a bag never gives another, on a restricted diet, more unfed days.
 
 ## Other rules
+**Animals**
+- Staff enter each animal's kcal per day. Nothing is derived from its weight.
+- Any worker states a diet when admitting an animal, prescriptions included. Only a manager changes
+  it.
+
 **The plan**
 - It looks 28 days ahead, and on to the end of any changeover that's under way then. It's worked out
   afresh for each request, so a sheet can change during the day, and a feeding names what was given.
-- An animal stays on its food as long as it can. Its changeover starts on the last day that leaves
-  a tenth more old food, rounded up, than its own mixed days need, and likewise for the others on that
+- A changeover is six mixed days: two each with a quarter, a half and three quarters of the calories
+  from the new food.
+- An animal stays on its food as long as it can. Its changeover starts on the last day that leaves a
+  tenth more old food, rounded up, than its own mixed days need, and likewise for the others on that
   food. For a changeover that has begun, that's a tenth of the days that are left.
-- If the mixed days are there but the tenth isn't, it starts at once, and is still gradual. The spare
-  is never held back from another animal's meal or mixed days.
+- If the mixed days are there but the tenth isn't, it starts at once, and is still gradual. The
+  spare is never held back from another animal's meal or mixed days.
 - If it's too late for the mixed days, or there's nothing to change to, it eats what's left. Less
   than a whole ration is never planned.
 - A new food is one that would last the 28 days for everyone on it, or else the longest. Among
@@ -56,6 +56,8 @@
   them under a new food.
 - A bag is good through its last day. The one that spoils first is used first, and taking from a
   sealed bag opens it.
+- An opened bag keeps for 42 days, or until its printed date if that's sooner. Wet food that spoils
+  sooner has to be written off by a recount.
 
 **Feeding**
 - Stock only goes down, and a changeover only moves on, when a feeding is recorded.
@@ -64,8 +66,8 @@
   the one that the animal is on.
 - A feeding is flagged as abrupt if it counts as another food, cuts a changeover short, or replaces
   more than a quarter of the last meal's calories. A mixed day is judged by its planned shares.
-- A mixed day is also flagged if its real calories replace more than 40% of the last meal, unless it's
-  exactly that day's planned portions. It still counts as that day.
+- A mixed day is also flagged if its real calories replace more than 40% of the last meal, unless
+  it's exactly that day's planned portions. It still counts as that day.
 - For both flags, the last meal is taken to be the food or mixed day that it counts as. A saved
   feeding keeps its flag.
 - A changeover's last mix can be repeated. That only counts as the start of a changeover back to the
@@ -74,6 +76,7 @@
   on record and good on that day, and they count as open from then.
 - A feeding is refused if it has a food that the animal may not eat, or more than is on record.
   Recount the bag to correct the stock.
+- A feeding that's recorded after a recount is still deducted, even if it was given before it.
 - Undoing a handout returns its food, except to a bag that has been recounted since. It's refused
   while a later shipment for that animal has days to come. Food that has come back as a donation
   would be counted twice, so undo only a shipment that never left. A bag that it opened stays open.
@@ -100,4 +103,4 @@
 - It's enough, but not always the least that would do. Bought food can draw other animals onto it,
   and the list then covers them too.
 - The lack of a spare alone puts nothing on it. If no animal of a species would be short of anything
-  with no spares, nothing is bought for that species' abrupt changes.
+  with no spares, nothing is bought for that species' abrupt changes. Unfed days are always bought.

@@ -65,6 +65,8 @@ header.
 A `diet` is `{"type": "ordinary"}` or `{"type": "restricted", "approved_food_ids": [1, 2]}`.
 
 ## For staff
+- **Record feedings before you recount a bag.** A feeding that's recorded afterwards is still
+  deducted, so its food would come off twice.
 - **Record a recall by dating the bag yesterday.** That also stops counting what was sent from it to
   foster homes, which a recount doesn't. The sheet then shows which homes need food.
 - We can't know which bag a foster home uses first. So when one bag of a shipment turns out to spoil
@@ -77,13 +79,13 @@ A `diet` is `{"type": "ordinary"}` or `{"type": "restricted", "approved_food_ids
   than a gram too much. No mixed day moves the new food's share by more than a quarter.
 - The test of whether an animal may eat a food passes just the approved foods of its species for a
   restricted diet, and no prescription food for an ordinary one.
-- Drawing a portion from a food's bags takes exactly its grams, never from an expired bag, opens each
-  bag that it takes from, and takes nothing if there's too little.
-- What's packed for a foster home is full meals that the animal may eat, one a day from the first day
-  that it has none for. A bag that's sent loses just those grams, and counts for no more meals than
-  they make, and for none after it has spoiled. Only tested are the six weeks of a bag that's sent
-  sealed, the grams that planned days take, the flag on a sudden change, and the food that's reserved
-  for others.
+- Drawing a portion from a food's bags takes exactly its grams, never from an expired bag, opens
+  each bag that it takes from, and takes nothing if there's too little.
+- What's packed for a foster home is full meals that the animal may eat, one a day from the first
+  day that it has none for. A bag that's sent loses just those grams, and counts for no more meals
+  than they make, and for none after it has spoiled. Only tested are the six weeks of a bag that's
+  sent sealed, the grams that planned days take, the flag on a sudden change, and the food that's
+  reserved for others.
 
 These are about plain values. Loading them from the database, saving them and writing the replies
 are only tested.
@@ -93,9 +95,10 @@ passing the checks, and that one which passes has all of the following. The plan
 proved, so a mistake in it would fail the request.
 - An animal on a restricted diet is assigned only approved food. No animal is assigned another
   species' food, or a prescription that isn't its own.
-- A planned changeover has all of its remaining mixed days, and just the other changes are flagged as
-  abrupt. So with no flag, no food's share moves by more than a quarter from an animal's last meal.
-  A recorded meal is taken to be the food or mixed day that it counts as, whatever else was in it.
+- A planned changeover has all of its remaining mixed days, and just the other changes are flagged
+  as abrupt. So with no flag, no food's share moves by more than a quarter from an animal's last
+  meal. A recorded meal is taken to be the food or mixed day that it counts as, whatever else was in
+  it.
 - Each day's grams can be drawn from bags that are good on that day, counting the six weeks of those
   that the plan opens. So for each food and day, the grams planned from that day on are no more than
   are unexpired on it.
@@ -109,20 +112,23 @@ proved, so a mistake in it would fail the request.
 - An animal has one meal for a day, and no bag goes below zero.
 - When a meal is saved for an animal on a restricted diet, it has only approved food.
 - A new restricted diet leaves no unapproved meal at a foster home for a day after tomorrow, in UTC.
-  Withdrawing the nearer ones, and keeping prescriptions from ordinary animals' saved meals, are only
-  tested.
+  Withdrawing the nearer ones, and keeping prescriptions from ordinary animals' saved meals, are
+  only tested.
 
 **Only tested**
 - On generated shelters: that the planner passes its checks, leaves nobody unfed while a ration is
   free or goes to an animal behind it in line, changes a food only when it won't stretch, and makes
-  no abrupt change when there's enough for gradual ones and a plentiful food to go to.
-- Also on those: that buying the shopping list ends every shortage. What must be bought is exact when
-  no animal has a choice of food, and within a tenth of the total shortage of 200 mixed shelters. One
-  shelter's list can still be many times its shortage, since bought food draws other animals onto it.
-  There it's only held to twice what all who may eat a food could get through.
-- On generated days of work, through the routes and beside a plain model (src/model.tests): that each
-  gram leaves the stock once and comes back at most once, that sent meals stop counting when their
-  bag spoils sooner, and which requests are refused.
+  no abrupt change when there's enough for gradual ones and a plentiful food to go to. With a tenth
+  more, scoops that are 5% off cause none either. A restricted animal makes way for stricter diets
+  as an ordinary one does.
+- Also on those: that buying the shopping list ends every shortage, apart from abrupt changes in a
+  shelter that lacked only its changeovers' spares. What must be bought is exact when no animal has
+  a choice of food, and within a tenth of the total shortage of 200 mixed shelters. One shelter's
+  list can still be many times its shortage, since bought food draws other animals onto it. There
+  it's only held to twice what all who may eat a food could get through.
+- On generated days of work, through the routes and beside a plain model (src/model.tests): that
+  each gram leaves the stock once and comes back at most once, that sent meals stop counting when
+  their bag spoils sooner, and which requests are refused.
 - On generated bowls: which food or mixed day a feeding counts as, and whether it's flagged.
 - On examples: the reports, and writes that race or crash.
 
