@@ -3,8 +3,9 @@
 ## Open questions
 - **Should a changeover start early for its spare when the new food is short too?** Here it does.
   That can leave a whole ration of the old food, and use up the new one a day sooner. The animal
-  then goes back to that ration, flagged as abrupt. If the ration has spoiled, the day is unfed, and
-  rule 4 puts it on the shopping list, though the spare is its only cause.
+  then goes back to that ration, flagged as abrupt, and if nothing else is short, nothing is bought
+  for that. If the ration has spoiled, the day is unfed, and rule 4 puts it on the shopping list,
+  though the spare is its only cause.
 - **Should planned days be refused for a restricted animal's sake, as a bag is?** Here they aren't,
   since the plan had given that food to the fostered animal. But the plan is worked out afresh once
   they've gone, and when food is short, a restricted animal can come out of that with more unfed

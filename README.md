@@ -133,3 +133,5 @@ proved, so a mistake in it would fail the request.
 - On examples: the reports, and writes that race or crash.
 
 With 1,000 animals and 3,000 bags, the sheet takes up to 0.5 s and the shopping list up to 6 s.
+Sending a bag takes two plans, so about twice as long as the sheet.
+If every animal is restricted, to up to 150 foods each, the shopping list takes 11 s.

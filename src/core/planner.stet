@@ -95,8 +95,8 @@ type Planner {
   outlook: Ledger,
 
   // By food and animal, the spare that goes with each exit and each changeover's old food. These
-  // only decide when a changeover starts, so they're in neither ledger, and anyone may be planned
-  // them.
+  // only decide when a changeover starts, and mustn't keep food from anyone, so they're in neither
+  // ledger.
   spares: Map<FoodId, Map<Size, Need>> = Map(),
 }
 

@@ -131,9 +131,8 @@ pub fn from_bag(
 // Whether another animal, on a restricted diet, would go unfed for longer. It needn't eat the food
 // that's sent, since those that lose that food move to others.
 fn costs_a_restricted_diet_days(state: Shelter, at: Size, packed: Shipment) -> Bool {
-  others = List
-    .filled_by(state.animals.size, other => other)
-    .filter(other => { other != at and state.animals[other].diet is not :ordinary })
+  everyone = List.filled_by(state.animals.size, place => place)
+  others = everyone.filter(other => other != at and state.animals[other].diet is not :ordinary)
   if others.is_empty() { return false }
 
   before = Plan.new(state).schedules
