@@ -1,15 +1,7 @@
 # Notes
 
 ## Open questions
-- **Should a changeover start early for its spare when the new food is short too?** Here it does.
-  That can leave a whole ration of the old food, and use up the new one a day sooner. The animal
-  then goes back to that ration, flagged as abrupt, and if nothing else is short, nothing is bought
-  for that. If the ration has spoiled, the day is unfed, and rule 4 puts it on the shopping list,
-  though the spare is its only cause.
-- **Should planned days be refused for a restricted animal's sake, as a bag is?** Here they aren't,
-  since the plan had given that food to the fostered animal. But the plan is worked out afresh once
-  they've gone, and when food is short, a restricted animal can come out of that with more unfed
-  days.
+None.
 
 ## What must always hold
 1. An animal on a restricted diet is only given food that's approved for it.
@@ -21,6 +13,10 @@
    list says what to buy for it.
 5. Food leaves the stock once: no animal is fed twice for one day, and no bag goes below zero.
 6. Sending one animal a bag never gives another, on a restricted diet, more unfed days.
+7. The order list is enough, whether it's ordered today or on its dates, and names every animal
+   that's still short.
+8. No sheet, plan or shipment counts on food that's only on order.
+9. Each delivered bag enters the stock once, and no order delivers more than was ordered.
 
 ## Other rules
 **Animals**
@@ -38,6 +34,9 @@
   food. For a changeover that has begun, that's a tenth of the days that are left.
 - If the mixed days are there but the tenth isn't, it starts at once, and is still gradual. The
   spare is never held back from another animal's meal or mixed days.
+- It starts early for its spare even when the new food is short too. That can leave a whole ration
+  of the old food, and use up the new one a day sooner. The animal then goes back to that ration,
+  flagged as abrupt, or goes unfed if it has spoiled.
 - If it's too late for the mixed days, or there's nothing to change to, it eats what's left. Less
   than a whole ration is never planned.
 - A new food is one that would last the 28 days for everyone on it, or else the longest. Among
@@ -89,6 +88,8 @@
 - A bag counts for the whole rations that it holds before it spoils. It's refused if another
   animal's changeover has begun and needs it, or if any other restricted animal would have more
   unfed days within the 28. The same goes for part of a bag.
+- Planned days aren't refused for a restricted animal's sake, since the plan had given that food to
+  the fostered one. When food is short, the next plan can still give it more unfed days.
 - Sent meals stop counting from the first one that's no longer approved, or from the day that the
   animal comes back. Food that comes back is recorded as a donation.
 - When a bag's last good day comes forward, each shipment that drew on it is looked at. The animal's
@@ -104,4 +105,27 @@
 - It's enough, but not always the least that would do. Bought food can draw other animals onto it,
   and the list then covers them too.
 - The lack of a spare alone puts nothing on it. If no animal of a species would be short of anything
-  with no spares, nothing is bought for that species' abrupt changes. Unfed days are always bought.
+  with no spares, nothing is bought for that species' abrupt changes. Unfed days are always bought,
+  even one whose only cause is a spare that spoiled.
+
+**Staples and orders**
+- Only a staple can be ordered. An order keeps the bag size and price that it was placed with, and
+  stays open if its food stops being a staple.
+- An order is due after the staple's delivery days, unless it's given a date. No date can be set in
+  the past. It's overdue from the day after it's due, for as long as it has bags to come.
+- A delivery can be early, late or in part. Its bags are sealed, and are received on the day that
+  it's recorded.
+- Cancelling ends what's still to come, and delivered bags stay. An order with nothing to come can't
+  be moved, and takes no delivery.
+
+**The order list**
+- It supposes that staff follow the sheets, and that bought food comes before its day's feeding,
+  sealed and good for a year. Open orders come on their dates, and overdue ones never do.
+- A list is *enough* if no animal has more unfed days, or more abrupt changes, within the 28 days
+  than it would if plenty of every staple were ordered today.
+- It's enough if it's all ordered today, and wouldn't be with a bag fewer on any line.
+- It's enough if each line is ordered on its `order_by`, and wouldn't be with any one a day later.
+- Where several staples would do, it prefers the cheapest per calorie, and then the food that was
+  listed first. It needn't be the cheapest list possible.
+- An animal is still short if, with it all ordered today, it goes unfed or changes abruptly for lack
+  of food within the 28 days. A staple suits it if it may eat that food, however late it would come.
