@@ -42,6 +42,7 @@ header.
 | `POST /accounts/:id/token` * | | Gives it a token, and ends its last one |
 | `POST /foods`, `GET /foods` | `name`, `species`, `kcal_per_kg`, `is_prescription?` | Adds or lists kinds of food |
 | `PATCH /foods/:id` * | `name?`, `kcal_per_kg?` | Corrects a food |
+| `PUT`, `DELETE /foods/:id/staple` * | `bag_grams`, `price`, `delivery_days` | Makes it a staple, or ends that. A food shows these as its `staple` |
 | `POST /bags` | `food_id`, `grams`, `expires_on`, `opened_on?`, `donor?` | Records a donation or a purchase |
 | `GET /bags`, `GET /bags/:id` | | Shows bags with food left. `?food_id=` picks one food's |
 | `POST /bags/:id/open` | | Records that a bag was opened today |

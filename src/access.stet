@@ -92,3 +92,7 @@ pub fn meals() -> sql.Writable<Meals, sql.Everyone> { Meals.rows() }
 pub type Draws {}
 Draws is tables.Shared { name = "draw" }
 pub fn draws() -> sql.Writable<Draws, sql.Everyone> { Draws.rows() }
+
+pub type Staples {}
+Staples is tables.Shared { name = "staple" }
+pub fn staples() -> sql.Writable<Staples, sql.Everyone> { Staples.rows() }

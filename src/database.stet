@@ -142,5 +142,15 @@ pub Migrations is db.Schema {
         """,
     ),
     db.step("add_draw_by_bag", "create index draw_by_bag on draw (bag_id)"),
+    db.step(
+      "create_staple",
+      """
+        create table staple (
+          food_id bigint primary key references food,
+          bag_grams int not null check (bag_grams between 1 and 1000000),
+          price int not null check (price >= 0),
+          delivery_days int not null check (delivery_days between 0 and 21))
+        """,
+    ),
   ]
 }

@@ -915,6 +915,51 @@ test "shipments are undone from the latest back" {
   })
 }
 
+// ## Staples
+
+fn put_staple(
+  client: TestClient,
+  food_id: Int,
+  bag_grams: Int = 1000,
+  price: Int = 500,
+  delivery_days: Int = 3,
+) -> Reply {
+  body = json.object().put("bag_grams", bag_grams).put("price", price)
+  client.put("/foods/{food_id}/staple", body.put("delivery_days", delivery_days).finish())
+}
+
+test "a food shows its terms for as long as it's a staple" {
+  with_server(() => {
+    (_, kibble) = (add_food("Chunks"), add_food("Kibble"))
+    expect put_staple(manager(), kibble).int_at("staple.bag_grams") == 1000
+    expect put_staple(manager(), kibble, 2000, 900, 21).status() == 200
+
+    terms = `{"bag_grams":2000,"price":900,"delivery_days":21}`
+    listed = add_worker("ann").get("/foods")
+    expect listed.json_at("items.1.staple") == terms
+      and not listed.json_at("items.0").contains("staple")
+    expect manager().patch("/foods/{kibble}", `{"name":"Bites"}`).json_at("staple") == terms
+
+    expect manager().delete("/foods/{kibble}/staple").text_at("name") == "Bites"
+    expect not manager().get("/foods").contains("staple")
+  })
+}
+
+test "only the manager sets a staple's terms, and they have to make sense" {
+  with_server(() => {
+    (ann, kibble) = (add_worker("ann"), add_food("Kibble"))
+    expect put_staple(ann, kibble).status() == 403
+    expect put_staple(manager(), kibble + 1).status() == 404
+    for (grams, price, days) in [(0, 1, 1), (1_000_001, 1, 1), (1, -1, 1), (1, 1, -1), (1, 1, 22)] {
+      expect put_staple(manager(), kibble, grams, price, days).status() == 400
+    }
+
+    expect put_staple(manager(), kibble, 1, 0, 0).status() == 200
+    expect ann.delete("/foods/{kibble}/staple").status() == 403
+    expect manager().delete("/foods/{kibble + 1}/staple").status() == 404
+  })
+}
+
 // ## What the database refuses
 // These go around the routes, as a route with a mistake in it might.
 
