@@ -61,6 +61,9 @@ header.
 | `GET /sheet`, `GET /sheet.txt` | | Today's bowls, the bags to use, and when foster homes need food |
 | `GET /plan` | | Coming changes and unfed days, and who will eat how much of each food |
 | `GET /animals/:id/plan` | | One animal's meals, day by day |
+| `POST /orders` * | `food_id`, `bags`, `due_on?` | Records an order for a staple |
+| `GET /orders` | | Lists those with bags to come, and says which are `overdue` |
+| `PATCH`, `DELETE /orders/:id` * | `due_on` | Moves an order, or cancels what's still to come |
 | `GET /shopping-list` * | | What must be bought, and what would make abrupt changes gradual |
 
 A `diet` is `{"type": "ordinary"}` or `{"type": "restricted", "approved_food_ids": [1, 2]}`.

@@ -14,5 +14,8 @@ limits src/main.stet
   only src/core/forecast may use src/core/planner.plan_day
   only src/core/plan may use src/core/forecast.simulate_days
 
+  // No sheet, plan or shipment can count on food that's only on order.
+  only src/routes/orders may use src/access.orders
+
   // Every route but the health check needs a token.
   nobody may use http.Anyone.admit, http.IfSignedIn.admit

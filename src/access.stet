@@ -96,3 +96,12 @@ pub fn draws() -> sql.Writable<Draws, sql.Everyone> { Draws.rows() }
 pub type Staples {}
 Staples is tables.Shared { name = "staple" }
 pub fn staples() -> sql.Writable<Staples, sql.Everyone> { Staples.rows() }
+
+pub type Orders {}
+
+Orders is tables.Shared {
+  name = "food_order"
+  fixed = ["food_id", "bags", "bag_grams", "price"]
+}
+
+pub fn orders() -> sql.Writable<Orders, sql.Everyone> { Orders.rows() }

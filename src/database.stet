@@ -152,5 +152,22 @@ pub Migrations is db.Schema {
           delivery_days int not null check (delivery_days between 0 and 21))
         """,
     ),
+    db.step(
+      "create_food_order",
+      """
+        create table food_order (
+          id bigserial primary key,
+          food_id bigint not null references food,
+          bags int not null check (bags > 0),
+          bag_grams int not null check (bag_grams between 1 and 1000000),
+          price int not null check (price >= 0),
+          placed_on date not null,
+          due_on date not null,
+          bags_delivered int not null default 0 check (bags_delivered >= 0),
+          bags_to_come int not null check (bags_to_come >= 0),
+          constraint no_more_than_ordered check (bags_to_come <= bags - bags_delivered));
+        create index open_order on food_order (id) where bags_to_come > 0
+        """,
+    ),
   ]
 }

@@ -19,6 +19,7 @@ import ./routes/feedings
 import ./routes/foods
 import ./routes/fosters
 import ./routes/handouts
+import ./routes/orders
 import ./routes/outlook
 import ./routes/sheet
 
@@ -32,6 +33,7 @@ fn add_routes(edit router: http.Router<Text>) {
   outlook.add_routes(edit router)
   fosters.add_routes(edit router)
   handouts.add_routes(edit router)
+  orders.add_routes(edit router)
   router.health("/healthz", () => true)
 }
 

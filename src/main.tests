@@ -960,6 +960,84 @@ test "only the manager sets a staple's terms, and they have to make sense" {
   })
 }
 
+// ## Orders
+
+fn add_staple(name: Str, bag_grams: Int = 1000, price: Int = 500, delivery_days: Int = 3) -> Int {
+  put_staple(manager(), add_food(name), bag_grams, price, delivery_days).int_at("id")
+}
+
+fn post_order(client: TestClient, food_id: Int, bags: Int, due_on: Int? = none) -> Reply {
+  var body = json.object().put("food_id", food_id).put("bags", bags)
+  if due_on is some(days_on) { body = body.put("due_on", date(days_on)) }
+  client.post("/orders", body.finish())
+}
+
+fn order(food_id: Int, bags: Int, due_on: Int? = none) -> Int {
+  post_order(manager(), food_id, bags, due_on).int_at("id")
+}
+
+fn move_order(client: TestClient, id: Int, due_on: Int) -> Reply {
+  client.patch("/orders/{id}", json.object().put("due_on", date(due_on)).finish())
+}
+
+test "an order is for some bags of a staple, and isn't due in the past" {
+  with_server(() => {
+    (donated, kibble) = (add_food("Donated"), add_staple("Kibble"))
+    refused = post_order(manager(), donated, 1)
+    expect refused.status() == 409 and refused.text_at("code") == "not_a_staple"
+    expect post_order(manager(), kibble + 1, 1).text_at("code") == "unknown_food"
+    expect post_order(manager(), kibble, 0).status() == 400
+    expect post_order(manager(), kibble, 1, due_on: -1).text_at("code") == "bad_day"
+
+    expect post_order(manager(), kibble, 2).text_at("due_on") == date(3)
+    expect post_order(manager(), kibble, 2, due_on: 0).text_at("due_on") == date(0)
+    expect manager().get("/orders").int_at("items.size") == 2
+  })
+}
+
+test "an order keeps its terms when the staple's change or end" {
+  with_server(() => {
+    kibble = add_staple("Kibble")
+    placed = post_order(manager(), kibble, 2)
+    expect (placed.int_at("bag_grams"), placed.int_at("price")) == (1000, 500)
+
+    expect put_staple(manager(), kibble, 5000, 2000, 9).status() == 200
+    expect manager().delete("/foods/{kibble}/staple").status() == 200
+    expect manager().get("/orders").json_at("items.0") == placed.body
+    expect post_order(manager(), kibble, 1).text_at("code") == "not_a_staple"
+  })
+}
+
+test "an order is overdue from the day after it's due, until it's moved or cancelled" {
+  with_server(() => {
+    id = order(add_staple("Kibble"), 2)
+    skip_days(3)
+    expect manager().get("/orders").json_at("items.0.overdue") == "false"
+    skip_days(1)
+    expect manager().get("/orders").json_at("items.0.overdue") == "true"
+
+    expect move_order(manager(), id, 3).text_at("code") == "bad_day"
+    expect move_order(manager(), id, 4).json_at("overdue") == "false"
+    expect manager().get("/orders").text_at("items.0.due_on") == date(4)
+
+    expect manager().delete("/orders/{id}").status() == 204
+    expect manager().get("/orders").int_at("items.size") == 0
+    expect move_order(manager(), id, 9).text_at("code") == "nothing_to_come"
+    expect move_order(manager(), id + 1, 9).status() == 404
+    expect manager().delete("/orders/{id + 1}").status() == 404
+  })
+}
+
+test "a worker sees orders, but can't place, move or cancel one" {
+  with_server(() => {
+    (ann, kibble) = (add_worker("ann"), add_staple("Kibble"))
+    id = order(kibble, 2)
+    expect post_order(ann, kibble, 1).status() == 403
+    expect move_order(ann, id, 9).status() == 403 and ann.delete("/orders/{id}").status() == 403
+    expect ann.get("/orders").int_at("items.0.bags_to_come") == 2
+  })
+}
+
 // ## What the database refuses
 // These go around the routes, as a route with a mistake in it might.
 
