@@ -64,6 +64,7 @@ header.
 | `POST /orders` * | `food_id`, `bags`, `due_on?` | Records an order for a staple |
 | `GET /orders` | | Lists those with bags to come, and says which are `overdue` |
 | `PATCH`, `DELETE /orders/:id` * | `due_on` | Moves an order, or cancels what's still to come |
+| `POST /orders/:id/deliveries` | `bags`, `expires_on` | Puts that many sealed bags in stock, and gives their ids |
 | `GET /shopping-list` * | | What must be bought, and what would make abrupt changes gradual |
 
 A `diet` is `{"type": "ordinary"}` or `{"type": "restricted", "approved_food_ids": [1, 2]}`.

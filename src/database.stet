@@ -169,5 +169,17 @@ pub Migrations is db.Schema {
         create index open_order on food_order (id) where bags_to_come > 0
         """,
     ),
+    db.step(
+      "add_bag_order_id",
+      """
+        alter table bag add column order_id bigint references food_order;
+        create index bag_by_order on bag (order_id) where order_id is not null
+        """,
+    ),
+    db_rules.always(
+      "delivered_bags_are_stocked",
+      "food_order",
+      "bags_delivered = (select count(*) from bag where order_id = food_order.id)",
+    ),
   ]
 }

@@ -1038,6 +1038,96 @@ test "a worker sees orders, but can't place, move or cancel one" {
   })
 }
 
+// ## Deliveries
+
+fn deliver(client: TestClient, id: Int, bags: Int) -> Reply {
+  body = json.object().put("bags", bags).put("expires_on", date(365))
+  client.post("/orders/{id}/deliveries", body.finish())
+}
+
+fn bags_in_stock(food_id: Int) -> Int {
+  manager().get("/bags?food_id={food_id}").int_at("items.size")
+}
+
+test "an order can come in parts, of sealed bags of the size that was ordered" {
+  with_server(() => {
+    (ann, kibble) = (add_worker("ann"), add_staple("Kibble"))
+    id = order(kibble, 3)
+    expect put_staple(manager(), kibble, 5000).status() == 200
+    skip_days(5)
+
+    part = deliver(ann, id, 2)
+    expect part.json_at("bag_ids") == "[1,2]" and part.json_at("overdue") == "true"
+    expect (part.int_at("bags_delivered"), part.int_at("bags_to_come")) == (2, 1)
+    stocked = ann.get("/bags/2")
+    expect stocked.int_at("grams_left") == 1000 and stocked.text_at("received_on") == date(5)
+    expect stocked.text_at("last_good_day") == date(365) and not stocked.contains("opened_on")
+
+    expect deliver(ann, id, 2).text_at("code") == "too_many"
+    expect deliver(ann, id, 0).status() == 400 and deliver(ann, id + 1, 1).status() == 404
+    expect deliver(ann, id, 1).json_at("overdue") == "false"
+    expect ann.get("/orders").int_at("items.size") == 0 and bags_in_stock(kibble) == 3
+  })
+}
+
+test "no sheet, plan, shipment or shopping list counts on food until it's delivered" {
+  with_server(() => {
+    (donated, kibble) = (add_food("Donated"), add_food("Kibble"))
+    (_, _, rex) = (donate(donated, 300), add_dog("Fay"), foster(add_dog("Rex", on: donated)))
+    paths = ["/sheet", "/sheet.txt", "/plan", "/animals/{rex}/plan", "/shopping-list"]
+    before = paths.map(path => manager().get(path).body)
+
+    expect put_staple(manager(), kibble).status() == 200
+    id = order(kibble, 9, due_on: 0)
+    expect paths.map(path => manager().get(path).body) == before
+    expect send_days(rex, 7).text_at("code") == "not_enough_food"
+    expect feed(rex, [(kibble, 100)]).text_at("code") == "not_enough_food"
+
+    expect deliver(manager(), id, 9).status() == 201 and send_days(rex, 7).status() == 201
+  })
+}
+
+test "when two workers record the last bag at once, it enters the stock once" {
+  with_server(() => {
+    (workers, kibble) = ([add_worker("ann"), add_worker("bob")], add_staple("Kibble"))
+    id = order(kibble, 1)
+    expect manager().delete("/foods/{kibble}/staple").status() == 200
+
+    replies = tasks.map_index(2, at => deliver(workers[at], id, 1)).sorted_by(each => each.status())
+    expect replies.map(each => each.status()) == [201, 409]
+    expect replies[1].text_at("code") == "too_many" and bags_in_stock(kibble) == 1
+  })
+}
+
+test "an order that's cancelled as it's delivered keeps just the bags that were accepted" {
+  with_server(() => {
+    kibble = add_staple("Kibble")
+    (id, canceller) = (order(kibble, 9), each(0..3))
+    statuses = tasks.map_index(3, at => {
+      (if at == canceller {
+        manager().delete("/orders/{id}")
+      } else {
+        deliver(manager(), id, 2)
+      }).status()
+    })
+
+    expect statuses[canceller] == 204 and statuses.all(status => status is 201 | 204 | 409)
+    expect bags_in_stock(kibble) == 2 * statuses.count(status => status == 201)
+    expect deliver(manager(), id, 1).text_at("code") == "too_many"
+  })
+}
+
+// This runs many times, with crashes, lost replies and a failing database.
+test "a delivery that's tried again after any failure is stocked once" {
+  set_time_limit(5m)
+  with_server(() => {
+    (client, kibble) = (manager().with_header("idempotency-key", "k"), add_staple("Kibble"))
+    id = order(kibble, 5)
+    _ = simulate(() => deliver(client, id, 2))
+    expect deliver(client, id, 2).int_at("bags_to_come") == 3 and bags_in_stock(kibble) == 2
+  })
+}
+
 // ## What the database refuses
 // These go around the routes, as a route with a mistake in it might.
 
@@ -1105,6 +1195,21 @@ test "the database refuses a second meal for a day, and a bag below zero" {
     expect refusal_of_meal(rex, "2027-03-01", [kibble]) == "it already exists"
     expect refusal_of("update bag set grams_left = grams_left - 401") == "a value is invalid"
     expect refusal_of("update bag set grams_left = grams_left - 400") == "saved"
+  })
+}
+
+test "the database refuses a delivery that's too large, or isn't matched by its bags" {
+  with_server(() => {
+    id = order(add_staple("Kibble"), 2)
+    expect deliver(manager(), id, 1).status() == 201
+    expect refusal_of("update food_order set bags_to_come = 2") == "a value is invalid"
+    expect refusal_of("update food_order set bags_delivered = 2, bags_to_come = 0")
+      .contains("delivered_bags_are_stocked")
+    expect refusal_of("""
+      insert into bag (food_id, order_id, received_on, grams_received, grams_left, expires_on)
+      select food_id, order_id, received_on, grams_received, grams_left, expires_on from bag
+      """)
+      .contains("delivered_bags_are_stocked")
   })
 }
 

@@ -13,6 +13,7 @@ import /src/access { Manager, Worker }
 import /src/calendar
 import /src/core/food { FoodId }
 import /src/core/staple { BagSize, Cents }
+import /src/core/stock { BagId }
 import ./foods
 import ./inputs { Paging }
 
@@ -21,6 +22,7 @@ pub fn add_routes(edit router: http.Router<Text>) {
   router.query("GET /orders", list_orders)
   router.change("PATCH /orders/:id", move_order)
   router.change("DELETE /orders/:id", cancel_order)
+  router.change("POST /orders/:id/deliveries", record_delivery)
 }
 
 // The bags that are neither delivered nor to come were cancelled.
@@ -103,4 +105,33 @@ fn move_order(_: Manager, edit tx: Tx, id: Int, new: NewDate) -> OrderView {
 
 fn cancel_order(_: Manager, edit tx: Tx, id: Int) {
   tx.must_change("update {access.orders()} set bags_to_come = 0 where id = {id}")
+}
+
+data NewDelivery is Json { bags: BagCount, expires_on: Date }
+
+// The sheet names each bag by its id, so staff need those to label them.
+data DeliveryView is Json { order: format.Flat<OrderView>, bag_ids: List<BagId> }
+
+fn record_delivery(_: Worker, edit tx: Tx, id: Int, new: NewDelivery) -> Created<DeliveryView> {
+  (before, today) = (find(edit tx, id), calendar.today())
+  if new.bags > before.bags_to_come {
+    fail error.conflict("That's more bags than are still to come.", code: "too_many")
+  }
+
+  after = OrderRow {
+    ..before,
+    bags_delivered: before.bags_delivered + new.bags,
+    bags_to_come: before.bags_to_come - new.bags,
+  }
+
+  tx.save(access.orders(), before, after)
+  bag_ids = tx.execute_all<BagId>("""
+    insert into {access.bags()}
+      (food_id, order_id, received_on, grams_received, grams_left, expires_on)
+    select
+      {after.food_id}, {id}, {today}::date, {after.bag_grams}, {after.bag_grams}, {new.expires_on}::date
+    from generate_series(1, {new.bags}::int)
+    returning id
+    """)
+  Created(DeliveryView { order: format.Flat(after.view(today)), bag_ids })
 }
