@@ -14,6 +14,9 @@ limits src/main.stet
   only src/core/forecast may use src/core/planner.plan_day
   only src/core/plan may use src/core/forecast.simulate_days
 
+  // A trial counts on food that hasn't come, so it only gives out tallies, and never meals.
+  only src/core/trial may use src/core/forecast.follow_sheet
+
   // No sheet, plan or shipment can count on food that's only on order.
   only src/routes/orders may use src/access.orders
 

@@ -28,9 +28,7 @@ pub fn simulate_days(start: Shelter) -> List<Schedule> {
   var state = copy start
   var schedules = start.animals.map(each => Schedule { animal: each, servings: [] })
   while schedules.any(schedule => not schedule.is_complete()) {
-    servings = planner.plan_day(state)
-    feed(edit state, servings)
-    for at, serving in take servings {
+    for at, serving in take follow_sheet(edit state) {
       if not schedules[at].is_complete() { schedules[at].servings.push(serving) }
     }
   }
@@ -42,6 +40,13 @@ pub fn simulate_days(start: Shelter) -> List<Schedule> {
 fn Schedule.is_complete(self) -> Bool {
   if @servings.size < horizon_days { return false }
   @servings.last() is some(:unfed) or @menu_before(@servings.size)?.next_mix() is none
+}
+
+// Feeds what today's sheet would say, and returns that.
+pub fn follow_sheet(edit state: Shelter) -> List<Serving> {
+  servings = planner.plan_day(state)
+  feed(edit state, servings)
+  servings
 }
 
 // Moves the shelter on to the next morning.

@@ -8,6 +8,7 @@ import ./meal { Mix }
 import ./planner
 import ./shelter { Shelter }
 import ./stock { Bag, BagGrams, BagId }
+import ./trial
 
 pub fn dog_food(id: Int, kcal_per_kg: KcalPerKg = 4000) -> Food {
   Food { id: FoodId(id), name: "food {id}", species: "dog", kcal_per_kg, is_prescription: false }
@@ -132,4 +133,28 @@ pub fn random_shelter(edit rng: random.Rng) -> Shelter {
   }
 
   drawn_shelter(bags, animals)
+}
+
+// ## Deliveries
+
+// Returns each of the 28 days' servings. It's the plain version of a trial, and stocks each bag by
+// itself and sorts the shelves each morning, as the server would.
+pub fn delivered_by_hand(
+  start: Shelter,
+  deliveries: [trial.Delivery],
+) -> List<List<planner.Serving>> {
+  var state = copy start, days = List<List<planner.Serving>>(), next_id = 1000
+  for day in 0..28 {
+    for arrival in deliveries.filter(each => each.day == day) {
+      for _ in 0..arrival.bags {
+        state.stock[arrival.food_id].push(bag(next_id, arrival.bag_grams, state.today + 365))
+        next_id += 1
+      }
+    }
+
+    for _, edit bags in state.stock { bags = stock.in_order_of_use(bags) }
+    days.push(forecast.follow_sheet(edit state))
+  }
+
+  days
 }
