@@ -7,6 +7,7 @@ import ./forecast
 import ./meal { Mix }
 import ./planner
 import ./shelter { Shelter }
+import ./staple { BagSize, Cents, DeliveryDays, Staple, Terms }
 import ./stock { Bag, BagGrams, BagId }
 import ./trial
 
@@ -157,4 +158,37 @@ pub fn delivered_by_hand(
   }
 
   days
+}
+
+pub fn delivery(food: Int, day: Size, bags: Size, bag_grams: BagSize = 1000) -> trial.Delivery {
+  trial.Delivery { food_id: FoodId(food), day, bags, bag_grams }
+}
+
+// The dog is on food 1, and the last day that it can start a changeover is day 7.
+pub fn ten_days_of_food() -> Shelter { shelter_with([(1, bag(1, 1000))], [dog(1, on: 1)]) }
+
+// ## Staples
+
+pub fn staple(
+  food: Int,
+  bag_grams: BagSize = 1000,
+  price: Cents = 500,
+  delivery_days: DeliveryDays = 3,
+) -> Staple {
+  Staple { food_id: FoodId(food), terms: Terms { bag_grams, price, delivery_days } }
+}
+
+pub fn random_staples(edit rng: random.Rng) -> List<Staple> {
+  var staples = List<Staple>()
+  for food in 1..=4 {
+    if rng.below(4) == 0 { continue }
+    delivery_days = rng.below(if rng.below(3) == 0 { 22 } else { 6 })
+    staples.push(staple(food, 100 * (3 + rng.below(40)), 100 * rng.below(9), delivery_days))
+  }
+
+  staples
+}
+
+pub fn random_orders(edit rng: random.Rng) -> List<trial.Delivery> {
+  List.filled_by(rng.below(3), _ => delivery(1 + rng.below(4), rng.below(30), 1 + rng.below(4)))
 }

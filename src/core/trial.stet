@@ -26,6 +26,21 @@ pub fn hardships(start: Shelter, deliveries: [Delivery]) -> List<Hardship> {
   trial.hardships
 }
 
+// Whether no animal has more unfed days or abrupt changes than it's `allowed`. Most trials that a
+// search makes aren't, so this stops on the day that one has.
+pub fn stays_within(start: Shelter, deliveries: [Delivery], allowed: [Hardship]) -> Bool {
+  var trial = Trial(start)
+  while trial.day < horizon_days {
+    trial.live_a_day(deliveries)
+    for at, so_far in trial.hardships {
+      if so_far.unfed_days > allowed[at].unfed_days { return false }
+      if so_far.abrupt_changes > allowed[at].abrupt_changes { return false }
+    }
+  }
+
+  true
+}
+
 // Returns so many bags that more would change nothing. They'd feed the whole species for the 28
 // days, and still look to the planner as if they'd never run out, even with one of them open.
 pub fn plenty(state: Shelter, food_id: FoodId, bag_grams: BagSize) -> Size {

@@ -1,13 +1,8 @@
 import random
 import ./plan { Plan }
-import ./samples { bag, delivered_by_hand, dog, random_shelter, restricted, shelter_with }
-
-fn delivery(food: Int, day: Size, bags: Size, bag_grams: BagSize = 1000) -> Delivery {
-  Delivery { food_id: FoodId(food), day, bags, bag_grams }
+import ./samples {
+  bag, delivered_by_hand, delivery, dog, random_shelter, restricted, shelter_with, ten_days_of_food,
 }
-
-// The dog eats 100 g a day, so the last day that it can start a changeover is day 7.
-fn ten_days_of_food() -> Shelter { shelter_with([(1, bag(1, 1000))], [dog(1, on: 1)]) }
 
 test "a changeover can't start until its new food has come" {
   expect hardships(ten_days_of_food(), [delivery(2, day: 7, bags: 2)]) == [Hardship {}]

@@ -1,0 +1,118 @@
+import random
+import ./samples {
+  bag, delivered_by_hand, delivery, dog, dog_food, random_orders, random_shelter, random_staples,
+  restricted, shelter_with, staple, ten_days_of_food,
+}
+
+// Each is a food and its bags.
+fn bags_for(state: Shelter, staples: [Staple], on_order: [Delivery] = []) -> List<(Int, Int)> {
+  propose(state, staples, on_order).map(line => (Int(line.staple.food_id), Int(line.bags)))
+}
+
+test "just the whole bags that the 28 days need are ordered" {
+  expect bags_for(ten_days_of_food(), [staple(2)]) == [(2, 2)]
+  expect bags_for(shelter_with([(1, bag(1, 2800))], [dog(1, on: 1)]), [staple(2)]) == []
+  expect bags_for(ten_days_of_food(), []) == []
+    and bags_for(shelter_with([], []), [staple(2)]) == []
+}
+
+test "what's on order counts if it comes in time" {
+  expect bags_for(ten_days_of_food(), [staple(2)], [delivery(2, day: 3, bags: 2)]) == []
+  expect bags_for(ten_days_of_food(), [staple(2)], [delivery(2, day: 9, bags: 2)]) == [(2, 1)]
+  expect bags_for(ten_days_of_food(), [staple(2)], [delivery(2, day: 28, bags: 2)]) == [(2, 2)]
+}
+
+test "the cheapest per calorie is preferred, and then the first listed" {
+  expect bags_for(ten_days_of_food(), [staple(3, 2000, 1000), staple(2)]) == [(2, 2)]
+  expect bags_for(ten_days_of_food(), [staple(2), staple(3, 2000, 999)]) == [(3, 1)]
+
+  var state = ten_days_of_food()
+  state.foods[FoodId(3)] = dog_food(3, 5000)
+  expect bags_for(state, [staple(2), staple(3, price: 624)]) == [(3, 2)]
+  expect bags_for(state, [staple(2), staple(3, price: 626)]) == [(2, 2)]
+}
+
+test "the highest prices are compared exactly" {
+  staples = [staple(2, 1_000_000, 2_147_483_647), staple(3, 1_000_000, 2_147_483_646)]
+  var state = ten_days_of_food()
+  for id in 2..=3 { state.foods[FoodId(id)] = dog_food(id, 10_000) }
+  expect bags_for(state, staples) == [(3, 1)]
+}
+
+test "a dearer staple only bridges the days until a cheaper one can come" {
+  staples = [staple(2), staple(3, price: 300, delivery_days: 8)]
+  expect bags_for(ten_days_of_food(), staples).sorted() == [(2, 1), (3, 1)]
+}
+
+test "a staple is ordered so that an animal can make way for a restricted one" {
+  state = shelter_with([(1, bag(1, 3500))], [restricted(dog(1, on: 1), [1]), dog(2, on: 1)])
+  expect bags_for(state, [staple(2)]) == [(2, 3)]
+}
+
+// ## Generated shelters
+// These judge a list by the ticket's words, and use neither the search's trials nor its plenty.
+
+data Case { state: Shelter, staples: List<Staple>, on_order: List<Delivery> }
+
+fn random_case(seed: u64) -> Case {
+  var rng = random.new(seed)
+  Case {
+    state: random_shelter(edit rng),
+    staples: random_staples(edit rng),
+    on_order: random_orders(edit rng),
+  }
+}
+
+// Each animal's unfed days and abrupt changes.
+fn Case.harm_with(self, lines: [Line]) -> List<(Int, Int)> {
+  ordered = lines.map(line => {
+    terms = line.staple.terms
+    delivery(
+      Int(line.staple.food_id),
+      line.order_by + terms.delivery_days,
+      line.bags,
+      terms.bag_grams,
+    )
+  })
+
+  days = delivered_by_hand(@state, @on_order + ordered)
+  List.filled_by(
+    @state.animals.size,
+    at => (
+      days.count(servings => servings[at] is :unfed),
+      days.count(servings => servings[at] is :meal(given) and given.abrupt is not none),
+    ),
+  )
+}
+
+fn tonnes_of(staples: [Staple]) -> List<Line> {
+  staples.map(each => Line {
+    staple: staple(Int(each.food_id), 1_000_000, 0, each.terms.delivery_days),
+    bags: 9,
+  })
+}
+
+fn Case.is_enough(self, lines: [Line]) -> Bool {
+  (harm, least) = (@harm_with(lines), @harm_with(tonnes_of(@staples)))
+  List
+    .filled_by(harm.size, at => at)
+    .all(at => harm[at].0 <= least[at].0 and harm[at].1 <= least[at].1)
+}
+
+fn Case.expect_just_enough_bags(self, lines: [Line]) {
+  expect Set.of(lines.map(line => line.staple.food_id)).size == lines.size
+  expect lines.all(line => line.bags > 0 and @staples.has(line.staple))
+
+  var today = lines.map(line => Line { ..line, order_by: 0 })
+  expect @is_enough(today)
+  for at in 0..today.size {
+    today[at].bags -= 1
+    expect not @is_enough(today)
+    today[at].bags += 1
+  }
+}
+
+test "a list is just enough" (seed: u64) {
+  case = random_case(seed)
+  case.expect_just_enough_bags(propose(case.state, case.staples, case.on_order))
+}
