@@ -2,7 +2,7 @@
 // changes who eats what. So nothing is worked out from the grams that are short. The search starts
 // from plenty, which is enough by definition, and only takes a step that a trial shows is enough.
 import ./food { FoodId }
-import ./shelter { Shelter }
+import ./shelter { Shelter, horizon_days }
 import ./staple { Staple }
 import ./trial { Delivery, Hardship }
 
@@ -29,11 +29,12 @@ pub fn outcome(state: Shelter, on_order: [Delivery], lines: [Line]) -> List<Hard
   trial.hardships(state, on_order + lines.map(line => line.delivery()))
 }
 
-// Returns at most one line for each staple.
+// Returns at most one line for each staple, most urgent first.
 pub fn propose(state: Shelter, staples: [Staple], on_order: [Delivery]) -> List<Line> {
   plenty = plenty_of(state, cheapest_first(state, staples))
   search = Search { state, on_order, allowed: outcome(state, on_order, plenty) }
-  search.fewest_bags(plenty)
+  lines = search.latest_dates(search.fewest_bags(plenty))
+  lines.sorted_by(line => (line.order_by, Int(line.staple.food_id)))
 }
 
 // By the price of a calorie, and then in the order in which the foods were listed.
@@ -93,5 +94,31 @@ fn Search.fewest_on_line(self, lines: [Line], at: Size) -> Size {
 fn Search.is_enough_with(self, lines: [Line], at: Size, bags: Size) -> Bool {
   var changed = copy lines
   changed[at].bags = bags
+  @is_enough(changed)
+}
+
+// ## By when
+
+// Puts the lines off together, a day at a time, as a manager who waited would. Putting one off can
+// let another wait longer, so those that have stopped are tried again once all have.
+fn Search.latest_dates(self, take lines: List<Line>) -> List<Line> {
+  loop {
+    before = copy lines
+    var moving = List.filled_by(lines.size, at => Size(at))
+    while not moving.is_empty() {
+      moving.retain(at => {
+        moves = lines[at].delivery().day < horizon_days - 1 and @can_wait(lines, at)
+        if moves { lines[at].order_by += 1 }
+        moves
+      })
+    }
+
+    if lines == before { return lines }
+  }
+}
+
+fn Search.can_wait(self, lines: [Line], at: Size) -> Bool {
+  var changed = copy lines
+  changed[at].order_by += 1
   @is_enough(changed)
 }

@@ -49,6 +49,47 @@ test "a staple is ordered so that an animal can make way for a restricted one" {
   expect bags_for(state, [staple(2)]) == [(2, 3)]
 }
 
+// ## By when
+
+// Each is a food, its bags and its `order_by`.
+fn list_for(state: Shelter, staples: [Staple]) -> List<(Int, Int, Int)> {
+  propose(state, staples, []).map(line => {
+    (Int(line.staple.food_id), Int(line.bags), Int(line.order_by))
+  })
+}
+
+test "a new food comes on the last day that a changeover can start" {
+  delivery_days = each(0..=7)
+  expect list_for(ten_days_of_food(), [staple(2, delivery_days: delivery_days)])
+    == [(2, 2, 7 - delivery_days)]
+}
+
+test "more of the same food comes on the day that it would run out" {
+  expect list_for(ten_days_of_food(), [staple(1)]) == [(1, 2, 7)]
+  expect list_for(shelter_with([(1, bag(1, 2700))], [dog(1, on: 1)]), [staple(1)]) == [(1, 1, 24)]
+}
+
+test "food that's too late for a changeover comes before the first unfed day, or else at once" {
+  expect list_for(ten_days_of_food(), [staple(2, delivery_days: 8)]) == [(2, 2, 2)]
+  expect list_for(ten_days_of_food(), [staple(2, delivery_days: 21)]) == [(2, 1, 0)]
+}
+
+test "a staple that's too slow, or a prescription, gives way to a dearer one" {
+  var state = ten_days_of_food()
+  dearer = staple(2, 2000, 1000)
+  expect list_for(state, [dearer, staple(3, 2000, 600, 5)]) == [(3, 1, 2)]
+  expect list_for(state, [dearer, staple(3, 2000, 600, 8)]) == [(2, 1, 4)]
+
+  state.foods[FoodId(3)].is_prescription = true
+  expect list_for(state, [dearer, staple(3, 2000, 600, 5)]) == [(2, 1, 4)]
+}
+
+test "the most urgent line is first" {
+  animals = [restricted(dog(1, on: 1), [1]), restricted(dog(2, on: 2), [2])]
+  state = shelter_with([(1, bag(1, 2000)), (2, bag(2, 1000))], animals)
+  expect list_for(state, [staple(1), staple(2)]) == [(2, 2, 7), (1, 1, 17)]
+}
+
 // ## Generated shelters
 // These judge a list by the ticket's words, and use neither the search's trials nor its plenty.
 
@@ -114,5 +155,7 @@ fn Case.expect_just_enough_bags(self, lines: [Line]) {
 
 test "a list is just enough" (seed: u64) {
   case = random_case(seed)
-  case.expect_just_enough_bags(propose(case.state, case.staples, case.on_order))
+  lines = propose(case.state, case.staples, case.on_order)
+  case.expect_just_enough_bags(lines)
+  expect case.is_enough(lines)
 }
