@@ -1,7 +1,12 @@
 # Notes
 
 ## Open questions
-None.
+- **What's the `order_by` of a line that no day is too late for?** When food comes changes who eats
+  what. So a line that's needed if it's all ordered today may not be needed at all once the others
+  wait for their dates. Here the list then tries other staples, even dearer ones. If that doesn't
+  help, the line is dated to come on the last of the 28 days, though a day later would be enough
+  too. The first happens in about one generated shelter in a hundred, and the second in a few in a
+  million. src/core/ordering.tests has an example of each.
 
 ## What must always hold
 1. An animal on a restricted diet is only given food that's approved for it.
@@ -125,7 +130,9 @@ None.
   than it would if plenty of every staple were ordered today.
 - It's enough if it's all ordered today, and wouldn't be with a bag fewer on any line.
 - It's enough if each line is ordered on its `order_by`, and wouldn't be with any one a day later.
+  If several sets of dates would do, the lines are put off together, a day at a time.
 - Where several staples would do, it prefers the cheapest per calorie, and then the food that was
-  listed first. It needn't be the cheapest list possible.
+  listed first. It needn't be the cheapest list possible. A dearer staple may be ordered just to
+  bridge the days until a cheaper one can come, so that an animal changes food twice.
 - An animal is still short if, with it all ordered today, it goes unfed or changes abruptly for lack
   of food within the 28 days. A staple suits it if it may eat that food, however late it would come.

@@ -33,8 +33,7 @@ pub fn outcome(state: Shelter, on_order: [Delivery], lines: [Line]) -> List<Hard
 pub fn propose(state: Shelter, staples: [Staple], on_order: [Delivery]) -> List<Line> {
   plenty = plenty_of(state, cheapest_first(state, staples))
   search = Search { state, on_order, allowed: outcome(state, on_order, plenty) }
-  lines = search.latest_dates(search.fewest_bags(plenty))
-  lines.sorted_by(line => (line.order_by, Int(line.staple.food_id)))
+  search.with_last_days(plenty).sorted_by(line => (line.order_by, Int(line.staple.food_id)))
 }
 
 // By the price of a calorie, and then in the order in which the foods were listed.
@@ -121,4 +120,40 @@ fn Search.can_wait(self, lines: [Line], at: Size) -> Bool {
   var changed = copy lines
   changed[at].order_by += 1
   @is_enough(changed)
+}
+
+// Food that comes later can save a changeover's spare. So a line that's needed if it's all ordered
+// today may never be needed once the others wait, and then it has no last day. Another choice of
+// staples nearly always avoids that.
+fn Search.with_last_days(self, plenty: [Line]) -> List<Line> {
+  preferred = @latest_dates(@fewest_bags(plenty))
+  endless = @without_last_day(preferred) else return preferred
+  for choice in other_choices(@state, plenty, endless) {
+    lines = @latest_dates(@fewest_bags(choice))
+    if @without_last_day(lines) is none { return lines }
+  }
+
+  preferred
+}
+
+fn Search.without_last_day(self, lines: [Line]) -> FoodId? {
+  for at, line in lines {
+    if line.delivery().day == horizon_days - 1 and @can_wait(lines, at) {
+      return line.staple.food_id
+    }
+  }
+
+  none
+}
+
+// Other orders of preference: with this food last, and then with each of its species first.
+fn other_choices(state: Shelter, plenty: [Line], food_id: FoodId) -> List<List<Line>> {
+  var choices: List<List<Line>> = [plenty.sorted_by(line => line.staple.food_id == food_id)]
+  for rival in plenty {
+    if state.food(rival.staple.food_id).species == state.food(food_id).species {
+      choices.push_unique(plenty.sorted_by(line => line != rival))
+    }
+  }
+
+  choices.filter(choice => choice != plenty)
 }

@@ -84,6 +84,13 @@ test "a staple that's too slow, or a prescription, gives way to a dearer one" {
   expect list_for(state, [dearer, staple(3, 2000, 600, 5)]) == [(2, 1, 4)]
 }
 
+// One bag of food 2 is enough if it comes on day 7, but not if it comes sooner and leaves a spare.
+// Topping it up with the cheaper food 3 would give that line no last day.
+test "a cheaper staple is passed over if no day would be too late for it" {
+  staples = [staple(2, 1800, 900), staple(3, price: 100, delivery_days: 8)]
+  expect list_for(ten_days_of_food(), staples) == [(2, 2, 4)]
+}
+
 test "the most urgent line is first" {
   animals = [restricted(dog(1, on: 1), [1]), restricted(dog(2, on: 2), [2])]
   state = shelter_with([(1, bag(1, 2000)), (2, bag(2, 1000))], animals)
@@ -153,9 +160,57 @@ fn Case.expect_just_enough_bags(self, lines: [Line]) {
   }
 }
 
+fn Case.is_just_in_time(self, lines: [Line]) -> Bool {
+  for at in 0..lines.size {
+    var later = copy lines
+    later[at].order_by += 1
+    if @is_enough(later) { return false }
+  }
+
+  @is_enough(lines)
+}
+
 test "a list is just enough" (seed: u64) {
   case = random_case(seed)
   lines = propose(case.state, case.staples, case.on_order)
   case.expect_just_enough_bags(lines)
   expect case.is_enough(lines)
+}
+
+// The seeds are fixed, since a few shelters in a million are like the next test's.
+test "a list is just in time" {
+  set_time_limit(120s)
+  for seed in 0..500 {
+    case = random_case(u64(seed))
+    lines = propose(case.state, case.staples, case.on_order)
+    case.expect_just_enough_bags(lines)
+    expect case.is_just_in_time(lines) and lines.map(line => line.order_by).is_sorted()
+  }
+}
+
+// Each staple suits one dog, so there's no other choice.
+test "a line that can have no last day is ordered to come on the last of the 28" {
+  set_time_limit(120s)
+  animals = [
+    restricted(dog(1, on: 3, kcal_per_day: 694), [3, 4]),
+    restricted(dog(2, on: 2, kcal_per_day: 678), [2, 5]),
+    restricted(dog(3, on: 1, kcal_per_day: 732), [1, 2, 3]),
+  ]
+  var state = shelter_with([(2, bag(1, 4812, 6)), (2, bag(2, 5030)), (3, bag(3, 11_724))], animals)
+  state.stock[FoodId(5)] = []
+  for (id, kcal_per_kg) in [(2, 3646), (3, 3060), (4, 3674), (5, 3370)] {
+    state.foods[FoodId(id)] = dog_food(id, kcal_per_kg)
+  }
+
+  case = Case { state, staples: [staple(4, 5000, 1800, 2), staple(5, 2000, 880, 3)], on_order: [] }
+  lines = propose(case.state, case.staples, [])
+  case.expect_just_enough_bags(lines)
+  expect case.is_enough(lines) and lines.map(line => line.delivery().day) == [23, 27]
+
+  for first in 0..horizon_days {
+    for second in 0..horizon_days {
+      dated = [Line { ..lines[0], order_by: first }, Line { ..lines[1], order_by: second }]
+      expect not case.is_just_in_time(dated)
+    }
+  }
 }
