@@ -16,6 +16,7 @@ limits src/main.stet
 
   // A trial counts on food that hasn't come, so it only gives out tallies, and never meals.
   only src/core/trial may use src/core/forecast.follow_sheet
+  only src/core/order_list may use src/core/ordering.propose
 
   // No sheet, plan or shipment can count on food that's only on order.
   only src/routes/orders may use src/access.orders
