@@ -65,7 +65,8 @@ header.
 | `GET /orders` | | Lists those with bags to come, and says which are `overdue` |
 | `PATCH`, `DELETE /orders/:id` * | `due_on` | Moves an order, or cancels what's still to come |
 | `POST /orders/:id/deliveries` | `bags`, `expires_on` | Puts that many sealed bags in stock, and gives their ids |
-| `GET /shopping-list` * | | What must be bought, and what would make abrupt changes gradual |
+| `GET /order-list` * | | The staples to order and by when, the overdue orders, and who is `still_short` |
+| `GET /shopping-list` * | | The grams of each food that are lacking, and what would make abrupt changes gradual |
 
 A `diet` is `{"type": "ordinary"}` or `{"type": "restricted", "approved_food_ids": [1, 2]}`.
 

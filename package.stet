@@ -20,6 +20,7 @@ limits src/main.stet
 
   // No sheet, plan or shipment can count on food that's only on order.
   only src/routes/orders may use src/access.orders
+  only src/routes/to_order may use src/routes/orders.all_open
 
   // Every route but the health check needs a token.
   nobody may use http.Anyone.admit, http.IfSignedIn.admit

@@ -22,6 +22,7 @@ import ./routes/handouts
 import ./routes/orders
 import ./routes/outlook
 import ./routes/sheet
+import ./routes/to_order
 
 fn add_routes(edit router: http.Router<Text>) {
   accounts.add_routes(edit router)
@@ -34,6 +35,7 @@ fn add_routes(edit router: http.Router<Text>) {
   fosters.add_routes(edit router)
   handouts.add_routes(edit router)
   orders.add_routes(edit router)
+  to_order.add_routes(edit router)
   router.health("/healthz", () => true)
 }
 

@@ -55,6 +55,10 @@ fn open_orders() -> sql.Writable<access.Orders, sql.Everyone> {
   access.orders().where("bags_to_come > 0")
 }
 
+pub fn all_open(edit tx: Tx) -> List<OrderRow> {
+  tx.all<OrderRow>("select * from {open_orders()} order by id")
+}
+
 fn check_due_on(due_on: Date, today: Date) {
   if due_on < today {
     fail error.bad_request("An order can't be due in the past.", code: "bad_day")
