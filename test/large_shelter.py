@@ -1,6 +1,7 @@
 #!/usr/bin/env python3
-# Runs a very large shelter through the built server: 1,000 animals, 300 foods and 3,000 bags, with
-# eight hands recording at once. PROGRAM is the server, PORT is free, and DATABASE_URL is empty.
+# Runs a very large shelter through the built server: 1,000 animals, 300 foods, ten staples and
+# 3,000 bags, with eight hands recording at once. PROGRAM is the server, PORT is free, and
+# DATABASE_URL is empty.
 import collections
 import concurrent.futures
 import datetime
@@ -35,7 +36,7 @@ def start():
 
 def call(method, path, body=None):
     headers = {"Content-Type": "application/json", "Authorization": f"Bearer {TOKEN}"}
-    connection = http.client.HTTPConnection("127.0.0.1", PORT, timeout=60)
+    connection = http.client.HTTPConnection("127.0.0.1", PORT, timeout=120)
     connection.request(method, path, None if body is None else json.dumps(body), headers)
     response = connection.getresponse()
     text = response.read()
@@ -88,6 +89,34 @@ def donate(count, foods, today):
         })
 
 
+# Their bags run from pouches to sacks.
+def add_staples(foods):
+    for n, food in enumerate(foods[1:11]):
+        grams = [85, 400, 2000, 12000, 25000][n // 2]
+        terms = {"bag_grams": grams, "price": grams * rng.randint(20, 60) // 100, "delivery_days": n}
+        call("PUT", f"/foods/{food['id']}/staple", terms)
+
+
+def check_order_list(most_seconds):
+    began = time.monotonic()
+    wanted = timed("GET", "/order-list")
+    assert time.monotonic() - began < most_seconds
+    print([(line["bags"], line["bag_grams"]) for line in wanted["lines"]], len(wanted["still_short"]), "short")
+    assert wanted["lines"] and wanted["total_cost"] == sum(line["cost"] for line in wanted["lines"])
+    return wanted
+
+
+def order_and_deliver(wanted, today):
+    placed = [call("POST", "/orders", {key: line[key] for key in ("food_id", "bags")}) for line in wanted["lines"]]
+    print("With that on order")
+    assert timed("GET", "/order-list")["lines"] == []
+
+    before, expires_on = grams_on_hand(), str(today + datetime.timedelta(days=365))
+    for order in placed:
+        call("POST", f"/orders/{order['id']}/deliveries", {"bags": order["bags"], "expires_on": expires_on})
+    assert grams_on_hand() == before + sum(line["bags"] * line["bag_grams"] for line in wanted["lines"])
+
+
 def check_reports(animals):
     sheet = timed("GET", "/sheet")
     assert len(sheet["animals"]) + len(sheet["fosters"]) == len(animals)
@@ -121,12 +150,21 @@ server = start()
 try:
     today = datetime.date.fromisoformat(call("GET", "/sheet")["day"])
     foods = add_foods()
-    animals = {animal["id"]: animal for animal in (add_animal(n, foods) for n in range(1000))}
+    add_staples(foods)
 
-    print("With food for about a week")
-    donate(500, foods, today)
+    print("With 100 animals")
+    admitted = [add_animal(n, foods) for n in range(100)]
+    donate(100, foods, today)
+    check_order_list(most_seconds=5)
+
+    admitted += [add_animal(n, foods) for n in range(100, 1000)]
+    animals = {animal["id"]: animal for animal in admitted}
+
+    print("With 1,000, and food for about a week")
+    donate(400, foods, today)
     _, shopping = check_reports(animals)
     assert shopping["must_buy"]
+    check_order_list(most_seconds=120)
 
     print("With food for about a month")
     donate(2500, foods, today)
@@ -152,6 +190,8 @@ try:
     server = start()
     assert grams_on_hand() == before - fed - sent
     assert all(line["meal"]["status"] != "to_feed" for line in call("GET", "/sheet")["animals"])
+
+    order_and_deliver(check_order_list(most_seconds=120), today)
 finally:
     server.kill()
     server.wait()

@@ -177,6 +177,13 @@ test "a list is just enough" (seed: u64) {
   expect case.is_enough(lines)
 }
 
+test "once a list has been ordered, nothing more is asked for" (seed: u64) {
+  case = random_case(seed)
+  lines = propose(case.state, case.staples, case.on_order)
+  today = lines.map(line => Line { ..line, order_by: 0 }.delivery())
+  expect propose(case.state, case.staples, case.on_order + today).is_empty()
+}
+
 // The seeds are fixed, since a few shelters in a million are like the next test's.
 test "a list is just in time" {
   set_time_limit(120s)
