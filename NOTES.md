@@ -5,7 +5,7 @@
   what. So a line that's needed if it's all ordered today may not be needed at all once the others
   wait for their dates. Here the list then tries other staples, even dearer ones. If that doesn't
   help, the line is dated to come on the last of the 28 days, though a day later would be enough
-  too. The first happens in about one generated shelter in a hundred, and the second in a few in a
+  too. The first happens in up to one generated shelter in a hundred, and the second in a few in a
   million. src/core/ordering.tests has an example of each.
 
 ## What must always hold

@@ -2,8 +2,8 @@
 
 An HTTP service on Postgres that assigns an animal shelter's donated food, so that each animal stays
 on one food, with enough left for a gradual change. Staff record donations, opened bags, feedings
-and food for foster homes. From those records it works out today's feeding sheet, a four-week plan
-and a shopping list. NOTES.md has the rules that it goes by.
+and food for foster homes. From those records it works out today's feeding sheet, a four-week plan,
+the staples to order and a wish list for donors. NOTES.md has the rules that it goes by.
 
 ## Running it
 `stet build` writes the server to tmp/main. It needs Postgres 14 or later, in DATABASE_URL, and makes
@@ -66,15 +66,31 @@ header.
 | `PATCH`, `DELETE /orders/:id` * | `due_on` | Moves an order, or cancels what's still to come |
 | `POST /orders/:id/deliveries` | `bags`, `expires_on` | Puts that many sealed bags in stock, and gives their ids |
 | `GET /order-list` * | | The staples to order and by when, the overdue orders, and who is `still_short` |
-| `GET /shopping-list` * | | The grams of each food that are lacking, and what would make abrupt changes gradual |
+| `GET /shopping-list` * | | The grams of each food that are lacking, for donors, and what would make abrupt changes gradual |
 
 A `diet` is `{"type": "ordinary"}` or `{"type": "restricted", "approved_food_ids": [1, 2]}`.
+
+Prices and costs are in whole cents, and a `price` is for one bag.
+
+## For the manager
+- **Buy from the order list.** It has whole bags of your staples, each with the last day to order
+  it. Record what you order, so that it isn't asked for again.
+- **The shopping list is the wish list for donors.** It has the brands that the animals are on, in
+  grams. Like the sheets and plans, it ignores staples and orders, so it shows a shortage until the
+  food is delivered.
+- **Give each staple generous delivery days.** `order_by` leaves no slack for a late van, or for a
+  changeover's spare.
+- Give an overdue order a new date, or cancel it. Until then the list asks for its food again.
+- An animal that's `still_short` can't be helped by ordering more. It needs food sooner than a
+  staple can come, or has none that it may eat, as `has_suitable_staple` says. `short_from` is the
+  first day that it's unfed or changes abruptly.
 
 ## For staff
 - **Record feedings before you recount a bag.** A feeding that's recorded afterwards is still
   deducted, so its food would come off twice.
 - **Record a recall by dating the bag yesterday.** That also stops counting what was sent from it to
   foster homes, which a recount doesn't. The sheet then shows which homes need food.
+- **Record a delivery against its order,** and not as a donation too, or it's counted twice.
 - We can't know which bag a foster home uses first. So when one bag of a shipment turns out to spoil
   sooner, the home's supply ends at the first meal of that food after the new date, even if other
   bags were sent with it.
@@ -111,11 +127,24 @@ proved, so a mistake in it would fail the request.
 - On each of the 28 days an animal has a full meal or is shown as unfed, unless that day's food has
   been handed out already. Whether it had to go unfed is only tested.
 
+**Checked on every order list,** by src/core/order_list.stet, which simulates the 28 days. It's
+proved that no list is returned unless that simulation shows the following. The simulation itself is
+only tested, and so are how much counts as plenty and which orders it's given.
+- Whether it's ordered today or on its dates, no animal has more unfed days or abrupt changes than
+  with plenty of every staple.
+- With it all ordered today, just the animals that are short are named, each with its first such
+  day.
+
+**Checked by the compiler,** in package.stet
+- Only the routes for orders and the order list can read orders, so no sheet, plan or shipment
+  counts on them.
+
 **Checked whenever a bag is sent,** by src/core/shipment.stet. The check itself is only tested.
 - No other animal on a restricted diet has more unfed days in the plan afterwards than before.
 
 **Checked by the database at each commit**
 - An animal has one meal for a day, and no bag goes below zero.
+- An order has put just as many bags in stock as it has delivered, and no more than were ordered.
 - When a meal is saved for an animal on a restricted diet, it has only approved food.
 - A new restricted diet leaves no unapproved meal at a foster home for a day after tomorrow, in UTC.
   Withdrawing the nearer ones, and keeping prescriptions from ordinary animals' saved meals, are
@@ -135,9 +164,18 @@ proved, so a mistake in it would fail the request.
 - On generated days of work, through the routes and beside a plain model (src/model.tests): that
   each gram leaves the stock once and comes back at most once, that sent meals stop counting when
   their bag spoils sooner, and which requests are refused.
+- On generated shelters, beside a plainer simulation: that the order list is enough, and wouldn't be
+  with a bag fewer or a day later on any line. NOTES.md has a rare exception about the day. More
+  food can draw animals onto it, so several bags fewer are sometimes enough where one fewer isn't.
+  That's so in up to a tenth of those shelters, and can be half of the cost or more.
 - On generated bowls: which food or mixed day a feeding counts as, and whether it's flagged.
-- On examples: the reports, and writes that race or crash.
+- On examples: the reports, which staple is preferred, and writes that race or crash.
 
 With 1,000 animals and 3,000 bags, the sheet takes up to 0.5 s and the shopping list up to 6 s.
 Sending a bag takes two plans, so about twice as long as the sheet.
 If every animal is restricted, to up to 150 foods each, the shopping list takes 11 s.
+
+With ten staples, the order list takes about 0.2 s for 100 animals, and 1 to 7 s for 1,000. If food
+is short and every animal is restricted, to up to 150 foods each, that's 3 s and a minute. It's
+slower for tiny bags, and several times slower when it has to try other staples. It gives up after
+10 minutes.
