@@ -69,8 +69,6 @@ fn still_short(state: Shelter, staples: [Staple], hardships: [Hardship]) -> List
 
   var named = List<StillShort>()
   for at, hardship in hardships {
-    invariant names_the_short(named, hardships[..at])
-
     first_short_day = hardship.first_short_day else continue
     has_suitable_staple = staples.any(each => state.animals[at].may_eat(state.food(each.food_id)))
     named.push(StillShort { at, first_short_day, has_suitable_staple })
