@@ -1,12 +1,11 @@
 # Notes
 
 ## Open questions
-- **What's the `order_by` of a line that no day is too late for?** When food comes changes who eats
-  what. So a line that's needed if it's all ordered today may not be needed at all once the others
-  wait for their dates. Here the list then tries other staples, even dearer ones. If that doesn't
-  help, the line is dated to come on the last of the 28 days, though a day later would be enough
-  too. The first happens in up to one generated shelter in a hundred, and the second in a few in a
-  million. src/core/ordering.tests has an example of each.
+- **Should meals at a foster home still count once their bag is corrected to another food that the
+  animal may eat?** The ticket keeps recorded feedings, and doesn't mention shipments. Here the meals
+  still to come stop counting, whatever the right food is, since they were weighed and flagged for a
+  food that the home doesn't have (rules 1 to 4). So a home can be shown as due for food while it
+  has some that would do.
 
 ## What must always hold
 1. An animal on a restricted diet is only given food that's approved for it.
@@ -22,6 +21,8 @@
    that's still short.
 8. No sheet, plan or shipment counts on food that's only on order.
 9. Each delivered bag enters the stock once, and no order delivers more than was ordered.
+10. Correcting a bag's food neither adds nor loses a gram, and a bag is in just one food's stock.
+11. A refused correction changes nothing.
 
 ## Other rules
 **Animals**
@@ -57,8 +58,10 @@
 
 **Food and bags**
 - A prescription food only goes to animals that it's approved for.
-- A food's species and whether it's a prescription can't be changed. Write its bags off, and record
-  them under a new food.
+- A food's species and whether it's a prescription can't be changed. List a new food, and correct
+  its bags to that.
+- Any bag can be corrected to any listed food. It keeps its id, donor, grams and dates, and one that
+  came from an order still counts as delivered. Naming the food that it has changes nothing.
 - A bag is good through its last day. The one that spoils first is used first, and taking from a
   sealed bag opens it.
 - An opened bag keeps for 42 days, or until its printed date if that's sooner. Wet food that spoils
@@ -85,6 +88,8 @@
 - Undoing a handout returns its food, except to a bag that has been recounted since. It's refused
   while a later shipment for that animal has days to come. Food that has come back as a donation
   would be counted twice, so undo only a shipment that never left. A bag that it opened stays open.
+- Correcting a bag's food leaves recorded feedings and their flags alone, so an animal is still taken
+  to be on the food that they name. Undoing one returns its grams to the bag, as the right food.
 - Recording or undoing a day doesn't change what the meals after it count as.
 
 **Foster homes**
@@ -101,7 +106,10 @@
   sent meals stop counting from that shipment's first meal, today or later, that has the bag's food
   and falls after the new day. A corrected date can do that, and so can recording that the bag was
   opened, or a missed day that shows it was opened sooner.
-- A later date restores no sent meals, and a recount doesn't touch them.
+- When a bag's food is corrected, the same happens from each such shipment's first meal, today or
+  later, that has the food that the bag was taken for. Sent meals for earlier days stay as they are.
+- Neither a later date nor correcting the food back restores sent meals. A recount doesn't touch
+  them.
 - A change in calories doesn't alter meals that have been sent.
 
 **The shopping list**
@@ -131,6 +139,9 @@
 - It's enough if it's all ordered today, and wouldn't be with a bag fewer on any line.
 - It's enough if each line is ordered on its `order_by`, and wouldn't be with any one a day later.
   If several sets of dates would do, the lines are put off together, a day at a time.
+- The exception is a line that no day is too late for: it's needed if it's all ordered today, but not
+  once the others wait for their dates. The list then tries other staples, even dearer ones. If that
+  doesn't help, the line is dated to come on the last of the 28 days.
 - Where several staples would do, it prefers the cheapest per calorie, and then the food that was
   listed first. It needn't be the cheapest list possible. A dearer staple may be ordered just to
   bridge the days until a cheaper one can come, so that an animal changes food twice.
