@@ -46,7 +46,7 @@ header.
 | `POST /bags` | `food_id`, `grams`, `expires_on`, `opened_on?`, `donor?` | Records a donation or a purchase |
 | `GET /bags`, `GET /bags/:id` | | Shows bags with food left. `?food_id=` picks one food's |
 | `POST /bags/:id/open` | | Records that a bag was opened today |
-| `PATCH /bags/:id` | `grams_left?`, `expires_on?` | Recounts a bag, writes it off with 0, or corrects its date |
+| `PATCH /bags/:id` | `food_id?`, `grams_left?`, `expires_on?` | Recounts a bag, writes it off with 0, or corrects its food or date |
 | `POST /animals` | `name`, `species`, `kcal_per_day`, `diet`, `kennel?`, `arrival_food_id?` | Admits an animal |
 | `GET /animals`, `GET /animals/:id` | | Shows those in the shelter's care |
 | `PATCH /animals/:id` | `name?`, `kcal_per_day?`, `kennel?` | Changes its details |
@@ -90,6 +90,10 @@ Prices and costs are in whole cents, and a `price` is for one bag.
   deducted, so its food would come off twice.
 - **Record a recall by dating the bag yesterday.** That also stops counting what was sent from it to
   foster homes, which a recount doesn't. The sheet then shows which homes need food.
+- **If a bag was recorded as the wrong food, correct its `food_id`.** It keeps its id and label. But
+  recorded feedings don't change, so **an animal that ate from it is still taken to be on the wrong
+  food.** Its next sheet may flag a change that isn't one, or miss one that is. Check who ate from
+  the bag, above all on a restricted diet.
 - **Record a delivery against its order,** and not as a donation too, or it's counted twice.
 - We can't know which bag a foster home uses first. So when one bag of a shipment turns out to spoil
   sooner, the home's supply ends at the first meal of that food after the new date, even if other

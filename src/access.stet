@@ -66,7 +66,7 @@ pub type Bags {}
 
 Bags is tables.Shared {
   name = "bag"
-  fixed = ["food_id", "grams_received", "order_id"]
+  fixed = ["grams_received", "order_id"]
 }
 
 pub fn bags() -> sql.Writable<Bags, sql.Everyone> { Bags.rows() }

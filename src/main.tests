@@ -1286,6 +1286,147 @@ test "if staff order on the list's day and follow the sheets, no meal is missed 
   })
 }
 
+// ## A bag that was recorded as the wrong food
+
+fn correct_food(bag_id: Int, food_id: Int) -> Reply {
+  manager().patch("/bags/{bag_id}", json.object().put("food_id", food_id).finish())
+}
+
+fn shown_bag(id: Int) -> Text { manager().get("/bags/{id}").body }
+
+// A bag's reply as it would be with another food, and all else the same.
+fn with_food(shown: Str, from: Int, to: Int) -> Text {
+  shown.replace("\"food_id\":{from},", "\"food_id\":{to},")
+}
+
+// The foods in each of the 28 days' meals.
+fn planned_foods(dog_id: Int) -> List<List<Int>> {
+  plan_of(dog_id).map(shown => shown.portions.map(each => each.food_id))
+}
+
+fn days_of(count: Size, food_ids: List<Int>) -> List<List<Int>> { List.filled(count, food_ids) }
+
+test "a worker corrects a bag's food, and it keeps its id, donor, grams and dates" {
+  with_server(() => {
+    (ann, lamb, chicken) = (add_worker("ann"), add_food("Lamb"), add_food("Chicken"))
+    body = json.object().put("food_id", lamb).put("grams", 1000).put("donor", "The Lees")
+    before =
+      ann.post("/bags", body.put("opened_on", date(-5)).put("expires_on", date(100)).finish())
+
+    after = ann.patch("/bags/1", `{"food_id":2}`)
+    expect after.body == with_food(before.body, lamb, chicken)
+    expect after.text_at("donor") == "The Lees" and after.text_at("last_good_day") == date(37)
+    expect ann.get("/bags?food_id={chicken}").json_at("items") == "[{after.body}]"
+    expect bags_in_stock(lamb) == 0
+  })
+}
+
+test "a sealed, open, empty or expired bag can be corrected to any listed food" {
+  with_server(() => {
+    (lamb, renal) = (add_food("Lamb"), add_prescription("Renal"))
+    tuna = post_food(manager(), "Tuna", "cat").int_at("id")
+    (sealed, opened, empty) = (donate(lamb, 500), donate(lamb, 500), donate(lamb, 500))
+    expect manager().post("/bags/{opened}/open", "").status() == 200
+    expect manager().patch("/bags/{empty}", `{"grams_left":0}`).status() == 200
+
+    for id in [sealed, opened, empty, donate(lamb, 500, date(-1))] {
+      before = shown_bag(id)
+      for food_id in [renal, tuna, lamb] {
+        expect correct_food(id, food_id).int_at("food_id") == food_id
+        expect shown_bag(id) == with_food(before, lamb, food_id)
+      }
+    }
+  })
+}
+
+test "the sheet weighs a corrected bag as the right food" {
+  with_server(() => {
+    (lamb, chicken) = (add_food("Lamb"), post_food(manager(), "Chicken", "dog", 5000).int_at("id"))
+    (id, _) = (donate(lamb, 2800), add_dog("Rex"))
+    expect sheet().json_at("animals.0.meal.portions") == `[{"food_id":1,"food":"Lamb","grams":100}]`
+
+    expect correct_food(id, chicken).status() == 200
+    expect sheet().json_at("animals.0.meal.portions")
+      == `[{"food_id":2,"food":"Chicken","grams":80}]`
+    expect manager().get("/sheet.txt").body.ends_with("1    Chicken  80 g  open it\n")
+  })
+}
+
+test "the plan changes over to a corrected bag" {
+  with_server(() => {
+    (lamb, chicken) = (add_food("Lamb"), add_food("Chicken"))
+    (_, larger, rex) = (donate(lamb, 1000), donate(lamb, 3000), add_dog("Rex", on: lamb))
+    expect planned_foods(rex) == days_of(28, [lamb])
+
+    expect correct_food(larger, chicken).status() == 200
+    expect planned_foods(rex)
+      == days_of(6, [lamb]) + days_of(6, [lamb, chicken]) + days_of(16, [chicken])
+    expect not manager().get("/plan").contains("abrupt")
+  })
+}
+
+test "a feeding from a corrected bag stays as it is, and undoing it refills the bag" {
+  with_server(() => {
+    (lamb, chicken) = (add_food("Lamb"), add_food("Chicken"))
+    (id, rex) = (donate(lamb, 3000), add_dog("Rex", on: lamb))
+    fed = feed(rex, [(lamb, 100)])
+    expect correct_food(id, chicken).int_at("grams_left") == 2900
+    expect manager().get("/animals/{rex}/handouts").json_at("items") == "[{fed.body}]"
+    expect manager().get("/plan").json_at("animals.0.changes")
+      == `[{"day":"2027-03-02","from":1,"to":2,"abrupt":"not_enough_food"}]`
+
+    expect undo(fed).status() == 204 and grams_left(id) == 3000
+    expect (bags_in_stock(lamb), bags_in_stock(chicken)) == (0, 1)
+  })
+}
+
+test "both lists make up for a bag that turns out to be cat food" {
+  with_server(() => {
+    kibble = rex_with_donated(1000)
+    (larger, tuna) = (donate(1, 1800), post_food(manager(), "Tuna", "cat").int_at("id"))
+    before = manager().get("/shopping-list")
+    expect before.json_at("must_buy") == "[]" and before.json_at("for_gradual_changes") == "[]"
+    expect lines_to_order() == []
+
+    expect correct_food(larger, tuna).status() == 200
+    after = manager().get("/shopping-list")
+    expect (after.int_at("must_buy.size"), after.int_at("must_buy.0.food_id")) == (1, 1)
+    expect grams_to_buy() == 1800 and lines_to_order() == [(kibble, 2, date(4))]
+  })
+}
+
+test "a corrected bag from an order still counts as delivered" {
+  with_server(() => {
+    (kibble, chicken) = (add_staple("Kibble"), add_food("Chicken"))
+    id = order(kibble, 2)
+    expect correct_food(deliver(manager(), id, 2).int_at("bag_ids.0"), chicken).status() == 200
+    expect (bags_in_stock(kibble), bags_in_stock(chicken)) == (1, 1)
+    expect manager().get("/orders").int_at("items.size") == 0
+
+    refused = deliver(manager(), id, 1)
+    expect refused.status() == 409 and refused.text_at("code") == "too_many"
+  })
+}
+
+test "a bag's food, grams and date are corrected together, or not at all" {
+  with_server(() => {
+    (lamb, chicken) = (add_food("Lamb"), add_food("Chicken"))
+    id = donate(lamb, 1000)
+    before = shown_bag(id)
+
+    refused = manager().patch("/bags/{id}", `{"food_id":99,"grams_left":600}`)
+    expect refused.status() == 422 and refused.text_at("code") == "unknown_food"
+    expect manager().patch("/bags/{id}", `{"food_id":2,"grams_left":-1}`).status() == 400
+    expect correct_food(id + 1, chicken).status() == 404 and shown_bag(id) == before
+    expect correct_food(id, lamb).body == before and shown_bag(id) == before
+
+    body = json.object().put("food_id", chicken).put("grams_left", 600).put("expires_on", date(20))
+    after = manager().patch("/bags/{id}", body.finish())
+    expect (after.int_at("food_id"), after.int_at("grams_left")) == (chicken, 600)
+    expect after.text_at("last_good_day") == date(20) and shown_bag(id) == after.body
+  })
+}
+
 // ## What the database refuses
 // These go around the routes, as a route with a mistake in it might.
 

@@ -1,4 +1,4 @@
-// Donations, opened bags and recounts.
+// Donations, opened bags and corrections.
 import error
 import format
 import json { Json }
@@ -127,13 +127,19 @@ fn open_bag(_: Worker, edit tx: Tx, id: BagId) -> BagView {
   after.view()
 }
 
-data Correction is Json { grams_left: BagGrams? = none, expires_on: Date? = none }
+data Correction is Json {
+  food_id: FoodId? = none,
+  grams_left: BagGrams? = none,
+  expires_on: Date? = none,
+}
 
 // A bag that has been thrown away is recounted as 0, and one that's recalled is dated yesterday.
 fn correct_bag(_: Worker, edit tx: Tx, id: BagId, correction: Correction) -> BagView {
   before = find(edit tx, id)
+  if correction.food_id is some(food_id) { _ = foods.named_in_body(edit tx, food_id) }
   after = BagRow {
     ..before,
+    food_id: correction.food_id else before.food_id,
     grams_left: correction.grams_left else before.grams_left,
     expires_on: correction.expires_on else before.expires_on,
   }
