@@ -94,6 +94,9 @@ Prices and costs are in whole cents, and a `price` is for one bag.
   recorded feedings don't change, so **an animal that ate from it is still taken to be on the wrong
   food.** Its next sheet may flag a change that isn't one, or miss one that is. Check who ate from
   the bag, above all on a restricted diet.
+- Correcting a bag's food also stops counting the meals still to come that were sent from it to
+  foster homes, and the sheet shows when those homes need food. **Tell them,** since the animal may
+  not be allowed what they have. If the shipment never left, undo it and send it again.
 - **Record a delivery against its order,** and not as a donation too, or it's counted twice.
 - We can't know which bag a foster home uses first. So when one bag of a shipment turns out to spoil
   sooner, the home's supply ends at the first meal of that food after the new date, even if other

@@ -1427,6 +1427,66 @@ test "a bag's food, grams and date are corrected together, or not at all" {
   })
 }
 
+test "a sent bag stops counting once it's another food, and correcting it back restores nothing" {
+  right_food = each(2, 3, 4, 5)
+  with_server(() => {
+    (lamb, chicken, _) = (add_food("Lamb"), add_food("Chicken"), add_food("Unapproved"))
+    _ = (add_prescription("Renal"), post_food(manager(), "Tuna", "cat"))
+    id = donate(lamb, 2000)
+    fay = foster(add_dog("Fay", on: lamb, diet: restricted_to([lamb, chicken])))
+    expect send_bag(fay, id).status() == 201
+    skip_days(2)
+    expect correct_food(id, lamb).status() == 200 and statuses_of(fay) == "covered x18, no_food x10"
+
+    for food_id in [right_food, lamb] {
+      expect correct_food(id, food_id).int_at("grams_left") == 0
+      expect statuses_of(fay) == "no_food x28" and meals_on_record(fay) == 2
+      expect sheet().text_at("fosters.0.food_due_on") == date(2) and grams_to_buy() == 2800
+    }
+  })
+}
+
+// Rex's first shipment is two days of kibble, six mixed days and two days of chunks. His second is
+// three days from another bag of chunks. Fay has five days from that other bag.
+test "after any bag's food is corrected on any day, a supply counts up to its first wrong meal" {
+  (days_on, bag_id) = (each(0, 3, 7, 8, 10), each(1, 2))
+  with_server(() => {
+    (kibble, chunks, chicken) = (add_food("Kibble"), add_food("Chunks"), add_food("Chicken"))
+    _ = (donate(kibble, 530), donate(chunks, 9000))
+    (rex, fay) = (foster(add_dog("Rex", on: kibble)), foster(add_dog("Fay", on: chunks)))
+    expect send_days(rex, 10).int_at("meals.2.changeover.day") == 1
+    other = donate(chunks, 800)
+    expect send_bag(rex, other, 300).status() == 201 and send_bag(fay, other).status() == 201
+    skip_days(days_on)
+    expect correct_food(bag_id, chicken).status() == 200
+
+    (first_use, last_use) = if bag_id == 1 { (0, 7) } else { (2, 9) }
+    for_rex = if days_on <= last_use { max(days_on, first_use) } else { 13 }
+    expect (meals_on_record(rex), meals_on_record(fay)) == (for_rex, 5)
+  })
+}
+
+test "a sent bag that's recalled as its food is corrected stops counting" {
+  with_server(() => {
+    (lamb, chicken) = (add_food("Lamb"), add_food("Chicken"))
+    (id, rex) = (donate(lamb, 2000), foster(add_dog("Rex")))
+    expect send_bag(rex, id).status() == 201
+    body = json.object().put("food_id", chicken).put("expires_on", date(-1)).finish()
+    expect manager().patch("/bags/{id}", body).status() == 200 and meals_on_record(rex) == 0
+  })
+}
+
+test "a shipment that never left can be undone, and sent again as the right food" {
+  with_server(() => {
+    (lamb, chicken) = (add_food("Lamb"), post_food(manager(), "Chicken", "dog", 5000).int_at("id"))
+    (id, rex) = (donate(lamb, 2000), foster(add_dog("Rex")))
+    sent = send_bag(rex, id)
+    expect correct_food(id, chicken).status() == 200
+    expect undo(sent).status() == 204 and grams_left(id) == 2000
+    expect send_bag(rex, id).int_at("meals.size") == 25
+  })
+}
+
 // ## What the database refuses
 // These go around the routes, as a route with a mistake in it might.
 

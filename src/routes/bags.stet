@@ -77,6 +77,12 @@ fn find(edit tx: Tx, id: BagId) -> BagRow { error.found(tx.find<BagRow>(access.b
 
 fn save(edit tx: Tx, before: BagRow, after: BagRow) {
   tx.save(access.bags(), before, after)
+
+  // Meals that were sent from it were approved, weighed and flagged for a food that isn't there.
+  if after.food_id != before.food_id {
+    handouts.withdraw_sent_meals(edit tx, before.id, before.food_id, calendar.today())
+  }
+
   handouts.withdraw_spoiled_meals(edit tx, after.food_id, before.bag(), after.bag())
 }
 

@@ -88,22 +88,25 @@ pub fn cancel_sent_meals(edit tx: Tx, animal_id: AnimalId, day: Date) {
     """)
 }
 
-// This follows every change to a bag. We can't know which bag a foster home uses first, so if this
-// one now spoils sooner, any later meal of its food in a shipment that drew on it may be spoiled.
+// This follows every change to a bag.
 pub fn withdraw_spoiled_meals(edit tx: Tx, food_id: FoodId, before: Bag, after: Bag) {
   if after.last_good_day() >= before.last_good_day() { return }
+  withdraw_sent_meals(edit tx, after.id, food_id, Date.from_day_number(after.last_good_day() + 1))
+}
 
-  last_good_day = Date.from_day_number(after.last_good_day())
+// The bag can't supply this food from this day on. We can't know which bag a foster home uses
+// first, so any such meal in a shipment that drew on it may depend on it. Past meals stay.
+pub fn withdraw_sent_meals(edit tx: Tx, bag_id: BagId, food_id: FoodId, from_day: Date) {
   later = tx.all<MealRow>("""
     select * from {access.meals()}
-    where day >= {calendar.today()} and day > {last_good_day}
-      and handout_id in (select handout_id from {access.draws()} where bag_id = {after.id})
+    where day >= {calendar.today()} and day >= {from_day}
+      and handout_id in (select handout_id from {access.draws()} where bag_id = {bag_id})
       and handout_id in (select id from {access.handouts()} where foster_home is not null)
     order by day
     """)
 
-  spoiled = later.filter(sent => sent.portions.value.items.any(each => each.food_id == food_id))
-  for animal_id, meals in spoiled.group_by(sent => sent.animal_id) {
+  in_doubt = later.filter(sent => sent.portions.value.items.any(each => each.food_id == food_id))
+  for animal_id, meals in in_doubt.group_by(sent => sent.animal_id) {
     cancel_sent_meals(edit tx, animal_id, meals[0].day)
   }
 }
