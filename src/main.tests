@@ -1487,6 +1487,45 @@ test "a shipment that never left can be undone, and sent again as the right food
   })
 }
 
+// Handing food out takes longer, so it only wins with a head start.
+test "a bag that's corrected as it's fed and sent loses no gram, and leaves no wrong meal counted" {
+  head_start = 10ms * each(0..=20)
+  with_server(() => {
+    (lamb, renal) = (add_food("Lamb"), add_prescription("Renal"))
+    (id, rex, bo) = (donate(lamb, 1000), foster(add_dog("Rex")), add_dog("Bo"))
+    replies = tasks.map_index(3, at => match at {
+      0 => send_bag(rex, id, 500)
+      1 => feed(bo, [(lamb, 100)])
+      else => {
+        _ = tasks.sleep(head_start)
+        correct_food(id, renal)
+      }
+    })
+
+    (was_sent, was_fed) = (replies[0].status() == 201, replies[1].status() == 201)
+    expect was_sent or replies[0].text_at("code") == "not_approved"
+    expect was_fed or replies[1].text_at("code") == "not_enough_food"
+    expect replies[2].status() == 200 and (bags_in_stock(lamb), bags_in_stock(renal)) == (0, 1)
+    expect grams_left(id)
+      == 1000 - (if was_sent { 500 } else { 0 }) - (if was_fed { 100 } else { 0 })
+    expect meals_on_record(rex) == 0
+  })
+}
+
+// This runs many times, with crashes, lost replies and a failing database.
+test "after any failure, a correction is saved whole or not at all" {
+  set_time_limit(5m)
+  with_server(() => {
+    (lamb, chicken) = (add_food("Lamb"), add_food("Chicken"))
+    (id, rex) = (donate(lamb, 1000), foster(add_dog("Rex")))
+    expect send_bag(rex, id, 300).status() == 201
+    reply = simulate(() => manager().patch("/bags/{id}", `{"food_id":2,"grams_left":600}`))
+
+    saved = (manager().get("/bags/{id}").int_at("food_id"), grams_left(id), meals_on_record(rex))
+    expect saved == (chicken, 600, 0) or (saved == (lamb, 700, 3) and reply.end != :status(200))
+  })
+}
+
 // ## What the database refuses
 // These go around the routes, as a route with a mistake in it might.
 
@@ -1579,6 +1618,9 @@ type FoodId = Int where 1 <= it <= 3
 type Fifties = Int where 1 <= it <= 12
 type FewDays = Int where 0 <= it <= 3
 
+// There's no food 4.
+type MaybeListed = Int where 1 <= it <= 4
+
 // Picks a bag or a handout, counting back from the newest.
 type Back = Int where 0 <= it <= 4
 
@@ -1590,6 +1632,7 @@ type Action =
   | open(Back)
   | recount(Back, Fifties?)
   | redate(Back, FewDays?)
+  | correct_food(Back, MaybeListed, Fifties?, FewDays?)
   | feed(DogId, Bowl)
   | feed_late(DogId, Bowl, FewDays)
   | place(DogId)
@@ -1657,6 +1700,10 @@ fn act(edit expected: Model, edit handout_ids: List<Int>, action: Action) {
       redate(id, expires_on)
       expected.redate(id, expires_on)
     }
+    :correct_food(back, food_id, fifties, keeps) => {
+      (grams, expires_on) = (fifties.map(n => n * 50), keeps.map(days => today + days * 2 - 1))
+      correct_both(edit expected, expected.bag_id(back), food_id, grams, expires_on)
+    }
     :feed(dog_id, bowl) => handout_ids.extend(feed_both(edit expected, dog_id, bowl, today))
     :feed_late(dog_id, bowl, days) => {
       handout_ids.extend(feed_both(edit expected, dog_id, bowl, today - 1 - days))
@@ -1703,6 +1750,22 @@ fn Model.bag_id(self, back: Back) -> Int { @bags.size - back % @bags.size }
 fn Model.skip(edit self, days: Int) {
   skip_days(days)
   @today += days
+}
+
+fn correct_both(edit expected: Model, bag_id: Int, food_id: Int, grams: Int?, expires_on: Int?) {
+  var body = json.object().put("food_id", food_id)
+  if grams is some(counted) { body = body.put("grams_left", counted) }
+  if expires_on is some(days_on) { body = body.put("expires_on", date(days_on)) }
+  reply = manager().patch("/bags/{bag_id}", body.finish())
+
+  expected.correct_food(bag_id, food_id) catch refused {
+    expect reply.text_at("code") == refused.code
+    return
+  }
+
+  expect reply.status() == 200
+  if grams is some(counted) { expected.recount(bag_id, counted) }
+  if expires_on is some(days_on) { expected.redate(bag_id, days_on) }
 }
 
 // Returns the handout's id, unless the model says that it's refused.
@@ -1769,9 +1832,11 @@ fn plan_of(dog_id: Int) -> List<ShownMeal> {
 fn unfed_days(days: [ShownMeal]) -> Int { days[..28].count(each => each.status == "no_food") }
 
 fn expect_same_bags(expected: Model) {
-  stored = test_db.rows("select grams_left, opened_on from bag order by id")
+  stored = test_db.rows("select grams_left, opened_on, food_id, expires_on from bag order by id")
   expect stored.map(row => (row[0], row[1]))
     == expected.bags.map(bag => (some("{bag.grams}"), bag.opened_on.map(opened => date(opened))))
+  expect stored.map(row => (row[2], row[3]))
+    == expected.bags.map(bag => (some("{bag.food_id}"), some(date(bag.expires_on))))
 }
 
 fn expect_same_handouts(expected: Model, dog_id: Int) {

@@ -162,14 +162,23 @@ pub fn Model.redate(edit self, bag_id: Int, expires_on: Int) {
 fn Model.replace_bag(edit self, bag: Bag) {
   spoils_sooner = bag.last_good_day() < @bags[bag.id - 1].last_good_day()
   @bags[bag.id - 1] = bag
-  if not spoils_sooner { return }
+  if spoils_sooner { @stop_counting_on(bag, from_day: bag.last_good_day() + 1) }
+}
 
+pub fn Model.correct_food(edit self, bag_id: Int, food_id: Int) {
+  if not 1 <= food_id <= 3 { fail Refused { code: "unknown_food" } }
+  mistaken = copy @bags[bag_id - 1]
+  @bags[bag_id - 1].food_id = food_id
+  if food_id != mistaken.food_id { @stop_counting_on(mistaken, from_day: @today) }
+}
+
+fn Model.stop_counting_on(edit self, bag: Bag, from_day: Int) {
   for handout in @handouts.values() {
     if not (handout.is_sent and handout.draws.any(draw => draw.bag_id == bag.id)) { continue }
-    spoiled = handout.meals
-      .filter(meal => meal.day >= @today and meal.day > bag.last_good_day())
+    lost = handout.meals
+      .filter(meal => meal.day >= @today and meal.day >= from_day)
       .filter(meal => meal.portions.any(each => each.food_id == bag.food_id))
-    if spoiled.first() is some(meal) { @cancel_sent_meals(handout.dog_id, meal.day) }
+    if lost.first() is some(meal) { @cancel_sent_meals(handout.dog_id, meal.day) }
   }
 }
 
