@@ -170,7 +170,9 @@ only tested, and so are how much counts as plenty and which orders it's given.
   it's only held to twice what all who may eat a food could get through.
 - On generated days of work, through the routes and beside a plain model (src/model.tests): that
   each gram leaves the stock once and comes back at most once, that sent meals stop counting when
-  their bag spoils sooner, and which requests are refused.
+  their bag spoils sooner or turns out to be another food, and which requests are refused. So too
+  that correcting a bag's food moves just its grams to the right food's stock, and that a refused
+  correction changes nothing.
 - On generated shelters, beside a plainer simulation: that the order list is enough, and wouldn't be
   with a bag fewer or a day later on any line. NOTES.md has a rare exception about the day. More
   food can draw animals onto it, so several bags fewer are sometimes enough where one fewer isn't.

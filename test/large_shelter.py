@@ -146,6 +146,18 @@ def feed(line):
     return sum(portion["grams"] for portion in portions)
 
 
+# The bag that was sent is taken to be another food, of the other species.
+def correct_sent_bag(shipment, foods):
+    bag = call("GET", f"/bags/{shipment['bags'][0]['bag_id']}")
+    before, right_food = grams_on_hand(), bag["food_id"] % len(foods) + 1
+    assert timed("PATCH", f"/bags/{bag['id']}", {"food_id": right_food}) == {**bag, "food_id": right_food}
+    assert grams_on_hand() == before
+
+    handouts = call("GET", f"/animals/{shipment['animal_id']}/handouts")["items"]
+    meals = next(each["meals"] for each in handouts if each["id"] == shipment["id"])
+    assert all(portion["food_id"] != bag["food_id"] for meal in meals for portion in meal["portions"])
+
+
 server = start()
 try:
     today = datetime.date.fromisoformat(call("GET", "/sheet")["day"])
@@ -178,7 +190,9 @@ try:
     print(f"{len(to_feed)} feedings: {time.monotonic() - began:.2f} s")
 
     call("PUT", "/animals/2/foster", {"home": "The Lees"})
-    sent = sum(bag["grams"] for bag in timed("POST", "/animals/2/foster/days", {"days": 7})["bags"])
+    shipment = timed("POST", "/animals/2/foster/days", {"days": 7})
+    sent = sum(bag["grams"] for bag in shipment["bags"])
+    correct_sent_bag(shipment, foods)
 
     # Less than a meal, of a food that nobody could have used, so it isn't reserved.
     treats = call("POST", "/foods", {"name": "Treats", "species": animals[2]["species"], "kcal_per_kg": 3000})
