@@ -103,54 +103,65 @@ Prices and costs are in whole cents, and a `price` is for one bag.
   bags were sent with it.
 
 ## How far it can be trusted
-**Proved**
-- A day's portions are of the menu's own foods, and each has its share of the calories, with less
-  than a gram too much. No mixed day moves the new food's share by more than a quarter.
-- The test of whether an animal may eat a food passes just the approved foods of its species for a
-  restricted diet, and no prescription food for an ordinary one.
-- Drawing a portion from a food's bags takes exactly its grams, never from an expired bag, opens
-  each bag that it takes from, and takes nothing if there's too little.
-- What's packed for a foster home is full meals that the animal may eat, one a day from the first
-  day that it has none for. A bag that's sent loses just those grams, and counts for no more meals
-  than they make, and for none after it has spoiled. Only tested are the six weeks of a bag that's
-  sent sealed, the grams that planned days take, the flag on a sudden change, and the food that's
-  reserved for others.
+The proofs are about the calculations. Loading the records from the database, saving them and writing
+the sheets and replies are only tested. They also take the records to be right, so they can't help
+with a bag that was recorded as the wrong food.
 
-These are about plain values. Loading them from the database, saving them and writing the replies
-are only tested.
+**Proved**
+- A planned meal has the day's calories, in the right shares, with less than a gram too much of each
+  food. No day of a changeover moves the new food's share by more than a quarter.
+- An animal may eat just its own species' food: the approved foods if its diet is restricted, and
+  otherwise any that isn't a prescription.
+- Taking a portion from a food's bags takes exactly its grams, never from an expired bag, and opens
+  each bag that it takes from. It takes nothing just when there's too little. That the bag which
+  spoils first goes first is only tested.
+- The meals that are packed for a foster home are full meals that the animal may eat, one a day from
+  the first day that it has none for. Their flags are only tested, and so is keeping back the food
+  that other animals need.
+- Sending a bag, or part of one, takes just those grams from just that bag. It counts for no more
+  meals than they make, and for none after the bag has spoiled. That it counts for all that it could
+  is only tested, and so is the six-week limit on a bag that's sent sealed.
+- Sending planned days packs as many days as were asked for, or is refused. It's only tested that
+  they're the plan's meals, that the right grams leave the stock, and that the food keeps until its day.
 
 **Checked on every plan,** by src/core/plan.stet. It's proved that no plan can be made without
 passing the checks, and that one which passes has all of the following. The planner itself isn't
-proved, so a mistake in it would fail the request.
+proved. A plan that broke one of these rules would fail the request, but a poor plan wouldn't: **the
+checks don't show that an unfed day or an abrupt change was needed.** That's only tested, and
+REVIEWS.md has a case where a restricted animal goes unfed though there's enough food.
 - An animal on a restricted diet is assigned only approved food. No animal is assigned another
   species' food, or a prescription that isn't its own.
 - A planned changeover has all of its remaining mixed days, and just the other changes are flagged
   as abrupt. So with no flag, no food's share moves by more than a quarter from an animal's last
-  meal. A recorded meal is taken to be the food or mixed day that it counts as, whatever else was in
-  it.
-- Each day's grams can be drawn from bags that are good on that day, counting the six weeks of those
+  meal. A recorded meal is taken to be one food or one day of a changeover, whatever else was in the
+  bowl.
+- Each day's grams can be taken from bags that are good on that day, counting the six weeks of those
   that the plan opens. So for each food and day, the grams planned from that day on are no more than
   are unexpired on it.
-- On each of the 28 days an animal has a full meal or is shown as unfed, unless that day's food has
-  been handed out already. Whether it had to go unfed is only tested.
+- On each of the 28 days an animal has a full meal or is shown as unfed, apart from the days up to
+  its latest recorded or sent meal. Those count as fed, however little was given. That none of them
+  is missing its meal is only tested.
 
 **Checked on every order list,** by src/core/order_list.stet, which simulates the 28 days. It's
 proved that no list is returned unless that simulation shows the following. The simulation itself is
-only tested, and so are how much counts as plenty and which orders it's given.
+only tested, and so are how much counts as plenty and which orders it's given. So is all else on the
+list: that it doesn't order too much or too soon, that each line has a staple's real terms, and the
+costs.
 - Whether it's ordered today or on its dates, no animal has more unfed days or abrupt changes than
   with plenty of every staple.
-- With it all ordered today, just the animals that are short are named, each with its first such
-  day.
+- `still_short` names just the animals that would be short with it all ordered today, each with its
+  first such day.
 
 **Checked by the compiler,** in package.stet
 - Only the routes for orders and the order list can read orders, so no sheet, plan or shipment
   counts on them.
 
 **Checked whenever a bag is sent,** by src/core/shipment.stet. The check itself is only tested.
-- No other animal on a restricted diet has more unfed days in the plan afterwards than before.
+- No other animal on a restricted diet has more unfed days in the plan afterwards than before. It can
+  still be left with an abrupt change, and sending planned days has no such check.
 
 **Checked by the database at each commit**
-- An animal has one meal for a day, and no bag goes below zero.
+- An animal has at most one meal for a day, and no bag goes below zero.
 - An order has put just as many bags in stock as it has delivered, and no more than were ordered.
 - When a meal is saved for an animal on a restricted diet, it has only approved food.
 - A new restricted diet leaves no unapproved meal at a foster home for a day after tomorrow, in UTC.
