@@ -108,3 +108,113 @@ could hurt an animal or cost money.
   3 days. The list has 4 bags, but with 2 on order it's empty.
 - **With 21 delivery days, ordering on time each day isn't always enough.** In 1 of 49 shelters that
   did so for 55 days, a dog still changed abruptly.
+
+## 2027-01-09, second review, at fce6bfe
+Three more bugs were found, and they're numbered on from the first review's. Its two weren't tried
+again, since no code has changed. The cases have the same defaults as there.
+
+### What was tried
+All of it went through the server, on Postgres, and days were again passed by moving the dates back.
+- 788 generated shelters were fed from the morning's sheet for 16 days. The feedings were recorded in
+  a random order, and the sheet was read again before each. That found bug 4.
+- About 60,000 shelters bought their shopping list, 4,300 of them with foster homes and changeovers
+  under way. That found bug 5.
+- Two copies of the server were killed 146 times while eight callers wrote, retrying by
+  `idempotency-key`. No handout, delivery or gram was lost or counted twice.
+- Reports, feedings and shipments across midnight, and a misspelled `TZ`, which is refused. Also
+  contradictory diets, nulls, paging, names in other scripts, and a repeated delivery of 20,000 bags.
+- With three years of feedings for 300 dogs, each request that was timed took under 0.1 s. Both lists
+  were also made for 807 shelters of up to 150 dogs and 150 odd foods, and none failed.
+
+### Bug 3. A donation of 100 g makes 2,900 g spoil, and the dog runs out 26 days sooner
+**Input.** There's 3,000 g of A that's good through day 30, and 3,000 g of B. One dog's earlier food
+is unknown. Its sheet has A, and following the sheets feeds it for 58 days, with a gradual change to
+B. Start again, with one more bag: 100 g of A that's good through day 700.
+
+**Right answer.** The dog still starts on A. Both foods would last the 28 days, and NOTES.md says
+that among equals it's "the one that spoils first". All but 100 g of A spoils eleven months before B.
+
+**What it did.** The dog is put on B. Following the sheets, it changes abruptly to A on day 30, and
+**has no food from day 32, with 2,900 g of A spoiled.** A changeover from a third food likewise goes
+to B, and to A if the small bag isn't there.
+
+### Bug 4. The order in which a sheet's feedings are recorded can turn a gradual change abrupt
+**Input.** Otto is on A, with 300 g of A and 900 g of B in stock. Follow the sheets for six days,
+which finishes his changeover to B and leaves 600 g. The next morning is day 0. Record 5,000 g of A,
+and admit Rex, who's on B and is restricted to B. The sheet says:
+
+    Otto    75 g B + 25 g A  changeover day 1 of 6
+    Rex     100 g B          restricted diet
+
+Give just that. Record Rex's bowl, and then Otto's.
+
+**Right answer.** Otto's bowl is day 1 of the change from B to A, and the other five days follow.
+That's what happens if his is recorded first. SPEC.md says that a planned changeover reserves its old
+food, and so does rule 2 in NOTES.md. A sheet may change during the day, but nothing has happened here
+except what it asked for.
+
+**What it did.** Otto's bowl is saved as day 6 of the old changeover, from A to B. The next sheets
+give him only B for two days, and then **an abrupt change to A on day 3.** Rex gets the same three
+meals either way.
+
+**Also seen.** It doesn't need an earlier changeover. With the same 5,000 g of A and 600 g of B, admit
+Otto on B, and Rex as above. Otto's changeover starts today. Record Rex's 100 g, and it's gone from the
+plan: Otto has three days of B, and then an abrupt change.
+
+### Bug 5. Buying the shopping list can still leave a restricted dog unfed
+This is rare. It was seen in 7 of about 19,000 small shelters like this one, and only on the last two
+of the 28 days.
+
+**Input.** There's 2,400 g of A, 1,200 g of B, 400 g of C, and 500 g of C that's good through day 21.
+There are three dogs:
+1. One is on B.
+2. One is on A, and is restricted to A.
+3. One is on B, and is restricted to B.
+
+`must_buy` has 2,100 g of B, 1,300 g of A and 500 g of C. Record each today as one bag, good for a
+year.
+
+**Right answer.** No dog goes unfed in the 28 days. NOTES.md says that the list is enough if each food
+arrives today, in one lot.
+
+**What it did.** **The third dog has no food on days 26 and 27,** in the plan and when the sheets are
+followed. It's the same if the bought bags are good for 500 days. The list does then ask for 300 g
+more of B.
+
+**Also seen.** Buying both parts of the list can leave an abrupt change. There's 1,900 g of A, 2,300 g
+of B and 800 g of C, all good through day 200. Four dogs are on B, A, B and A, and the last two are
+restricted to their foods. Buy the list as one bag of each: 2,100 g of A, 1,500 g of B and 2,900 g of
+C. The first dog changes abruptly on day 27, and the list is empty. It doesn't if A comes as two
+bags, of 1,800 g and 300 g.
+
+### For the owner to decide
+These were all seen, aren't counted as bugs, and aren't in the first review.
+
+**Foster homes**
+- **A recall can miss the bags at foster homes.** A bag that was sent whole is empty, so
+  `GET /bags?food_id=` leaves it out. Date every listed bag yesterday, and the home still shows as
+  supplied for 20 days, on the recalled food.
+- **Pouches that are sent one by one count for nothing.** A cat needs 223 g a day. Sending it nine
+  bags of 85 g takes them all from stock, and it's still shown as unfed from today.
+- **A sent bag's abrupt change isn't in the plan.** Send a dog five days of A, and then a bag of B.
+  The shipment flags day 5, but `GET /plan` doesn't list that change.
+
+**Changeovers that are cut short**
+- **A slightly small bowl ends a changeover.** On day 3, give 39 g of each food in place of 50 g. That
+  feeding is flagged, but the next sheet goes from half B to all B with no flag.
+- **So does a day that's recorded late.** Record day 3's bowl before the forgotten day 2. The next
+  sheet is again all B, with no flag, even once day 2 has been recorded.
+- **Lacking a few grams drops all of the mixed days.** After day 1, with 255 g of the old food left,
+  raise the dog to 480 kcal. The other days would need 270 g, so it changes abruptly that day.
+
+**Mistakes that can't be put right**
+- **A missed day with the wrong date can spoil a whole sack.** A feeding for day -45 is taken from a
+  sealed bag of 20 kg that was on record then. It counts as spoiled at once, and the dog has no food.
+  Undoing the feeding doesn't help, and `opened_on` can't be corrected.
+- **A discharge can't be undone.** Admitting the dog again loses its place in a changeover.
+- **A delivery that has already expired is accepted,** as when the year is mistyped. It closes the
+  order without a warning, and each bag has to be corrected by itself.
+
+**The printed sheet**
+- **It has no species and no animal ids.** A dog food and a cat food that are both named Chicken look
+  the same on it, in the bowls and among the bags. It also puts kennel A10 before A2.
