@@ -740,6 +740,85 @@ test "two bags that are sent at once can't both go if a restricted animal needs 
   })
 }
 
+// ## How long a food would last
+
+// An animal's 28 days as runs of their foods, such as "2+1 x6, 1 x22". The old food is first.
+fn menus_of(dog_id: Int) -> Text {
+  words = plan_of(dog_id)[..28].map(shown => {
+    if shown.portions.is_empty() { return copy shown.status }
+    shown.portions.map(each => "{each.food_id}").join("+")
+  })
+
+  words.chunks_by(word => copy word).map(run => "{run[0]} x{run.size}").join(", ")
+}
+
+// Records the bowl that an animal's line on a sheet has.
+fn feed_as_listed(line: Str) -> Reply {
+  listed = json.parse(line)
+  portions = listed.at("meal").decode<ShownMeal>().portions
+  feed(listed.at("animal_id").int(), portions.map(each => (each.food_id, each.grams)))
+}
+
+fn sheet_lines() -> List<Text> {
+  printed = sheet()
+  List.filled_by(printed.int_at("animals.size"), at => printed.json_at("animals.{at}"))
+}
+
+// Nobody in the kennels goes unfed on these days, or changes abruptly.
+fn follow_sheets(days: Int) {
+  for _ in 0..days {
+    for line in sheet_lines() {
+      expect feed_as_listed(line).json_at("meals.0.is_abrupt") == "false"
+    }
+
+    skip_days(1)
+  }
+}
+
+// Both are on the food, and Rex may eat no other.
+fn add_rex_and_otto(on: Int) -> (Int, Int) {
+  (add_dog("Rex", on, restricted_to([on])), add_dog("Otto", on))
+}
+
+test "a dog still makes way once a foster home has been sent its month of the other food" {
+  set_time_limit(120s)
+  is_bag = each(false, true)
+  with_server(() => {
+    (a, b) = (add_food("A"), add_food("B"))
+    (of_a, _, fay) = (donate(a, 5500), donate(b, 3100), foster(add_dog("Fay", on: a)))
+    (rex, otto) = add_rex_and_otto(on: b)
+    expect (if is_bag { send_bag(fay, of_a, 2800) } else { send_days(fay, 28) }).status() == 201
+
+    expect menus_of(rex) == "2 x28" and menus_of(otto) == "2+1 x6, 1 x22"
+    list = manager().get("/shopping-list")
+    expect list.json_at("must_buy") == "[]" and list.json_at("for_gradual_changes") == "[]"
+
+    follow_sheets(28)
+    expect (grams_left(1), grams_left(2)) == (200, 0)
+  })
+}
+
+test "a dog that may not eat the food that it came in on keeps nobody off it" {
+  with_server(() => {
+    (a, b, c) = (add_food("A"), add_food("B"), add_food("C"))
+    _ = (donate(a, 2700), donate(b, 3100), add_dog("Bo", on: a, diet: restricted_to([c])))
+    (rex, otto) = add_rex_and_otto(on: b)
+    expect menus_of(rex) == "2 x28" and menus_of(otto) == "2+1 x6, 1 x22"
+  })
+}
+
+test "a dog changes over just once, to a food that two foster homes have their own bags of" {
+  with_server(() => {
+    (a, b, c) = (add_food("A"), add_food("B"), add_food("C"))
+    for name in ["Fay", "Bo"] {
+      expect send_bag(foster(add_dog(name, on: a)), donate(a, 4000)).status() == 201
+    }
+
+    _ = (donate(a, 4000), donate(b, 1500), donate(c, 300))
+    expect menus_of(add_dog("Otto", on: c)) == "3+1 x6, 1 x22"
+  })
+}
+
 // ## Food that spoils at a foster home
 
 fn redate(bag_id: Int, days_on: Int) {
