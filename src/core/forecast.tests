@@ -331,6 +331,78 @@ fn with_a_way_out(drawn: DrawnAnimal) -> DrawnAnimal {
   made
 }
 
+// ## Which food is chosen
+
+// A newcomer, who is first in the list, is the only one to be served today. Each of the others is
+// settled on a food, and has some days' meals already or else may eat nothing.
+fn shelter_with_newcomer(edit rng: random.Rng) -> Shelter {
+  var state = random_shelter(edit rng)
+  for edit each in state.animals {
+    each.last_menu = :single(FoodId(1 + rng.below(4)))
+    each.fed_through = if rng.below(4) > 0 { rng.below(40) } else { none }
+    if each.fed_through is none { each = restricted(each, []) }
+  }
+
+  for food_id, edit bags in state.stock {
+    bags = stock.in_order_of_use(bags + [bag(-Int(food_id), rng.below(6000), 20 + rng.below(200))])
+  }
+
+  state.animals.insert(0, dog(-1))
+  state
+}
+
+// Takes each day's rations from the bags, for the newcomer and for those on the food that need it.
+fn days_it_lasts(state: Shelter, food_id: FoodId) -> Int {
+  food = state.food(food_id)
+  on_it = state.animals.filter(each => (each.last_menu?.food_id() else food_id) == food_id)
+  var bags = copy state.stock[food_id]
+  for day in 0..28 {
+    eaters = on_it.filter(each => each.may_eat(food) and (each.fed_through else -1) < day)
+    grams = eaters.sum(each => food.grams_for(each.kcal_per_day, 100))
+    if not stock.draw(edit bags, grams, day, day) { return day }
+  }
+
+  28
+}
+
+// The newcomer's foods that have a ration to spare, even if everyone else is to leave gradually.
+fn foods_on_offer(state: Shelter, servings: [Serving]) -> List<FoodId> {
+  [FoodId(1), FoodId(2), FoodId(3)].filter(food_id => {
+    all = wants_of_others(state, servings, 0, food_id) + wants(state, 0, food_id, 0, [100])
+    is_enough(state, food_id, all)
+  })
+}
+
+test "no food on offer would last longer than the one that a newcomer gets" (seed: u64) {
+  var rng = random.new(seed)
+  state = shelter_with_newcomer(edit rng)
+  servings = planner.plan_day(state)
+  for other in foods_on_offer(state, servings) {
+    expect servings[0] is :meal(given)
+      and days_it_lasts(state, given.menu.food_id()) >= days_it_lasts(state, other)
+  }
+}
+
+// The last of the 28 days' sheets looks another six weeks ahead.
+test "an animal that needs nothing from the shelves changes nobody's plan" (
+  seed: u64,
+  appetite: Appetite,
+  on: samples.FoodNumber,
+  is_supplied: Bool,
+) {
+  var rng = random.new(seed)
+  var state = random_shelter(edit rng)
+  without_it = simulate_days(state)
+
+  added = dog(-1, on, appetite * 170)
+  state.animals.push(
+    if is_supplied { Animal { ..added, fed_through: 28 + 42 } } else { restricted(added, []) }
+  )
+  for at, schedule in simulate_days(state)[..without_it.size] {
+    expect summarize(schedule) == summarize(without_it[at])
+  }
+}
+
 // ## Scoops aren't exact
 
 type Appetites = List<Appetite> where it.size <= 12
