@@ -127,8 +127,7 @@ with a bag that was recorded as the wrong food.
 **Checked on every plan,** by src/core/plan.stet. It's proved that no plan can be made without
 passing the checks, and that one which passes has all of the following. The planner itself isn't
 proved. A plan that broke one of these rules would fail the request, but a poor plan wouldn't: **the
-checks don't show that an unfed day or an abrupt change was needed.** That's only tested, and
-REVIEWS.md has a case where a restricted animal goes unfed though there's enough food.
+checks don't show that an unfed day or an abrupt change was needed.** That's only tested.
 - An animal on a restricted diet is assigned only approved food. No animal is assigned another
   species' food, or a prescription that isn't its own.
 - A planned changeover has all of its remaining mixed days, and just the other changes are flagged
@@ -173,7 +172,8 @@ costs.
   free or goes to an animal behind it in line, changes a food only when it won't stretch, and makes
   no abrupt change when there's enough for gradual ones and a plentiful food to go to. With a tenth
   more, scoops that are 5% off cause none either. A restricted animal makes way for stricter diets
-  as an ordinary one does.
+  as an ordinary one does. A newcomer gets the food that lasts longest, and an animal that needs
+  nothing from the shelves changes nobody's plan.
 - Also on those: that buying the shopping list ends every shortage, apart from abrupt changes in a
   shelter that lacked only its changeovers' spares. What must be bought is exact when no animal has
   a choice of food, and within a tenth of the total shortage of 200 mixed shelters. One shelter's

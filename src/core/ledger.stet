@@ -69,22 +69,25 @@ fn Ledger.add(edit self, need: Need, sign: Int) {
   }
 }
 
-// Returns for how many days in a row, from `first_day` and before `end`, the food could supply
-// `daily_grams`.
+// Returns for how many days in a row, from `first_day` and before `end`, the food could supply each
+// day's grams.
 pub fn Ledger.days_covered(
   self,
   food_id: FoodId,
-  daily_grams: Int,
   first_day: Size,
   end: Size,
+  grams_on: fn(Size) -> Int,
 ) -> Size {
-  require daily_grams > 0, end <= days_tracked
+  require end <= days_tracked
 
   spare = @spare.get(food_id) else return 0
-  var days = max(end - first_day, 0)
+  var left = spare[0]
   for day in 0..end {
-    days = min(days, max(day - first_day, 0) + max(spare[day], 0) / daily_grams)
+    left = min(left, spare[day])
+    if day < first_day { continue }
+    left -= grams_on(day)
+    if left < 0 { return day - first_day }
   }
 
-  days
+  max(end - first_day, 0)
 }

@@ -18,7 +18,7 @@ test "food that's held for a later day can't be eaten today, until it's released
 
 test "an expired food, or one that was never donated, covers nothing" {
   expect not ledger_of([bag(1, 100, -1)]).covers(need(0, [1]))
-  expect ledger_of([]).days_covered(FoodId(2), 1, 0, 28) == 0
+  expect ledger_of([]).days_covered(FoodId(2), 0, 28, _ => 1) == 0
 }
 
 type Small = Int where 0 <= it <= 9
@@ -34,7 +34,7 @@ test "a need is covered exactly when it can be drawn from the bags, day by day" 
   var days = 0
   while stock.draw(edit bags, ration, first_day + days, 0) { days += 1 }
 
-  expect ledger.days_covered(FoodId(1), ration, first_day, 28) == days
+  expect ledger.days_covered(FoodId(1), first_day, 28, _ => ration) == days
   expect days == 0 or ledger.covers(need(first_day, List.filled(days, Int(ration))))
   expect not ledger.covers(need(first_day, List.filled(days + 1, Int(ration))))
 }

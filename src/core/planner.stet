@@ -84,8 +84,8 @@ type Planner {
   // The foods in stock, in the order in which they're tried.
   choices: List<FoodId>,
 
-  // The grams a day that the animals on each food eat.
-  daily_grams: Map<FoodId, Int>,
+  // For each food in stock, the grams that the animals on it need on each day to the horizon.
+  daily_grams: Map<FoodId, List<Int>>,
 
   // Has today's meals and the mixed days of every changeover. It's never overdrawn.
   reserved: Ledger,
@@ -102,22 +102,22 @@ type Planner {
 
 fn Planner.new(state: Shelter) -> Planner {
   reserved = Ledger.new(state.stock, state.today)
-  var daily_grams = Map<FoodId, Int>()
-  for each in state.animals {
-    food_id = each.last_menu?.food_id() else continue
-    daily_grams.get_or_insert(food_id, 0) += state.food(food_id).grams_for(each.kcal_per_day, 100)
-  }
-
-  Planner {
+  var planner = Planner {
     state,
     servings: state.animals.map(each => {
       if each.next_due(state.today) == state.today { Serving.unfed } else { :covered }
     }),
     choices: in_order_of_choice(state, reserved.food_ids()),
-    daily_grams,
+    daily_grams: Map.of(reserved.food_ids(), food_id => (food_id, List.filled(horizon_days, 0))),
     outlook: reserved,
     reserved,
   }
+
+  for at, each in state.animals {
+    if each.last_menu is some(menu) { planner.count_as_on(at, menu.food_id()) }
+  }
+
+  planner
 }
 
 // The first food that will last is chosen, so animals gather on few foods. One that a restricted
@@ -208,10 +208,18 @@ fn Planner.note_spare(edit self, at: Size, old_food: Need) {
 
 // ## Choosing a food
 
+// An animal only needs a food that it may eat, and only from the day that it's due.
+fn Planner.count_as_on(edit self, at: Size, food_id: FoodId) {
+  if not @may_eat(at, food_id) { return }
+  (first_day, ration) = (@first_day_due(at), @ration(at, food_id))
+  edit daily_grams = @daily_grams.get(food_id) else return
+  for day in first_day..horizon_days { daily_grams[day] += ration }
+}
+
 // Returns for how many days the food would feed this animal as well as those that are on it.
 fn Planner.days_it_would_last(self, at: Size, food_id: FoodId) -> Size {
-  daily_grams = (@daily_grams.get(food_id) else 0) + @ration(at, food_id)
-  @reserved.days_covered(food_id, daily_grams, 0, horizon_days)
+  (daily_grams, ration) = (@daily_grams[food_id], @ration(at, food_id))
+  @reserved.days_covered(food_id, 0, horizon_days, day => daily_grams[day] + ration)
 }
 
 // Returns the first food that lasts to the horizon, or else the one that lasts longest.
@@ -246,10 +254,7 @@ fn Planner.food_for_today(self, at: Size, ledger: Ledger) -> FoodId? {
 
 fn Planner.serve(edit self, at: Size, menu: Menu, abrupt: Abrupt? = none) {
   eater = @state.animals[at]
-  if eater.last_menu?.food_id() != menu.food_id() {
-    @daily_grams.get_or_insert(menu.food_id(), 0) += @ration(at, menu.food_id())
-  }
-
+  if eater.last_menu?.food_id() != menu.food_id() { @count_as_on(at, menu.food_id()) }
   @servings[at] = :meal(Meal { menu, portions: @state.portions(menu, eater.kcal_per_day), abrupt })
 }
 
@@ -484,7 +489,7 @@ fn Planner.keep_back_for_restricted(edit self, animals: [Size]) -> List<Need> {
     var first_day = max(@first_day_due(at), 1)
     for food_id in list.approved_food_ids.sorted_by(each => own != each) {
       ration = @ration(at, food_id)
-      days = @outlook.days_covered(food_id, ration, first_day, horizon_days)
+      days = @outlook.days_covered(food_id, first_day, horizon_days, _ => ration)
       if days == 0 or not @may_eat(at, food_id) { continue }
 
       need = Need { food_id, first_day, grams: List.filled(days, ration) }
