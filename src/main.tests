@@ -490,6 +490,40 @@ test "it's only the animal's own line on the sheet that starts a changeover back
   })
 }
 
+// ## The order in which bowls are recorded
+
+test "recording a restricted dog's bowl leaves another's changeover on the sheet" {
+  with_server(() => {
+    (a, b) = (add_food("A"), add_food("B"))
+    _ = (donate(a, 5000), donate(b, 600))
+    (otto, rex) = (add_dog("Otto", on: b), add_dog("Rex", on: b, diet: restricted_to([b])))
+    before = sheet()
+    expect before.json_at("animals.0.meal.changeover") == `{"from":2,"to":1,"day":1}`
+
+    expect feed(rex, [(b, 100)]).status() == 201
+    expect sheet().json_at("animals.0") == before.json_at("animals.0")
+    expect menus_of(otto) == "2+1 x6, 1 x22" and not manager().get("/plan").contains("abrupt")
+  })
+}
+
+test "a bowl starts a changeover back as the sheet said, whichever dog is recorded first" {
+  is_rex_first = each(false, true)
+  with_server(() => {
+    (a, b) = (add_food("A"), add_food("B"))
+    (_, _, otto) = (donate(a, 300), donate(b, 900), add_dog("Otto", on: a))
+    follow_sheets(6)
+    (_, rex) = (donate(a, 5000), add_dog("Rex", on: b, diet: restricted_to([b])))
+
+    if is_rex_first { expect feed(rex, [(b, 100)]).status() == 201 }
+    fed = feed(otto, [(b, 75), (a, 25)])
+    if not is_rex_first { expect feed(rex, [(b, 100)]).status() == 201 }
+
+    expect fed.json_at("meals.0.changeover") == `{"from":2,"to":1,"day":1}`
+    expect menus_of(otto) == "covered x1, 2+1 x5, 1 x22"
+    expect menus_of(rex) == "covered x1, 2 x2, no_food x25"
+  })
+}
+
 // ## The weeks ahead
 
 test "the plan shows each coming change, and what it takes of each food" {
