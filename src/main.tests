@@ -2,6 +2,7 @@
 // clock starts on 2027-03-01.
 import json { Json }
 import keys { FakeKeys }
+import random
 import sql
 import tasks
 import time { Date }
@@ -521,6 +522,68 @@ test "a bowl starts a changeover back as the sheet said, whichever dog is record
     expect fed.json_at("meals.0.changeover") == `{"from":2,"to":1,"day":1}`
     expect menus_of(otto) == "covered x1, 2+1 x5, 1 x22"
     expect menus_of(rex) == "covered x1, 2 x2, no_food x25"
+  })
+}
+
+// There's plenty of food 1. Of the others, each dog comes with about enough for its mixed days.
+fn fill_shelter(edit rng: random.Rng) -> List<Int> {
+  for name in ["A", "B", "C"] { _ = add_food(name) }
+  _ = donate(1, 5000, date(100 + rng.below(100)))
+  List.filled_by(3 + rng.below(3), _ => {
+    on = 2 + rng.below(2)
+    _ = donate(on, 250 + 50 * rng.below(4), date(100 + rng.below(100)))
+    diet = if rng.below(3) == 0 { restricted_to([on]) } else { copy ordinary }
+    add_dog("Dog", if rng.below(5) > 0 { on } else { none }, diet)
+  })
+}
+
+// It's anything but a bowl from the sheet, and may be refused.
+fn record_something_else(edit rng: random.Rng, dogs: [Int]) {
+  (dog_id, bag_id) = (dogs[rng.below(dogs.size)], 1 + rng.below(3))
+  match rng.below(6) {
+    0 => _ = donate(1 + rng.below(3), 50 + rng.below(300), date(rng.below(12)))
+    1 => redate(bag_id, rng.below(12))
+    2 => expect correct_food(bag_id, 1 + rng.below(3)).status() == 200
+    3 => expect manager().patch("/bags/{bag_id}", `{"grams_left":400}`).status() == 200
+    else => expect feed(dog_id, [(1 + rng.below(3), 100 + rng.below(2))]).status() is 201 | 409
+  }
+}
+
+// Each dog's planned meals, from today on.
+fn meals_planned(dogs: [Int]) -> List<List<Text>> {
+  dogs.map(id => {
+    shown = json.parse(manager().get("/animals/{id}/plan").body)
+    shown.at("days").items().map(each => copy each.at("meal").json())
+  })
+}
+
+test "a bowl from the sheet counts as it said, and changes no other meal in any plan" (seed: u64) {
+  set_time_limit(5m)
+  with_server(() => {
+    var rng = random.new(seed)
+    dogs = fill_shelter(edit rng)
+    for _ in 0..3 {
+      var expected = meals_planned(dogs)
+      loop {
+        if rng.below(4) == 0 {
+          record_something_else(edit rng, dogs)
+          expected = meals_planned(dogs)
+        }
+
+        to_feed = sheet_lines().filter(line => line.contains("to_feed"))
+        line = rng.choice(to_feed) else break
+        (listed, fed) = (json.parse(line), json.parse(feed_as_listed(line).body))
+        (said, saved) = (listed.at("meal"), fed.at("meals").item(0))
+        expect saved.at("changeover").at("day").opt_int()
+          == said.at("changeover").at("day").opt_int()
+        expect saved.at("is_abrupt").bool() == line.contains("abrupt")
+
+        expected[listed.at("animal_id").int() - 1][0] = `{"status":"covered","portions":[]}`
+        expect meals_planned(dogs) == expected
+      }
+
+      skip_days(1)
+    }
   })
 }
 
