@@ -23,6 +23,7 @@
 9. Each delivered bag enters the stock once, and no order delivers more than was ordered.
 10. Correcting a bag's food neither adds nor loses a gram, and a bag is in just one food's stock.
 11. A refused correction changes nothing.
+12. Bowls that are given just as the sheet says count as it says, in whatever order they're recorded.
 
 ## Other rules
 **Animals**
@@ -32,7 +33,11 @@
 
 **The plan**
 - It looks 28 days ahead, and on to the end of any changeover that's under way then. It's worked out
-  afresh for each request, so a sheet can change during the day, and a feeding names what was given.
+  afresh for each request. Recording a bowl just as today's sheet has it changes no other meal. Any
+  other entry can change the sheet, so a feeding names what was given.
+- After another entry, the new sheet stands in the same way. The exception is a shelter of over 100
+  animals, when many of the day's bowls weren't the sheet's: more than 10,000 divided by the number
+  of animals. Each further bowl can then change that day's sheet.
 - A changeover is six mixed days: two each with a quarter, a half and three quarters of the calories
   from the new food.
 - An animal stays on its food as long as it can. Its changeover starts on the last day that leaves a

@@ -188,6 +188,9 @@ costs.
   with a bag fewer or a day later on any line. NOTES.md has a rare exception about the day. More
   food can draw animals onto it, so several bags fewer are sometimes enough where one fewer isn't.
   That's so in up to a tenth of those shelters, and can be half of the cost or more.
+- On generated shelters, alone and through the routes: that a bowl from the sheet counts as the sheet
+  said, and changes no other planned meal, in any order and after other entries. NOTES.md has an
+  exception for a large shelter that has strayed from its sheet.
 - On generated bowls: which food or mixed day a feeding counts as, and whether it's flagged.
 - On examples: the reports, which staple is preferred, and writes that race or crash.
 

@@ -181,5 +181,9 @@ pub Migrations is db.Schema {
       "food_order",
       "bags_delivered = (select count(*) from bag where order_id = food_order.id)",
     ),
+    db.step(
+      "add_draw_was_sealed",
+      "alter table draw add column was_sealed boolean not null default false",
+    ),
   ]
 }

@@ -525,6 +525,44 @@ test "a bowl starts a changeover back as the sheet said, whichever dog is record
   })
 }
 
+test "so it does when both are recorded at once, and a third dog has had something else" {
+  head_start = 10ms * each(0..=10)
+  with_server(() => {
+    (a, b, c) = (add_food("A"), add_food("B"), add_food("C"))
+    (_, _, otto) = (donate(a, 300), donate(b, 900), add_dog("Otto", on: a))
+    feed_whole_changeover(otto)
+    (_, rex) = (donate(a, 5000), add_dog("Rex", on: b, diet: restricted_to([b])))
+    _ = donate(c, 100)
+    expect feed(add_dog("Bo", on: a), [(c, 100)]).status() == 201
+
+    replies = tasks.map_index(2, at => {
+      if at == 0 { return feed(rex, [(b, 100)]) }
+      _ = tasks.sleep(head_start)
+      feed(otto, [(b, 75), (a, 25)])
+    })
+
+    expect replies[0].status() == 201
+    expect replies[1].json_at("meals.0.changeover") == `{"from":2,"to":1,"day":1}`
+  })
+}
+
+test "a donation, a recount or a recall still changes a sheet that's under way" {
+  (entry, expected) = each((0, "2 x28"), (1, "2 x1, 1 x27"), (2, "1 x28"))
+  with_server(() => {
+    (a, b) = (add_food("A"), add_food("B"))
+    (_, of_b) = (donate(a, 5000), donate(b, 600))
+    (rex, otto) = add_rex_and_otto(on: b)
+    expect feed(rex, [(b, 100)]).status() == 201
+    match entry {
+      0 => _ = donate(b, 9000)
+      1 => expect manager().patch("/bags/{of_b}", `{"grams_left":100}`).status() == 200
+      else => redate(of_b, -1)
+    }
+
+    expect menus_of(otto) == expected
+  })
+}
+
 // There's plenty of food 1. Of the others, each dog comes with about enough for its mixed days.
 fn fill_shelter(edit rng: random.Rng) -> List<Int> {
   for name in ["A", "B", "C"] { _ = add_food(name) }

@@ -186,7 +186,9 @@ try:
     before, began = grams_on_hand(), time.monotonic()
     to_feed = [line for line in sheet["animals"] if line["meal"]["status"] == "to_feed"]
     with concurrent.futures.ThreadPoolExecutor(8) as hands:
-        fed = sum(hands.map(feed, to_feed))
+        fed = sum(hands.map(feed, to_feed[::2]))
+        assert [line for line in timed("GET", "/sheet")["animals"] if line["meal"]["status"] == "to_feed"] == to_feed[1::2]
+        fed += sum(hands.map(feed, to_feed[1::2]))
     print(f"{len(to_feed)} feedings: {time.monotonic() - began:.2f} s")
 
     call("PUT", "/animals/2/foster", {"home": "The Lees"})

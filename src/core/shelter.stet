@@ -10,11 +10,18 @@ pub const horizon_days = 28
 
 pub type Foods = Map<FoodId, Food> where every id, food in it { food.id == id }
 
+// A feeding that was recorded for today, for the animal at this place in the shelter's list.
+// `taken` has each bag that it drew on, sealed if it was then, with just the grams that it took.
+pub data Bowl { at: Size, menu_before: Menu?, taken: Stock }
+
 pub data Shelter {
   today: DayNumber,
   foods: Foods,
   stock: Stock,
   animals: List<Animal>,
+
+  // In the order of recording. The stock and the animals are as these left them.
+  bowls: List<Bowl> = [],
 
   // Scoops aren't exact, so a changeover starts while there's this much more old food than it
   // needs.

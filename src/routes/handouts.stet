@@ -145,8 +145,8 @@ pub fn record(
         """)
       withdraw_spoiled_meals(edit tx, food_id, before, bag)
       tx.execute("""
-        insert into {access.draws()} (handout_id, bag_id, grams)
-        values ({handout.id}, {bag.id}, {grams})
+        insert into {access.draws()} (handout_id, bag_id, grams, was_sealed)
+        values ({handout.id}, {bag.id}, {grams}, {before.opened_on is none})
         """)
     }
   }

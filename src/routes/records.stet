@@ -1,11 +1,13 @@
 // Loads all that the plan depends on. The plan itself is never stored: each report works it out
 // from these records, so it can't be out of date.
+import sql { Row }
 import time { Date }
 import server/db { Tx }
 import /src/access
 import /src/calendar
 import /src/core/food { Food }
-import /src/core/shelter { Shelter }
+import /src/core/shelter { Bowl, Shelter }
+import /src/core/stock { Bag, BagGrams, Stock }
 import ./animals { AnimalRow }
 import ./bags { BagRow }
 import ./handouts { MealRow }
@@ -32,9 +34,51 @@ pub fn load(edit tx: Tx) -> Records {
     foods: Map.of(foods, each => (each.id, each)),
     stock: bags.stock_of(on_hand),
     animals: rows.map(each => each.animal(latest.get(each.id))),
+    bowls: todays_bowls(edit tx, rows, latest_meals.filter(each => each.day == today), today),
   }
 
   Records { state, rows }
+}
+
+data TakenRow is Row { handout_id: Int, grams: BagGrams, was_sealed: Bool, source: BagRow }
+
+fn TakenRow.bag(self) -> Bag {
+  now = @source.bag()
+  Bag { ..now, grams: @grams, opened_on: if @was_sealed { none } else { now.opened_on } }
+}
+
+// This leaves out meals that were sent to a foster home, and draws on a bag that has been
+// recounted.
+fn todays_bowls(edit tx: Tx, rows: [AnimalRow], meals: [MealRow], today: Date) -> List<Bowl> {
+  if meals.is_empty() { return [] }
+  draws = tx.all<TakenRow>("""
+    select draw.handout_id, draw.grams, draw.was_sealed, bag.*
+    from {access.draws()}
+      join {access.bags()} on bag.id = draw.bag_id
+      join {access.handouts()} on handout.id = draw.handout_id
+    where draw.handout_id = any({meals.map(each => each.handout_id)})
+      and draw.is_returnable and handout.foster_home is null
+    """)
+    .group_by(each => each.handout_id)
+  earlier_meals = tx.all<MealRow>("""
+    select earlier.* from {access.animals()} cross join lateral (
+      select * from {access.meals()} where meal.animal_id = animal.id and day < {today}
+      order by day desc limit 1
+    ) earlier
+    where animal.id = any({meals.map(each => each.animal_id)})
+    """)
+
+  earlier = Map.of(earlier_meals, each => (each.animal_id, each))
+  places = Map.of_pairs(List.filled_by(rows.size, at => (rows[at].id, Size(at))))
+  meals.sorted_by(each => each.handout_id).filter_map(given => {
+    var taken = Stock()
+    for each in try draws.get(given.handout_id) {
+      taken.get_or_insert(each.source.food_id, []).push(each.bag())
+    }
+
+    at = places[given.animal_id]
+    Bowl { at, menu_before: rows[at].animal(earlier.get(given.animal_id)).last_menu, taken }
+  })
 }
 
 // Planning takes a while in a large shelter, so a report gives up its connection first.
