@@ -1089,6 +1089,52 @@ test "a bag that's sent as it's recalled never counts" {
   })
 }
 
+// ## Recalls
+
+fn listed_bags(food_id: Int? = none) -> List<Int> {
+  path = food_id.map(id => "/bags?food_id={id}") else "/bags"
+  json.parse(manager().get(path).body).at("items").items().map(each => each.at("id").int())
+}
+
+// Bag 1 has gone whole to a foster home, and bag 2 is on the shelf. Returns the dog.
+fn send_first_of_two_bags() -> Int {
+  a = add_food("A")
+  (sent, _, fay) = (donate(a, 2000), donate(a, 3000), foster(add_dog("Fay", on: a)))
+  expect send_bag(fay, sent).status() == 201
+  fay
+}
+
+test "a recall finds a bag that went whole to a foster home" {
+  with_server(() => {
+    fay = send_first_of_two_bags()
+    expect listed_bags() == [1, 2] and listed_bags(1) == [1, 2]
+    expect manager().get("/bags").int_at("items.0.grams_left") == 0
+
+    for id in listed_bags(1) { redate(id, -1) }
+    expect statuses_of(fay) == "no_food x28" and listed_bags() == [2]
+  })
+}
+
+test "a sent bag is listed through the day of its last meal" {
+  with_server(() => {
+    _ = send_first_of_two_bags()
+    skip_days(19)
+    expect listed_bags() == [1, 2]
+    skip_days(1)
+    expect listed_bags() == [2]
+  })
+}
+
+test "a sent bag leaves the list when its dog comes back, or is discharged" {
+  ending = each("/foster", "")
+  with_server(() => {
+    fay = send_first_of_two_bags()
+    expect listed_bags() == [1, 2]
+    expect manager().delete("/animals/{fay}{ending}").status() is 200 | 204
+    expect listed_bags() == [2]
+  })
+}
+
 // ## Undoing
 
 fn undo(handout: Reply) -> Reply { manager().delete("/handouts/{handout.int_at("id")}") }
