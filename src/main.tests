@@ -1126,11 +1126,11 @@ test "a sent bag is listed through the day of its last meal" {
 }
 
 test "a sent bag leaves the list when its dog comes back, or is discharged" {
-  ending = each("/foster", "")
+  (ending, status) = each(("/foster", 200), ("", 204))
   with_server(() => {
     fay = send_first_of_two_bags()
     expect listed_bags() == [1, 2]
-    expect manager().delete("/animals/{fay}{ending}").status() is 200 | 204
+    expect manager().delete("/animals/{fay}{ending}").status() == status
     expect listed_bags() == [2]
   })
 }
@@ -1892,6 +1892,7 @@ type Action =
   | open(Back)
   | recount(Back, Fifties?)
   | redate(Back, FewDays?)
+  | recall(FoodId)
   | correct_food(Back, MaybeListed, Fifties?, FewDays?)
   | feed(DogId, Bowl)
   | feed_late(DogId, Bowl, FewDays)
@@ -1930,6 +1931,8 @@ test "the records agree with a plain model, so each gram leaves once and returns
       for dog_id in 1..=2 { expect_same_handouts(expected, dog_id) }
       expect_plans_follow(expected)
     }
+
+    for food_id in 1..=3 { recall_on_both(edit expected, food_id) }
   })
 }
 
@@ -1960,6 +1963,7 @@ fn act(edit expected: Model, edit handout_ids: List<Int>, action: Action) {
       redate(id, expires_on)
       expected.redate(id, expires_on)
     }
+    :recall(food_id) => recall_on_both(edit expected, food_id)
     :correct_food(back, food_id, fifties, keeps) => {
       (grams, expires_on) = (fifties.map(n => n * 50), keeps.map(days => today + days * 2 - 1))
       correct_both(edit expected, expected.bag_id(back), food_id, grams, expires_on)
@@ -2010,6 +2014,19 @@ fn Model.bag_id(self, back: Back) -> Int { @bags.size - back % @bags.size }
 fn Model.skip(edit self, days: Int) {
   skip_days(days)
   @today += days
+}
+
+// This does as staff would, and knows only of the bags that the server lists.
+fn recall_on_both(edit expected: Model, food_id: Int) {
+  for id in listed_bags(food_id) {
+    redate(id, expected.today - 1)
+    expected.redate(id, expected.today - 1)
+  }
+
+  sent = expected.handouts.values().filter(each => each.is_sent).flat_map(each => each.meals)
+  to_come = sent.filter(meal => meal.day >= expected.today).flat_map(meal => meal.portions)
+  planned = (plan_of(1) + plan_of(2)).flat_map(shown => shown.portions)
+  expect (to_come + planned).all(each => each.food_id != food_id)
 }
 
 fn correct_both(edit expected: Model, bag_id: Int, food_id: Int, grams: Int?, expires_on: Int?) {
@@ -2097,6 +2114,7 @@ fn expect_same_bags(expected: Model) {
     == expected.bags.map(bag => (some("{bag.grams}"), bag.opened_on.map(opened => date(opened))))
   expect stored.map(row => (row[2], row[3]))
     == expected.bags.map(bag => (some("{bag.food_id}"), some(date(bag.expires_on))))
+  expect listed_bags() == expected.listed_bags()
 }
 
 fn expect_same_handouts(expected: Model, dog_id: Int) {

@@ -50,6 +50,14 @@ pub fn Model.next_due(self, dog_id: Int) -> Int {
   max(@today, (@meal_days(dog_id).max() else -1) + 1)
 }
 
+// Those with food left, and those that a shipment with a meal to come drew on.
+pub fn Model.listed_bags(self) -> List<Int> {
+  in_use = @handouts.values()
+    .filter(each => each.is_sent and each.meals.any(meal => meal.day >= @today))
+    .flat_map(each => each.draws.map(draw => draw.bag_id))
+  @bags.filter(bag => bag.grams > 0 or in_use.has(bag.id)).map(bag => bag.id)
+}
+
 // ## Handing food out
 // Each returns what would be handed out, and `record` then takes it from the bags.
 
