@@ -24,6 +24,8 @@
 10. Correcting a bag's food neither adds nor loses a gram, and a bag is in just one food's stock.
 11. A refused correction changes nothing.
 12. Bowls that are given just as the sheet says count as it says, in whatever order they're recorded.
+13. Dating every listed bag of a food yesterday leaves no meal to come that counts on that food, here
+    or in a foster home.
 
 ## Other rules
 **Animals**
@@ -69,6 +71,8 @@
   its bags to that.
 - Any bag can be corrected to any listed food. It keeps its id, donor, grams and dates, and one that
   came from an order still counts as delivered. Naming the food that it has changes nothing.
+- An empty bag is listed only while a shipment that drew on it has a meal that still counts, today or
+  later, for an animal in our care. That meal needn't have the bag's food.
 - A bag is good through its last day. The one that spoils first is used first, and taking from a
   sealed bag opens it.
 - An opened bag keeps for 42 days, or until its printed date if that's sooner. Wet food that spoils

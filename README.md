@@ -44,7 +44,7 @@ header.
 | `PATCH /foods/:id` * | `name?`, `kcal_per_kg?` | Corrects a food |
 | `PUT`, `DELETE /foods/:id/staple` * | `bag_grams`, `price`, `delivery_days` | Makes it a staple, or ends that. A food shows these as its `staple` |
 | `POST /bags` | `food_id`, `grams`, `expires_on`, `opened_on?`, `donor?` | Records a donation or a purchase |
-| `GET /bags`, `GET /bags/:id` | | Shows bags with food left. `?food_id=` picks one food's |
+| `GET /bags`, `GET /bags/:id` | | Lists bags with food left, and empty ones that a foster home's meals still count on. `?food_id=` picks one food's |
 | `POST /bags/:id/open` | | Records that a bag was opened today |
 | `PATCH /bags/:id` | `food_id?`, `grams_left?`, `expires_on?` | Recounts a bag, writes it off with 0, or corrects its food or date |
 | `POST /animals` | `name`, `species`, `kcal_per_day`, `diet`, `kennel?`, `arrival_food_id?` | Admits an animal |
@@ -88,8 +88,6 @@ Prices and costs are in whole cents, and a `price` is for one bag.
 ## For staff
 - **Record feedings before you recount a bag.** A feeding that's recorded afterwards is still
   deducted, so its food would come off twice.
-- **Record a recall by dating the bag yesterday.** That also stops counting what was sent from it to
-  foster homes, which a recount doesn't. The sheet then shows which homes need food.
 - **If a bag was recorded as the wrong food, correct its `food_id`.** It keeps its id and label. But
   recorded feedings don't change, so **an animal that ate from it is still taken to be on the wrong
   food.** Its next sheet may flag a change that isn't one, or miss one that is. Check who ate from
@@ -101,6 +99,24 @@ Prices and costs are in whole cents, and a `price` is for one bag.
 - We can't know which bag a foster home uses first. So when one bag of a shipment turns out to spoil
   sooner, the home's supply ends at the first meal of that food after the new date, even if other
   bags were sent with it.
+
+## Recalling a food
+1. List its bags with `GET /bags?food_id=`, through every page. One with 0 g left may be at a foster
+   home.
+2. Date each one yesterday, with `PATCH /bags/:id` and `expires_on`. That also stops counting what
+   was sent from it to foster homes, **which a recount to 0 doesn't.** Do so before you write it off.
+3. Read the new sheet, which shows when each foster home now needs food. **Tell those homes** to stop
+   feeding it, and send them something else.
+
+Those steps can't find:
+- **Food at a foster home that no meal counts on,** once its bag is empty here. That's so if it was
+  less than a ration, is left over after its last day, or stopped counting for another reason, such
+  as a new diet. `GET /animals/:id/handouts` has the bags that each animal was sent, and
+  `GET /bags/:id` shows any bag.
+- Food that went with an animal that has been discharged, or who has already eaten the food.
+- A bag that was never recorded, or was recorded as another food.
+- Food that enters the stock later, by a delivery or a donation. Undoing a handout or recounting can
+  also refill an empty bag that wasn't listed, so list the food again after either.
 
 ## How far it can be trusted
 The proofs are about the calculations. Loading the records from the database, saving them and writing
@@ -182,8 +198,9 @@ costs.
 - On generated days of work, through the routes and beside a plain model (src/model.tests): that
   each gram leaves the stock once and comes back at most once, that sent meals stop counting when
   their bag spoils sooner or turns out to be another food, and which requests are refused. So too
-  that correcting a bag's food moves just its grams to the right food's stock, and that a refused
-  correction changes nothing.
+  that correcting a bag's food moves just its grams to the right food's stock, that a refused
+  correction changes nothing, and that dating a food's listed bags yesterday leaves no meal to come
+  with that food.
 - On generated shelters, beside a plainer simulation: that the order list is enough, and wouldn't be
   with a bag fewer or a day later on any line. NOTES.md has a rare exception about the day. More
   food can draw animals onto it, so several bags fewer are sometimes enough where one fewer isn't.

@@ -115,9 +115,11 @@ fn record_donation(_: Worker, edit tx: Tx, new: Donation) -> Created<BagView> {
 
 data Filter is http.Query { food_id: FoodId? = none }
 
-// Lists the bags that aren't empty, including any that have expired.
+// Lists the bags that a recall has to find: those that aren't empty, even if they've expired, and
+// those that a foster home's coming meals may count on.
 fn list_bags(_: Worker, edit tx: Tx, filter: Filter, paging: Paging) -> Page<BagView> {
-  var rows = access.bags().where("grams_left > 0")
+  in_use = handouts.bags_in_use_at_foster_homes(edit tx)
+  var rows = access.bags().where("(grams_left > 0 or id = any({in_use}))")
   if filter.food_id is some(food_id) { rows = rows.where("food_id = {food_id}") }
   page = tx.page<BagRow>(rows, "id", paging.page())
   Page { items: page.items.map(each => each.view()), next: page.next }

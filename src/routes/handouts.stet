@@ -88,6 +88,18 @@ pub fn cancel_sent_meals(edit tx: Tx, animal_id: AnimalId, day: Date) {
     """)
 }
 
+// The bags that a shipment drew on, if it has a meal to come for an animal that's still in care.
+pub fn bags_in_use_at_foster_homes(edit tx: Tx) -> List<BagId> {
+  tx.all<BagId>("""
+    select distinct bag_id from {access.draws()} where handout_id in (
+      select meal.handout_id
+      from {access.animals()}
+        join {access.meals()} on meal.animal_id = animal.id
+        join {access.handouts()} on handout.id = meal.handout_id
+      where meal.day >= {calendar.today()} and handout.foster_home is not null)
+    """)
+}
+
 // This follows every change to a bag.
 pub fn withdraw_spoiled_meals(edit tx: Tx, food_id: FoodId, before: Bag, after: Bag) {
   if after.last_good_day() >= before.last_good_day() { return }
