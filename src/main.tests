@@ -36,11 +36,17 @@ fn with_token(name: Str, token: Str) -> TestClient {
 
 fn manager() -> TestClient { with_token("manager", admin_token) }
 
-fn add_worker(name: Str) -> TestClient {
-  body = json.object().put("name", name).put("role", "worker").finish()
-  id = manager().post("/accounts", body).int_at("id")
+fn add_account(name: Str, role: Str) -> Int {
+  manager()
+    .post("/accounts", json.object().put("name", name).put("role", role).finish())
+    .int_at("id")
+}
+
+fn with_new_token(name: Str, id: Int) -> TestClient {
   with_token(name, manager().post("/accounts/{id}/token", "").text_at("token"))
 }
+
+fn add_worker(name: Str) -> TestClient { with_new_token(name, add_account(name, "worker")) }
 
 test "only the manager hands out tokens, and a new token ends the last one" {
   with_server(() => {
@@ -50,6 +56,34 @@ test "only the manager hands out tokens, and a new token ends the last one" {
     expect ann.post("/accounts/2/token", "").status() == 403
     expect manager().post("/accounts/2/token", "").status() == 201
     expect post_food(ann, "Chunks").status() == 401
+  })
+}
+
+test "the first manager's token isn't replaced here, though another manager's is" {
+  with_server(() => {
+    id = add_account("Max", "manager")
+    (first, second) = (with_new_token("first", id), with_new_token("second", id))
+    expect first.get("/order-list").status() == 401 and second.get("/order-list").status() == 200
+
+    for asker in [manager(), second] {
+      refused = asker.post("/accounts/1/token", "")
+      expect refused.status() == 409 and refused.text_at("code") == "admin_token"
+      expect refused.contains("ADMIN_TOKEN") and refused.contains("restart")
+    }
+
+    expect manager().get("/order-list").status() == 200
+  })
+}
+
+test "a token that's stored for the first manager doesn't work, as it would for another" {
+  (id, status) = each((1, 401), (2, 200))
+  with_server(() => {
+    token: Text = "a token that was handed out earlier"
+    _ = add_account("Max", "manager")
+    expect refusal_of(
+      "update account set token_hash = sha256(convert_to({token}, 'UTF8')) where id = {id}"
+    ) == "saved"
+    expect with_token("holder", token).get("/order-list").status() == status
   })
 }
 
