@@ -87,6 +87,32 @@ test "a token that's stored for the first manager doesn't work, as it would for 
   })
 }
 
+// The first manager, a second one and a worker.
+type AccountId = Int where 1 <= it <= 3
+type Replacements = List<(AccountId, AccountId)> where 3 <= it.size <= 10
+
+test "whoever asks for whose, an account's one working token is the last that it was given" (
+  replacements: Replacements,
+) {
+  with_server(() => {
+    var latest = [
+      manager(),
+      with_new_token("Max", add_account("Max", "manager")),
+      add_worker("Ann"),
+    ]
+    var ended = List<TestClient>()
+    for n, (asker, id) in replacements {
+      reply = latest[asker - 1].post("/accounts/{id}/token", "")
+      if reply.status() == 201 {
+        ended.push(replace(edit latest[id - 1], with_token("token {n}", reply.text_at("token"))))
+      }
+
+      for holder in ended { expect holder.get("/foods").status() == 401 }
+      for holder in latest { expect holder.get("/foods").status() == 200 }
+    }
+  })
+}
+
 // ## Foods
 
 fn post_food(
