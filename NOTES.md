@@ -26,6 +26,7 @@
 12. Bowls that are given just as the sheet says count as it says, in whatever order they're recorded.
 13. Dating every listed bag of a food yesterday leaves no meal to come that counts on that food, here
     or in a foster home.
+14. Once a token is said to have been replaced, the old one no longer works.
 
 ## Other rules
 **Animals**

@@ -39,7 +39,7 @@ header.
 | Route | Body | What it does |
 |-|-|-|
 | `POST /accounts` * | `name`, `role` (`worker` or `manager`) | Adds an account |
-| `POST /accounts/:id/token` * | | Gives it a token, and ends its last one |
+| `POST /accounts/:id/token` * | | Gives it a token, and ends its last one. For account 1, it's refused with 409 `admin_token` |
 | `POST /foods`, `GET /foods` | `name`, `species`, `kcal_per_kg`, `is_prescription?` | Adds or lists kinds of food |
 | `PATCH /foods/:id` * | `name?`, `kcal_per_kg?` | Corrects a food |
 | `PUT`, `DELETE /foods/:id/staple` * | `bag_grams`, `price`, `delivery_days` | Makes it a staple, or ends that. A food shows these as its `staple` |
@@ -73,6 +73,9 @@ A `diet` is `{"type": "ordinary"}` or `{"type": "restricted", "approved_food_ids
 Prices and costs are in whole cents, and a `price` is for one bag.
 
 ## For the manager
+- **To replace the first manager's token, change `ADMIN_TOKEN` and restart** every copy of the server.
+  It's the only token of account 1, and no request can replace it. Any other account keeps its token,
+  even one that was added with the old `ADMIN_TOKEN`.
 - **Buy from the order list.** It has whole bags of your staples, each with the last day to order
   it. Record what you order, so that it isn't asked for again.
 - **The shopping list is the wish list for donors.** It has the brands that the animals are on, in
@@ -208,6 +211,7 @@ costs.
 - On generated shelters, alone and through the routes: that a bowl from the sheet counts as the sheet
   said, and changes no other planned meal, in any order and after other entries. NOTES.md has an
   exception for a large shelter that has strayed from its sheet.
+- On generated requests: that just the latest token of each account works.
 - On generated bowls: which food or mixed day a feeding counts as, and whether it's flagged.
 - On examples: the reports, which staple is preferred, and writes that race or crash.
 
