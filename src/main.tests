@@ -1014,6 +1014,49 @@ test "a dog changes over just once, to a food that two foster homes have their o
   })
 }
 
+// ## Which food spoils first
+
+// Food 1 is nearly all good through day 30, and food 2 is good for a year.
+fn donate_short_dated_and_a_scrap() {
+  (a, b) = (add_food("A"), add_food("B"))
+  _ = (donate(a, 3000, date(30)), donate(a, 100, date(700)), donate(b, 3000, date(365)))
+}
+
+test "a small long-dated bag doesn't get a short-dated food passed over" {
+  set_time_limit(120s)
+  with_server(() => {
+    donate_short_dated_and_a_scrap()
+    rex = add_dog("Rex")
+    expect menus_of(rex) == "1 x27, 1+2 x1"
+    follow_sheets(27)
+    expect menus_of(rex) == "1+2 x6, 2 x22"
+    follow_sheets(33)
+    expect menus_of(rex) == "no_food x28"
+  })
+}
+
+test "nor when a dog changes over" {
+  with_server(() => {
+    donate_short_dated_and_a_scrap()
+    c = add_food("C")
+    _ = donate(c, 300)
+    expect menus_of(add_dog("Rex", on: c)).starts_with("3+1 x6, 1 x")
+  })
+}
+
+test "a food spoils first by its earliest bag that's still good and isn't empty" {
+  with_server(() => {
+    (a, b) = (add_food("A"), add_food("B"))
+    _ = (donate(a, 3000, date(300)), donate(b, 3000, date(200)), donate(a, 500, date(-1)))
+    expect manager().patch("/bags/{donate(a, 500, date(10))}", `{"grams_left":0}`).status() == 200
+    _ = add_dog("Rex")
+    expect sheet().int_at("animals.0.meal.portions.0.food_id") == b
+
+    _ = donate(a, 100, date(10))
+    expect sheet().int_at("animals.0.meal.portions.0.food_id") == a
+  })
+}
+
 // ## Food that spoils at a foster home
 
 fn redate(bag_id: Int, days_on: Int) {
