@@ -383,6 +383,46 @@ test "no food on offer would last longer than the one that a newcomer gets" (see
   }
 }
 
+// The first day on which there's less of the food than today, if nobody eats any.
+fn first_loss(state: Shelter, food_id: FoodId) -> Int {
+  (bags, today) = (state.stock[food_id], state.today)
+  var day = today
+  while stock.unexpired_grams(bags, day) == stock.unexpired_grams(bags, today) { day += 1 }
+  day
+}
+
+test "of the foods that would last as long, a newcomer gets the first that would go to waste" (
+  seed: u64,
+) {
+  var rng = random.new(seed)
+  var state = shelter_with_newcomer(edit rng)
+  state.animals.retain(each => each.diet is :ordinary)
+  servings = planner.plan_day(state)
+  for other in foods_on_offer(state, servings) {
+    :meal(given) = servings[0] else panic("there's food on offer")
+    chosen = given.menu.food_id()
+    if days_it_lasts(state, other) == days_it_lasts(state, chosen) {
+      expect first_loss(state, chosen) <= first_loss(state, other)
+    }
+  }
+}
+
+test "a donation of the food that a newcomer would get never sends it to another" (
+  seed: u64,
+  hundreds: samples.Hundreds,
+  expires_on: NearDay?,
+) {
+  var rng = random.new(seed)
+  var state = shelter_with_newcomer(edit rng)
+  servings = planner.plan_day(state)
+  :meal(given) = servings[0] else return
+  if not foods_on_offer(state, servings).has(given.menu.food_id()) { return }
+
+  edit bags = state.stock[given.menu.food_id()]
+  bags = stock.in_order_of_use(bags + [bag(99, hundreds * 100, expires_on else 2000)])
+  expect planner.plan_day(state)[0] == servings[0]
+}
+
 // The last of the 28 days' sheets looks another six weeks ahead.
 test "an animal that needs nothing from the shelves changes nobody's plan" (
   seed: u64,
