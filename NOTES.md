@@ -54,7 +54,8 @@
 - If it's too late for the mixed days, or there's nothing to change to, it eats what's left. Less
   than a whole ration is never planned.
 - A new food is one that would last the 28 days for everyone on it, or else the longest. Among
-  equals, it's one that no restricted diet names, and then the one that spoils first.
+  equals, it's one that no restricted diet names, and then the one that spoils first. That goes by
+  the earliest last good day among its bags that have food left and are still good.
 - In judging how long a food would last, an animal that's on it counts from the first day that it
   has no meal for, here or in its foster home. One that may not eat the food doesn't count.
 - When food is short, changeovers that have begun come first, then today's meals, and last new

@@ -98,6 +98,9 @@ Prices and costs are in whole cents, and a `price` is for one bag.
 - Correcting a bag's food also stops counting the meals still to come that were sent from it to
   foster homes, and the sheet shows when those homes need food. **Tell them,** since the animal may
   not be allowed what they have. If the shipment never left, undo it and send it again.
+- **A small short-dated bag can draw animals onto its food.** Among foods that would last as long, the
+  plan picks the one whose next good bag spoils first, however little is in it. An opened bag counts
+  by its six weeks.
 - **Record a delivery against its order,** and not as a donation too, or it's counted twice.
 - We can't know which bag a foster home uses first. So when one bag of a shipment turns out to spoil
   sooner, the home's supply ends at the first meal of that food after the new date, even if other
@@ -191,8 +194,8 @@ costs.
   free or goes to an animal behind it in line, changes a food only when it won't stretch, and makes
   no abrupt change when there's enough for gradual ones and a plentiful food to go to. With a tenth
   more, scoops that are 5% off cause none either. A restricted animal makes way for stricter diets
-  as an ordinary one does. A newcomer gets the food that lasts longest, and an animal that needs
-  nothing from the shelves changes nobody's plan.
+  as an ordinary one does. A newcomer gets the food that lasts longest, and among equals the one
+  that spoils first. An animal that needs nothing from the shelves changes nobody's plan.
 - Also on those: that buying the shopping list ends every shortage, apart from abrupt changes in a
   shelter that lacked only its changeovers' spares. What must be bought is exact when no animal has
   a choice of food, and within a tenth of the total shortage of 200 mixed shelters. One shelter's

@@ -585,7 +585,7 @@ test "a bowl starts a changeover back as the sheet said, whichever dog is record
   })
 }
 
-test "so it does when both are recorded at once, and a third dog has had something else" {
+test "it starts one too if both are recorded at once, after a third dog's bowl of something else" {
   head_start = 10ms * each(0..=10)
   with_server(() => {
     (a, b, c) = (add_food("A"), add_food("B"), add_food("C"))
@@ -1035,7 +1035,7 @@ test "a small long-dated bag doesn't get a short-dated food passed over" {
   })
 }
 
-test "nor when a dog changes over" {
+test "a changeover goes to the short-dated food too" {
   with_server(() => {
     donate_short_dated_and_a_scrap()
     c = add_food("C")
@@ -1054,6 +1054,23 @@ test "a food spoils first by its earliest bag that's still good and isn't empty"
 
     _ = donate(a, 100, date(10))
     expect sheet().int_at("animals.0.meal.portions.0.food_id") == a
+  })
+}
+
+test "a bag that the sheet itself opens doesn't change a newcomer's bowl, as one opened by hand does" {
+  (is_opened_by_hand, expected) = each((false, 2), (true, 1))
+  with_server(() => {
+    (a, b) = (add_food("A"), add_food("B"))
+    (of_a, _) = (donate(a, 9000, date(300)), donate(b, 9000, date(200)))
+    (_, rex) = (add_dog("Otto"), add_dog("Rex", on: a))
+    if is_opened_by_hand {
+      expect manager().post("/bags/{of_a}/open", "").status() == 200
+    }
+
+    expect sheet().int_at("animals.0.meal.portions.0.food_id") == expected
+
+    expect feed(rex, [(a, 100)]).status() == 201
+    expect sheet().int_at("animals.0.meal.portions.0.food_id") == expected
   })
 }
 

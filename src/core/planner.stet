@@ -130,9 +130,9 @@ fn in_order_of_choice(state: Shelter, food_ids: [FoodId]) -> List<FoodId> {
 
   var ranked = List<(Bool, Int, Int)>()
   for food_id in food_ids {
-    last_bag = state.stock.get(food_id)?.last_where(bag => bag.grams > 0)
+    next_bag = state.stock.get(food_id)?.first_where(bag => bag.good_grams(state.today) > 0)
       else panic("these foods are in stock")
-    ranked.push((depended_on.has(food_id), last_bag.last_good_day(), Int(food_id)))
+    ranked.push((depended_on.has(food_id), next_bag.last_good_day(), Int(food_id)))
   }
 
   ranked.sorted().map(each => FoodId(each.2))
