@@ -1,11 +1,7 @@
 # Notes
 
 ## Open questions
-- **Should meals at a foster home still count once their bag is corrected to another food that the
-  animal may eat?** The ticket keeps recorded feedings, and doesn't mention shipments. Here the meals
-  still to come stop counting, whatever the right food is, since they were weighed and flagged for a
-  food that the home doesn't have (rules 1 to 4). So a home can be shown as due for food while it
-  has some that would do.
+None.
 
 ## What must always hold
 1. An animal on a restricted diet is only given food that's approved for it.
@@ -120,7 +116,9 @@
   and falls after the new day. A corrected date can do that, and so can recording that the bag was
   opened, or a missed day that shows it was opened sooner.
 - When a bag's food is corrected, the same happens from each such shipment's first meal, today or
-  later, that has the food that the bag was taken for. Sent meals for earlier days stay as they are.
+  later, that has the food that the bag was taken for. That's so even if the animal may eat the right
+  food, so a home can be shown as due while it has food that would do. Sent meals for earlier days
+  stay as they are.
 - Neither a later date nor correcting the food back restores sent meals. A recount doesn't touch
   them.
 - A change in calories doesn't alter meals that have been sent.
