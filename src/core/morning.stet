@@ -56,7 +56,7 @@ fn put_back(edit state: Shelter, bowl: Bowl) -> Bool {
 fn before_draw(next: [Bag], taken: [Bag], grams: Size, today: DayNumber) -> List<Bag>? {
   var bags = copy taken
   for bag in next {
-    if bags.find_where(each => each.id == bag.id) is some(at) {
+    if taken.find_where(each => each.id == bag.id) is some(at) {
       bags[at].grams += bag.grams
     } else {
       bags.push(bag)

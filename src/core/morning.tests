@@ -4,6 +4,8 @@ import ./forecast { Schedule }
 import ./meal { Menu }
 import ./plan { Plan }
 import ./samples { bag, describe, dog, random_shelter, restricted, shelter_with }
+import ./shopping
+import ./order_list
 
 // Records today's bowl as the server would, if there's the food for it.
 fn record(edit state: Shelter, at: Size, menu: Menu) {
@@ -99,4 +101,20 @@ test "whatever was recorded before it, a bowl from the sheet changes no other me
       }
     }
   }
+}
+
+// ## Food that's only supposed to come
+
+test "both lists are made after a bowl has emptied the newest bag, however much they buy" {
+  dog_count = each(1, 20)
+  dogs = List.filled_by(dog_count, id => dog(id, on: 1, kcal_per_day: 20_000))
+  var state = shelter_with([(1, bag(1, 5000))], dogs)
+  record(edit state, 0, :single(FoodId(1)))
+
+  expect shopping.shopping_list(state).must_buy.map(each => each.grams)
+    == [(dog_count * 28 - 1) * 5000]
+  sacks = samples.staple(1, bag_grams: 1_000_000, delivery_days: 0)
+  list = order_list.order_list(state, [sacks], [])
+  expect list.still_short.is_empty()
+    and list.lines.map(line => line.bags) == [(dog_count * 28 - 1).ceil_div(200)]
 }

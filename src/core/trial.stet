@@ -55,12 +55,13 @@ type Trial {
   day: Size = 0,
   hardships: List<Hardship>,
 
-  // The deliveries' bags are numbered from here, since they're recorded after those on hand.
+  // The deliveries' bags are numbered from here, since they're recorded after all the others.
   first_bag_id: Int,
 }
 
 fn Trial.new(start: Shelter) -> Trial {
-  bag_ids = start.stock.values().flat_map(bags => bags.map(bag => Int(bag.id)))
+  on_record = start.stock.values() + start.bowls.flat_map(bowl => bowl.taken.values())
+  bag_ids = on_record.flat_map(bags => bags.map(bag => Int(bag.id)))
   Trial {
     state: start,
     hardships: start.animals.map(_ => Hardship {}),
