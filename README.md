@@ -119,7 +119,8 @@ Those steps can't find:
   less than a ration, is left over after its last day, or stopped counting for another reason, such
   as a new diet. `GET /animals/:id/handouts` has the bags that each animal was sent, and
   `GET /bags/:id` shows any bag.
-- Food that went with an animal that has been discharged, or who has already eaten the food.
+- Food that went with an animal that has been discharged.
+- Which animals have already eaten it. Each one's handouts show that.
 - A bag that was never recorded, or was recorded as another food.
 - Food that enters the stock later, by a delivery or a donation. Undoing a handout or recounting can
   also refill an empty bag that wasn't listed, so list the food again after either.
@@ -200,7 +201,8 @@ costs.
   shelter that lacked only its changeovers' spares. What must be bought is exact when no animal has
   a choice of food, and within a tenth of the total shortage of 200 mixed shelters. One shelter's
   list can still be many times its shortage, since bought food draws other animals onto it. There
-  it's only held to twice what all who may eat a food could get through.
+  it's only held to twice what all who may eat a food could get through. Rarely, buying it still
+  leaves an animal short on the last days, as in bug 5 of REVIEWS.md.
 - On generated days of work, through the routes and beside a plain model (src/model.tests): that
   each gram leaves the stock once and comes back at most once, that sent meals stop counting when
   their bag spoils sooner or turns out to be another food, and which requests are refused. So too
@@ -225,4 +227,5 @@ If every animal is restricted, to up to 150 foods each, the shopping list takes 
 With ten staples, the order list takes about 0.2 s for 100 animals, and 1 to 7 s for 1,000. If food
 is short and every animal is restricted, to up to 150 foods each, that's 3 s and a minute. It's
 slower for tiny bags, and several times slower when it has to try other staples. It gives up after
-10 minutes.
+10 minutes. While the day's feedings are being recorded, either list can take two or three times as
+long if food is short.
