@@ -203,7 +203,7 @@ costs.
   list can still be many times its shortage, since bought food draws other animals onto it. There
   it's only held to twice what all who may eat a food could get through. Rarely, buying it still
   leaves an animal short on the last days, as in bug 5 of REVIEWS.md.
-- On generated days of work, through the routes and beside a plain model (src/model.tests): that
+- On generated days of work, through the routes and beside a plain model (src/scenes/model.tests): that
   each gram leaves the stock once and comes back at most once, that sent meals stop counting when
   their bag spoils sooner or turns out to be another food, and which requests are refused. So too
   that correcting a bag's food moves just its grams to the right food's stock, that a refused

@@ -3,17 +3,23 @@
 import json { Json }
 import keys { FakeKeys }
 import random
-import sql
 import tasks
-import time { Date }
 import server/db { Schema }
 import server/scenarios { Reply, TestClient, anonymous, as_user, day, kill, start, wait }
 import server/test_db
-import ./model { Model, Refused }
+import ./scenes/model { Model, Refused }
+import ./scenes/steps {
+  ShownMeal, add_account, add_dog, add_food, add_prescription, add_rex_and_otto, add_staple,
+  add_worker, bags_in_stock, correct_food, date, deliver, donate, feed, feed_as_listed,
+  follow_sheets, foster, grams_left, grams_to_buy, lines_to_order, listed_bags, manager,
+  meals_on_record, menus_of, move_order, order, order_list, ordinary, plan_of, post_bag, post_dog,
+  post_food, post_order, put_diet, put_staple, redate, refusal_of, restricted_to, rex_with_donated,
+  send_bag, send_days, sheet, sheet_lines, skip_days, statuses_of, undo, with_new_token, with_token,
+}
 
 with scenarios
 
-const admin_token: Str = "the admin's token for tests"
+pub const admin_token: Str = "the admin's token for tests"
 
 // The test database accepts any client, so its password is empty.
 with Keys, KeyChecks =
@@ -21,32 +27,7 @@ with Keys, KeyChecks =
 
 fn with_server(scene: fn()) { test_db.run(main, database.Migrations.steps, scene) }
 
-// Time passes quickest while the server is off.
-fn skip_days(count: Int) {
-  kill()
-  wait(day * count)
-  start([])
-}
-
 // ## Accounts
-
-fn with_token(name: Str, token: Str) -> TestClient {
-  as_user(name).with_header("authorization", "Bearer {token}")
-}
-
-fn manager() -> TestClient { with_token("manager", admin_token) }
-
-fn add_account(name: Str, role: Str) -> Int {
-  manager()
-    .post("/accounts", json.object().put("name", name).put("role", role).finish())
-    .int_at("id")
-}
-
-fn with_new_token(name: Str, id: Int) -> TestClient {
-  with_token(name, manager().post("/accounts/{id}/token", "").text_at("token"))
-}
-
-fn add_worker(name: Str) -> TestClient { with_new_token(name, add_account(name, "worker")) }
 
 test "only the manager hands out tokens, and a new token ends the last one" {
   with_server(() => {
@@ -115,16 +96,6 @@ test "whoever asks for whose, an account's one working token is the last that it
 
 // ## Foods
 
-fn post_food(
-  client: TestClient,
-  name: Str,
-  species: Str = "dog",
-  kcal_per_kg: Int = 4000,
-) -> Reply {
-  body = json.object().put("name", name).put("species", species).put("kcal_per_kg", kcal_per_kg)
-  client.post("/foods", body.finish())
-}
-
 test "a food is listed once for each species, with a believable energy" {
   with_server(() => {
     expect post_food(manager(), "Kibble").int_at("kcal_per_kg") == 4000
@@ -145,23 +116,7 @@ test "only the manager corrects a food, and not to another's name" {
   })
 }
 
-fn add_food(name: Str) -> Int { post_food(manager(), name).int_at("id") }
-
-fn add_prescription(name: Str) -> Int {
-  body = json.object().put("name", name).put("species", "dog").put("kcal_per_kg", 4000)
-  manager().post("/foods", body.put("is_prescription", true).finish()).int_at("id")
-}
-
 // ## Bags
-
-fn post_bag(client: TestClient, food_id: Int, grams: Int, expires_on: Str = "2028-01-01") -> Reply {
-  body = json.object().put("food_id", food_id).put("grams", grams).put("expires_on", expires_on)
-  client.post("/bags", body.finish())
-}
-
-fn donate(food_id: Int, grams: Int, expires_on: Str = "2028-01-01") -> Int {
-  post_bag(manager(), food_id, grams, expires_on).int_at("id")
-}
 
 test "a donation needs a known food, some grams and dates that make sense" {
   with_server(() => {
@@ -217,27 +172,6 @@ test "the day is the one in the shelter's time zone" {
 
 // ## Animals
 
-const ordinary: Str = `{"type":"ordinary"}`
-
-fn restricted_to(food_ids: [Int]) -> Text {
-  json.object().put("type", "restricted").put("approved_food_ids", food_ids).finish()
-}
-
-// The dog eats 100 g a day of a food from `add_food`.
-fn post_dog(name: Str, on: Int? = none, diet: Str = ordinary) -> Reply {
-  var body = json.object().put("name", name).put("species", "dog").put("kcal_per_day", 400)
-  if on is some(food_id) { body = body.put("arrival_food_id", food_id) }
-  manager().post("/animals", body.raw("diet", diet).finish())
-}
-
-fn add_dog(name: Str, on: Int? = none, diet: Str = ordinary) -> Int {
-  post_dog(name, on, diet).int_at("id")
-}
-
-fn put_diet(client: TestClient, id: Int, diet: Str) -> Reply {
-  client.put("/animals/{id}/diet", json.object().raw("diet", diet).finish())
-}
-
 test "an animal is admitted with a stated diet, of foods for its species" {
   with_server(() => {
     (kibble, for_cats) = (add_food("Kibble"), post_food(manager(), "Tuna", "cat").int_at("id"))
@@ -279,18 +213,6 @@ test "an animal's details can change until it leaves" {
 }
 
 // ## Feeding
-
-// Each portion is a food and its grams.
-fn feed(id: Int, portions: [(Int, Int)], on_day: Str? = none) -> Reply {
-  listed = portions.map(
-    ((food_id, grams)) => json.object().put("food_id", food_id).put("grams", grams).finish()
-  )
-  var body = json.object().raw("portions", "[{listed.join(",")}]")
-  if on_day is some(text) { body = body.put("day", text) }
-  manager().post("/animals/{id}/feedings", body.finish())
-}
-
-fn grams_left(bag_id: Int) -> Int { manager().get("/bags/{bag_id}").int_at("grams_left") }
 
 test "a feeding takes from the bag that spoils first, and opens the next" {
   with_server(() => {
@@ -409,8 +331,6 @@ test "a feeding that's tried again after any failure takes its food once" {
 }
 
 // ## The feeding sheet
-
-fn sheet() -> Reply { manager().get("/sheet") }
 
 test "the printed sheet has each bowl in order of kennel, and the bags to use" {
   with_server(() => {
@@ -754,20 +674,6 @@ test "if staff follow each day's sheet, the days turn out as they were first pla
 
 // ## Foster homes
 
-fn foster(id: Int) -> Int {
-  manager().put("/animals/{id}/foster", `{"home":"The Lees"}`).int_at("id")
-}
-
-fn send_days(id: Int, days: Int) -> Reply {
-  manager().post("/animals/{id}/foster/days", json.object().put("days", days).finish())
-}
-
-fn send_bag(id: Int, bag_id: Int, part: Int? = none) -> Reply {
-  var body = json.object().put("bag_id", bag_id)
-  if part is some(grams) { body = body.put("grams", grams) }
-  manager().post("/animals/{id}/foster/bags", body.finish())
-}
-
 test "a foster home is sent its planned days, with the changeover in them" {
   with_server(() => {
     (kibble, chunks) = (add_food("Kibble"), add_food("Chunks"))
@@ -937,44 +843,6 @@ test "two bags that are sent at once can't both go if a restricted animal needs 
 
 // ## How long a food would last
 
-// An animal's 28 days as runs of their foods, such as "2+1 x6, 1 x22". The old food is first.
-fn menus_of(dog_id: Int) -> Text {
-  words = plan_of(dog_id)[..28].map(shown => {
-    if shown.portions.is_empty() { return copy shown.status }
-    shown.portions.map(each => "{each.food_id}").join("+")
-  })
-
-  words.chunks_by(word => copy word).map(run => "{run[0]} x{run.size}").join(", ")
-}
-
-// Records the bowl that an animal's line on a sheet has.
-fn feed_as_listed(line: Str) -> Reply {
-  listed = json.parse(line)
-  portions = listed.at("meal").decode<ShownMeal>().portions
-  feed(listed.at("animal_id").int(), portions.map(each => (each.food_id, each.grams)))
-}
-
-fn sheet_lines() -> List<Text> {
-  printed = sheet()
-  List.filled_by(printed.int_at("animals.size"), at => printed.json_at("animals.{at}"))
-}
-
-// Nobody in the kennels goes unfed on these days, or changes abruptly.
-fn follow_sheets(days: Int) {
-  for _ in 0..days {
-    for line in sheet_lines() {
-      expect feed_as_listed(line).json_at("meals.0.is_abrupt") == "false"
-    }
-
-    skip_days(1)
-  }
-}
-
-// Both are on the food, and Rex may eat no other.
-fn add_rex_and_otto(on: Int) -> (Int, Int) {
-  (add_dog("Rex", on, restricted_to([on])), add_dog("Otto", on))
-}
-
 test "a dog still makes way once a foster home has been sent its month of the other food" {
   set_time_limit(120s)
   is_bag = each(false, true)
@@ -1076,23 +944,6 @@ test "a bag that the sheet itself opens doesn't change a newcomer's bowl, as one
 
 // ## Food that spoils at a foster home
 
-fn redate(bag_id: Int, days_on: Int) {
-  body = json.object().put("expires_on", date(days_on)).finish()
-  expect manager().patch("/bags/{bag_id}", body).status() == 200
-}
-
-// An animal's plan as runs of days, such as "covered x4, no_food x24".
-fn statuses_of(dog_id: Int) -> Text {
-  var runs = List<Text>()
-  for run in plan_of(dog_id).chunks_by(each => copy each.status) {
-    runs.push("{run[0].status} x{run.size}")
-  }
-
-  runs.join(", ")
-}
-
-fn grams_to_buy() -> Int { manager().get("/shopping-list").int_at("must_buy.0.grams") }
-
 test "a sent bag stops counting after its corrected date, and a later date restores nothing" {
   with_server(() => {
     kibble = add_food("Kibble")
@@ -1148,11 +999,6 @@ test "after any bag's date is corrected on any day, a supply counts up to its fi
     for_fay = if bag_id == 2 { min(spoiled_from, 5) } else { 5 }
     expect (meals_on_record(rex), meals_on_record(fay)) == (for_rex, for_fay)
   })
-}
-
-fn meals_on_record(dog_id: Int) -> Int {
-  shown = json.parse(manager().get("/animals/{dog_id}/handouts").body)
-  shown.at("items").items().map(each => each.at("meals").items().count()).sum()
 }
 
 test "a bag that was sent sealed stops counting six weeks after it's recorded as opened" {
@@ -1211,11 +1057,6 @@ test "a bag that's sent as it's recalled never counts" {
 
 // ## Recalls
 
-fn listed_bags(food_id: Int? = none) -> List<Int> {
-  path = food_id.map(id => "/bags?food_id={id}") else "/bags"
-  json.parse(manager().get(path).body).at("items").items().map(each => each.at("id").int())
-}
-
 // Bag 1 has gone whole to a foster home, and bag 2 is on the shelf. Returns the dog.
 fn send_first_of_two_bags() -> Int {
   a = add_food("A")
@@ -1257,8 +1098,6 @@ test "a sent bag leaves the list when its dog comes back, or is discharged" {
 
 // ## Undoing
 
-fn undo(handout: Reply) -> Reply { manager().delete("/handouts/{handout.int_at("id")}") }
-
 test "undoing a feeding puts its food back once, and the changeover with it" {
   with_server(() => {
     (kibble, chunks) = (add_food("Kibble"), add_food("Chunks"))
@@ -1297,17 +1136,6 @@ test "shipments are undone from the latest back" {
 
 // ## Staples
 
-fn put_staple(
-  client: TestClient,
-  food_id: Int,
-  bag_grams: Int = 1000,
-  price: Int = 500,
-  delivery_days: Int = 3,
-) -> Reply {
-  body = json.object().put("bag_grams", bag_grams).put("price", price)
-  client.put("/foods/{food_id}/staple", body.put("delivery_days", delivery_days).finish())
-}
-
 test "a food shows its terms for as long as it's a staple" {
   with_server(() => {
     (_, kibble) = (add_food("Chunks"), add_food("Kibble"))
@@ -1341,24 +1169,6 @@ test "only the manager sets a staple's terms, and they have to make sense" {
 }
 
 // ## Orders
-
-fn add_staple(name: Str, bag_grams: Int = 1000, price: Int = 500, delivery_days: Int = 3) -> Int {
-  put_staple(manager(), add_food(name), bag_grams, price, delivery_days).int_at("id")
-}
-
-fn post_order(client: TestClient, food_id: Int, bags: Int, due_on: Int? = none) -> Reply {
-  var body = json.object().put("food_id", food_id).put("bags", bags)
-  if due_on is some(days_on) { body = body.put("due_on", date(days_on)) }
-  client.post("/orders", body.finish())
-}
-
-fn order(food_id: Int, bags: Int, due_on: Int? = none) -> Int {
-  post_order(manager(), food_id, bags, due_on).int_at("id")
-}
-
-fn move_order(client: TestClient, id: Int, due_on: Int) -> Reply {
-  client.patch("/orders/{id}", json.object().put("due_on", date(due_on)).finish())
-}
 
 test "an order is for some bags of a staple, and isn't due in the past" {
   with_server(() => {
@@ -1419,15 +1229,6 @@ test "a worker sees orders, but can't place, move or cancel one" {
 }
 
 // ## Deliveries
-
-fn deliver(client: TestClient, id: Int, bags: Int) -> Reply {
-  body = json.object().put("bags", bags).put("expires_on", date(365))
-  client.post("/orders/{id}/deliveries", body.finish())
-}
-
-fn bags_in_stock(food_id: Int) -> Int {
-  manager().get("/bags?food_id={food_id}").int_at("items.size")
-}
 
 test "an order can come in parts, of sealed bags of the size that was ordered" {
   with_server(() => {
@@ -1509,28 +1310,6 @@ test "a delivery that's tried again after any failure is stocked once" {
 }
 
 // ## The order list
-
-fn order_list() -> Reply { manager().get("/order-list") }
-
-// Each line is a food, its bags and the day to order it by.
-fn lines_to_order() -> List<(Int, Int, Text)> {
-  list = order_list()
-  List.filled_by(
-    list.int_at("lines.size"),
-    n => (
-      list.int_at("lines.{n}.food_id"),
-      list.int_at("lines.{n}.bags"),
-      list.text_at("lines.{n}.order_by"),
-    ),
-  )
-}
-
-// Rex is dog 1, and is on this much of a donated food, which is food 1. Returns a staple.
-fn rex_with_donated(grams: Int) -> Int {
-  donated = add_food("Donated")
-  _ = (donate(donated, grams), add_dog("Rex", on: donated))
-  add_staple("Kibble")
-}
 
 test "the manager is told what to order in time for a changeover, until there's enough" {
   with_server(() => {
@@ -1667,10 +1446,6 @@ test "if staff order on the list's day and follow the sheets, no meal is missed 
 }
 
 // ## A bag that was recorded as the wrong food
-
-fn correct_food(bag_id: Int, food_id: Int) -> Reply {
-  manager().patch("/bags/{bag_id}", json.object().put("food_id", food_id).finish())
-}
 
 fn shown_bag(id: Int) -> Text { manager().get("/bags/{id}").body }
 
@@ -1909,14 +1684,6 @@ test "after any failure, a correction is saved whole or not at all" {
 // ## What the database refuses
 // These go around the routes, as a route with a mistake in it might.
 
-fn refusal_of(statement: sql.Statement) -> Text {
-  with db.Pool = db.new_pool(), db.Db = test_db.of_scene() {
-    db.transaction(tx => tx.execute(statement)) catch e { return "{e}" }
-  }
-
-  "saved"
-}
-
 // Adds a meal to the animal's latest handout.
 fn refusal_of_meal(animal_id: Int, on_day: Str, food_ids: [Int]) -> Text {
   items = food_ids.map(id => json.object().put("food_id", id).put("grams", 50).finish())
@@ -2055,8 +1822,6 @@ test "the records agree with a plain model, so each gram leaves once and returns
     for food_id in 1..=3 { recall_on_both(edit expected, food_id) }
   })
 }
-
-fn date(days_on: Int) -> Text { "{Date.from_day_number(20_878 + days_on)}" }
 
 // Takes the action on both. `handout_ids` includes those that have been undone.
 fn act(edit expected: Model, edit handout_ids: List<Int>, action: Action) {
@@ -2217,13 +1982,6 @@ fn send_bag_on_both(edit expected: Model, dog_id: Int, bag_id: Int, part: Int?) 
 
   opened_on = if (part else bag.grams) == bag.grams { none } else { expected.today }
   hand_out(edit expected, reply, opened_on, before => before.bag_to_send(dog_id, bag_id, part))
-}
-
-data ShownMeal is Json { status: Text, portions: List<model.Portion> }
-
-fn plan_of(dog_id: Int) -> List<ShownMeal> {
-  shown = json.parse(manager().get("/animals/{dog_id}/plan").body)
-  shown.at("days").items().map(each => each.at("meal").decode<ShownMeal>())
 }
 
 fn unfed_days(days: [ShownMeal]) -> Int { days[..28].count(each => each.status == "no_food") }
