@@ -10,11 +10,12 @@ import server/test_db
 import ./scenes/model { Model, Refused }
 import ./scenes/steps {
   ShownMeal, add_account, add_dog, add_food, add_prescription, add_rex_and_otto, add_staple,
-  add_worker, bags_in_stock, correct_food, date, deliver, donate, feed, feed_as_listed,
-  follow_sheets, foster, grams_left, grams_to_buy, lines_to_order, listed_bags, manager,
-  meals_on_record, menus_of, move_order, order, order_list, ordinary, plan_of, post_bag, post_dog,
-  post_food, post_order, put_diet, put_staple, redate, refusal_of, restricted_to, rex_with_donated,
-  send_bag, send_days, sheet, sheet_lines, skip_days, statuses_of, undo, with_new_token, with_token,
+  add_worker, listed_grams, open_bag, recount, correct_food, date, deliver, donate, feed,
+  feed_as_listed, follow_sheets, foster, grams_left, grams_to_buy, lines_to_order, listed_bags,
+  manager, meals_on_record, menus_of, move_order, order, order_list, ordinary, plan_of, post_bag,
+  post_dog, post_food, post_order, put_diet, put_staple, redate, refusal_of, restricted_to,
+  rex_with_donated, send_bag, send_days, sheet, sheet_lines, skip_days, undo, with_new_token,
+  with_token,
 }
 
 with scenarios
@@ -367,7 +368,7 @@ test "the sheet follows a recall and a new restriction at once" {
     rex = add_dog("Rex", on: kibble)
     expect sheet().int_at("animals.0.meal.portions.0.food_id") == kibble
 
-    expect manager().patch("/bags/{recalled}", `{"grams_left":0}`).status() == 200
+    recount(recalled, 0)
     expect sheet().int_at("animals.0.meal.portions.0.food_id") == chunks
     expect sheet().text_at("animals.0.meal.abrupt") == "not_enough_food"
 
@@ -535,7 +536,7 @@ test "a donation, a recount or a recall still changes a sheet that's under way" 
     expect feed(rex, [(b, 100)]).status() == 201
     match entry {
       0 => _ = donate(b, 9000)
-      1 => expect manager().patch("/bags/{of_b}", `{"grams_left":100}`).status() == 200
+      1 => recount(of_b, 100)
       else => redate(of_b, -1)
     }
 
@@ -562,7 +563,7 @@ fn record_something_else(edit rng: random.Rng, dogs: [Int]) {
     0 => _ = donate(1 + rng.below(3), 50 + rng.below(300), date(rng.below(12)))
     1 => redate(bag_id, rng.below(12))
     2 => expect correct_food(bag_id, 1 + rng.below(3)).status() == 200
-    3 => expect manager().patch("/bags/{bag_id}", `{"grams_left":400}`).status() == 200
+    3 => recount(bag_id, 400)
     else => expect feed(dog_id, [(1 + rng.below(3), 100 + rng.below(2))]).status() is 201 | 409
   }
 }
@@ -654,17 +655,11 @@ test "if staff follow each day's sheet, the days turn out as they were first pla
 
     for days_on in 0..9 {
       printed = sheet()
-      for at, id in dogs {
-        expect printed.json_at("animals.{at}.meal") == schedules[at].json_at("days.{days_on}.meal")
-        listed = "animals.{at}.meal.portions"
-        portions = List.filled_by(printed.int_at("{listed}.size"), n => {
-          (printed.int_at("{listed}.{n}.food_id"), printed.int_at("{listed}.{n}.grams"))
-        })
-
-        expect feed(id, portions).json_at("meals.0.is_abrupt") == "false"
+      for at, schedule in schedules {
+        expect printed.json_at("animals.{at}.meal") == schedule.json_at("days.{days_on}.meal")
       }
 
-      skip_days(1)
+      follow_sheets(1)
     }
 
     expect sheet().json_at("animals.0.meal.portions")
@@ -719,7 +714,7 @@ test "a restricted animal's only bag isn't sent away, though a part that it won'
     refused = send_bag(rex, id)
     expect refused.status() == 409 and refused.text_at("code") == "reserved"
     expect grams_left(id) == 5000 and meals_on_record(rex) == 0
-    expect send_bag(rex, id, 1000).status() == 201 and statuses_of(fay) == "to_feed x28"
+    expect send_bag(rex, id, 1000).status() == 201 and menus_of(fay) == "1 x28"
   })
 }
 
@@ -837,7 +832,7 @@ test "two bags that are sent at once can't both go if a restricted animal needs 
     fay = add_dog("Fay", on: kibble, diet: restricted_to([kibble]))
     dogs = [foster(add_dog("Rex")), foster(add_dog("Bo"))]
     expect tasks.map_index(2, at => send_bag(dogs[at], bag_ids[at]).status()).sorted() == [201, 409]
-    expect statuses_of(fay) == "to_feed x28"
+    expect menus_of(fay) == "1 x28"
   })
 }
 
@@ -895,7 +890,7 @@ test "a small long-dated bag doesn't get a short-dated food passed over" {
   with_server(() => {
     donate_short_dated_and_a_scrap()
     rex = add_dog("Rex")
-    expect menus_of(rex) == "1 x27, 1+2 x1"
+    expect menus_of(rex) == "1 x27, 1+2 x6"
     follow_sheets(27)
     expect menus_of(rex) == "1+2 x6, 2 x22"
     follow_sheets(33)
@@ -916,7 +911,7 @@ test "a food spoils first by its earliest bag that's still good and isn't empty"
   with_server(() => {
     (a, b) = (add_food("A"), add_food("B"))
     _ = (donate(a, 3000, date(300)), donate(b, 3000, date(200)), donate(a, 500, date(-1)))
-    expect manager().patch("/bags/{donate(a, 500, date(10))}", `{"grams_left":0}`).status() == 200
+    recount(donate(a, 500, date(10)), 0)
     _ = add_dog("Rex")
     expect sheet().int_at("animals.0.meal.portions.0.food_id") == b
 
@@ -931,10 +926,7 @@ test "a bag that the sheet itself opens doesn't change a newcomer's bowl, as one
     (a, b) = (add_food("A"), add_food("B"))
     (of_a, _) = (donate(a, 9000, date(300)), donate(b, 9000, date(200)))
     (_, rex) = (add_dog("Otto"), add_dog("Rex", on: a))
-    if is_opened_by_hand {
-      expect manager().post("/bags/{of_a}/open", "").status() == 200
-    }
-
+    if is_opened_by_hand { open_bag(of_a) }
     expect sheet().int_at("animals.0.meal.portions.0.food_id") == expected
 
     expect feed(rex, [(a, 100)]).status() == 201
@@ -948,13 +940,13 @@ test "a sent bag stops counting after its corrected date, and a later date resto
   with_server(() => {
     kibble = add_food("Kibble")
     (id, rex) = (donate(kibble, 2000), foster(add_dog("Rex", on: kibble)))
-    expect send_bag(rex, id).status() == 201 and statuses_of(rex) == "covered x20, no_food x8"
-    expect manager().patch("/bags/{id}", `{"grams_left":0}`).status() == 200
-    expect statuses_of(rex) == "covered x20, no_food x8"
+    expect send_bag(rex, id).status() == 201 and menus_of(rex) == "covered x20, no_food x8"
+    recount(id, 0)
+    expect menus_of(rex) == "covered x20, no_food x8"
 
     for days_on in [3, 365] {
       redate(id, days_on)
-      expect statuses_of(rex) == "covered x4, no_food x24"
+      expect menus_of(rex) == "covered x4, no_food x24"
       expect sheet().text_at("fosters.0.food_due_on") == date(4) and grams_to_buy() == 2400
     }
 
@@ -972,9 +964,9 @@ test "days that were sent from two bags only count while both are good" {
       == `[{"bag_id":1,"grams":300},{"bag_id":2,"grams":700}]`
 
     redate(small, 9)
-    expect statuses_of(rex) == "covered x10, to_feed x18"
+    expect menus_of(rex) == "covered x10, 1 x18"
     redate(small, 5)
-    expect statuses_of(rex) == "covered x6, to_feed x22"
+    expect menus_of(rex) == "covered x6, 1 x22"
     expect plan_of(rex)[6].portions == [model.Portion { food_id: kibble, grams: 100 }]
     expect grams_left(large) == 4300
   })
@@ -1030,7 +1022,7 @@ test "a recount or a later date leaves sent days alone, even those that outlast 
     (small, _) = (donate(kibble, 300, date(2)), donate(kibble, 5000))
     rex = foster(add_dog("Rex", on: kibble))
     expect send_days(rex, 10).int_at("bags.size") == 2
-    expect manager().patch("/bags/{small}", `{"grams_left":50}`).status() == 200
+    recount(small, 50)
     redate(small, 2)
     redate(small, 5)
     expect meals_on_record(rex) == 10
@@ -1072,7 +1064,7 @@ test "a recall finds a bag that went whole to a foster home" {
     expect manager().get("/bags").int_at("items.0.grams_left") == 0
 
     for id in listed_bags(1) { redate(id, -1) }
-    expect statuses_of(fay) == "no_food x28" and listed_bags() == [2]
+    expect menus_of(fay) == "no_food x28" and listed_bags() == [2]
   })
 }
 
@@ -1118,7 +1110,7 @@ test "undoing doesn't refill a bag that has since been thrown away" {
     kibble = add_food("Kibble")
     id = donate(kibble, 500)
     fed = feed(add_dog("Rex"), [(kibble, 100)])
-    expect manager().patch("/bags/{id}", `{"grams_left":0}`).status() == 200
+    recount(id, 0)
     expect undo(fed).status() == 204 and grams_left(id) == 0
   })
 }
@@ -1247,7 +1239,8 @@ test "an order can come in parts, of sealed bags of the size that was ordered" {
     expect deliver(ann, id, 2).text_at("code") == "too_many"
     expect deliver(ann, id, 0).status() == 400 and deliver(ann, id + 1, 1).status() == 404
     expect deliver(ann, id, 1).json_at("overdue") == "false"
-    expect ann.get("/orders").int_at("items.size") == 0 and bags_in_stock(kibble) == 3
+    expect ann.get("/orders").int_at("items.size") == 0
+      and listed_grams(kibble) == [1000, 1000, 1000]
   })
 }
 
@@ -1276,7 +1269,7 @@ test "when two workers record the last bag at once, it enters the stock once" {
 
     replies = tasks.map_index(2, at => deliver(workers[at], id, 1)).sorted_by(each => each.status())
     expect replies.map(each => each.status()) == [201, 409]
-    expect replies[1].text_at("code") == "too_many" and bags_in_stock(kibble) == 1
+    expect replies[1].text_at("code") == "too_many" and listed_grams(kibble) == [1000]
   })
 }
 
@@ -1293,7 +1286,7 @@ test "an order that's cancelled as it's delivered keeps just the bags that were 
     })
 
     expect statuses[canceller] == 204 and statuses.all(status => status is 201 | 204 | 409)
-    expect bags_in_stock(kibble) == 2 * statuses.count(status => status == 201)
+    expect listed_grams(kibble) == List.filled(2 * statuses.count(status => status == 201), 1000)
     expect deliver(manager(), id, 1).text_at("code") == "too_many"
   })
 }
@@ -1305,7 +1298,8 @@ test "a delivery that's tried again after any failure is stocked once" {
     (client, kibble) = (manager().with_header("idempotency-key", "k"), add_staple("Kibble"))
     id = order(kibble, 5)
     _ = simulate(() => deliver(client, id, 2))
-    expect deliver(client, id, 2).int_at("bags_to_come") == 3 and bags_in_stock(kibble) == 2
+    expect deliver(client, id, 2).int_at("bags_to_come") == 3
+      and listed_grams(kibble) == [1000, 1000]
   })
 }
 
@@ -1330,7 +1324,7 @@ test "the order list counts what's on order, and then what was delivered before 
   with_server(() => {
     (ann, kibble) = (add_worker("ann"), rex_with_donated(1000))
     id = order(kibble, 2)
-    expect lines_to_order() == [] and statuses_of(1) == "to_feed x10, no_food x18"
+    expect lines_to_order() == [] and menus_of(1) == "1 x10, no_food x18"
 
     expect put_staple(manager(), kibble, 5000).status() == 200
     expect deliver(ann, id, 1).status() == 201 and grams_left(2) == 1000
@@ -1338,7 +1332,7 @@ test "the order list counts what's on order, and then what was delivered before 
 
     expect put_staple(manager(), kibble).status() == 200
     expect manager().delete("/orders/{id}").status() == 204
-    expect bags_in_stock(kibble) == 1 and lines_to_order() == [(kibble, 1, date(16))]
+    expect listed_grams(kibble) == [1000] and lines_to_order() == [(kibble, 1, date(16))]
   })
 }
 
@@ -1364,8 +1358,7 @@ test "an overdue order isn't counted until it gets a new date" {
     for days_on in 0..=3 {
       expect order_list().json_at("overdue_orders") == "[]"
       if days_on == 3 { expect lines_to_order() == [(kibble, 1, date(26))] }
-      expect feed(1, [(1, 100)]).status() == 201
-      skip_days(1)
+      follow_sheets(1)
     }
 
     expect order_list().int_at("overdue_orders.0.id") == id
@@ -1438,10 +1431,10 @@ test "if staff order on the list's day and follow the sheets, no meal is missed 
     for days_on in 0..28 {
       if days_on == 4 { _ = order(kibble, 2) }
       if days_on == 7 { expect deliver(manager(), 1, 2).status() == 201 }
-      portions = plan_of(1)[0].portions.map(each => (each.food_id, each.grams))
-      expect feed(1, portions).json_at("meals.0.is_abrupt") == "false"
-      skip_days(1)
+      follow_sheets(1)
     }
+
+    expect meals_on_record(1) == 28
   })
 }
 
@@ -1454,13 +1447,6 @@ fn with_food(shown: Str, from: Int, to: Int) -> Text {
   shown.replace("\"food_id\":{from},", "\"food_id\":{to},")
 }
 
-// The foods in each of the 28 days' meals.
-fn planned_foods(dog_id: Int) -> List<List<Int>> {
-  plan_of(dog_id).map(shown => shown.portions.map(each => each.food_id))
-}
-
-fn days_of(count: Size, food_ids: List<Int>) -> List<List<Int>> { List.filled(count, food_ids) }
-
 test "a worker corrects a bag's food, and it keeps its id, donor, grams and dates" {
   with_server(() => {
     (ann, lamb, chicken) = (add_worker("ann"), add_food("Lamb"), add_food("Chicken"))
@@ -1472,7 +1458,7 @@ test "a worker corrects a bag's food, and it keeps its id, donor, grams and date
     expect after.body == with_food(before.body, lamb, chicken)
     expect after.text_at("donor") == "The Lees" and after.text_at("last_good_day") == date(37)
     expect ann.get("/bags?food_id={chicken}").json_at("items") == "[{after.body}]"
-    expect bags_in_stock(lamb) == 0
+    expect listed_bags(lamb) == []
   })
 }
 
@@ -1481,8 +1467,8 @@ test "a sealed, open, empty or expired bag can be corrected to any listed food" 
     (lamb, renal) = (add_food("Lamb"), add_prescription("Renal"))
     tuna = post_food(manager(), "Tuna", "cat").int_at("id")
     (sealed, opened, empty) = (donate(lamb, 500), donate(lamb, 500), donate(lamb, 500))
-    expect manager().post("/bags/{opened}/open", "").status() == 200
-    expect manager().patch("/bags/{empty}", `{"grams_left":0}`).status() == 200
+    open_bag(opened)
+    recount(empty, 0)
 
     for id in [sealed, opened, empty, donate(lamb, 500, date(-1))] {
       before = shown_bag(id)
@@ -1511,11 +1497,10 @@ test "the plan changes over to a corrected bag" {
   with_server(() => {
     (lamb, chicken) = (add_food("Lamb"), add_food("Chicken"))
     (_, larger, rex) = (donate(lamb, 1000), donate(lamb, 3000), add_dog("Rex", on: lamb))
-    expect planned_foods(rex) == days_of(28, [lamb])
+    expect menus_of(rex) == "1 x28"
 
     expect correct_food(larger, chicken).status() == 200
-    expect planned_foods(rex)
-      == days_of(6, [lamb]) + days_of(6, [lamb, chicken]) + days_of(16, [chicken])
+    expect menus_of(rex) == "1 x6, 1+2 x6, 2 x16"
     expect not manager().get("/plan").contains("abrupt")
   })
 }
@@ -1531,7 +1516,7 @@ test "a feeding from a corrected bag stays as it is, and undoing it refills the 
       == `[{"day":"2027-03-02","from":1,"to":2,"abrupt":"not_enough_food"}]`
 
     expect undo(fed).status() == 204 and grams_left(id) == 3000
-    expect (bags_in_stock(lamb), bags_in_stock(chicken)) == (0, 1)
+    expect listed_bags(lamb) == [] and listed_bags(chicken) == [id]
   })
 }
 
@@ -1555,7 +1540,7 @@ test "a corrected bag from an order still counts as delivered" {
     (kibble, chicken) = (add_staple("Kibble"), add_food("Chicken"))
     id = order(kibble, 2)
     expect correct_food(deliver(manager(), id, 2).int_at("bag_ids.0"), chicken).status() == 200
-    expect (bags_in_stock(kibble), bags_in_stock(chicken)) == (1, 1)
+    expect listed_grams(kibble) == [1000] and listed_grams(chicken) == [1000]
     expect manager().get("/orders").int_at("items.size") == 0
 
     refused = deliver(manager(), id, 1)
@@ -1591,11 +1576,11 @@ test "a sent bag stops counting once it's another food, and correcting it back r
     fay = foster(add_dog("Fay", on: lamb, diet: restricted_to([lamb, chicken])))
     expect send_bag(fay, id).status() == 201
     skip_days(2)
-    expect correct_food(id, lamb).status() == 200 and statuses_of(fay) == "covered x18, no_food x10"
+    expect correct_food(id, lamb).status() == 200 and menus_of(fay) == "covered x18, no_food x10"
 
     for food_id in [right_food, lamb] {
       expect correct_food(id, food_id).int_at("grams_left") == 0
-      expect statuses_of(fay) == "no_food x28" and meals_on_record(fay) == 2
+      expect menus_of(fay) == "no_food x28" and meals_on_record(fay) == 2
       expect sheet().text_at("fosters.0.food_due_on") == date(2) and grams_to_buy() == 2800
     }
   })
@@ -1660,7 +1645,7 @@ test "a bag that's corrected as it's fed and sent loses no gram, and leaves no w
     (was_sent, was_fed) = (replies[0].status() == 201, replies[1].status() == 201)
     expect was_sent or replies[0].text_at("code") == "not_approved"
     expect was_fed or replies[1].text_at("code") == "not_enough_food"
-    expect replies[2].status() == 200 and (bags_in_stock(lamb), bags_in_stock(renal)) == (0, 1)
+    expect replies[2].status() == 200 and listed_bags(lamb) == [] and listed_bags(renal) == [id]
     expect grams_left(id)
       == 1000 - (if was_sent { 500 } else { 0 }) - (if was_fed { 100 } else { 0 })
     expect meals_on_record(rex) == 0
@@ -1834,13 +1819,12 @@ fn act(edit expected: Model, edit handout_ids: List<Int>, action: Action) {
     }
     :open(back) => {
       id = expected.bag_id(back)
-      expect manager().post("/bags/{id}/open", "").status() == 200
+      open_bag(id)
       expected.open(id, today)
     }
     :recount(back, fifties) => {
       (id, grams) = (expected.bag_id(back), (fifties else 0) * 50)
-      body = json.object().put("grams_left", grams).finish()
-      expect manager().patch("/bags/{id}", body).status() == 200
+      recount(id, grams)
       expected.recount(id, grams)
     }
     :redate(back, keeps) => {

@@ -98,7 +98,8 @@ test "the most urgent line is first" {
 }
 
 // ## Generated shelters
-// These judge a list by the ticket's words, and use neither the search's trials nor its plenty.
+// These judge a list by what NOTES.md calls enough, and use neither the search's trials nor its
+// plenty.
 
 data Case { state: Shelter, staples: List<Staple>, on_order: List<Delivery> }
 

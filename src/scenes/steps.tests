@@ -105,8 +105,19 @@ pub fn listed_bags(food_id: Int? = none) -> List<Int> {
   json.parse(manager().get(path).body).at("items").items().map(each => each.at("id").int())
 }
 
-pub fn bags_in_stock(food_id: Int) -> Int {
-  manager().get("/bags?food_id={food_id}").int_at("items.size")
+// What's left in each of a food's listed bags. That's 0 for one that's at a foster home.
+pub fn listed_grams(food_id: Int) -> List<Int> {
+  listed = json.parse(manager().get("/bags?food_id={food_id}").body)
+  listed.at("items").items().map(each => each.at("grams_left").int())
+}
+
+pub fn recount(bag_id: Int, grams: Int) {
+  body = json.object().put("grams_left", grams).finish()
+  expect manager().patch("/bags/{bag_id}", body).status() == 200
+}
+
+pub fn open_bag(bag_id: Int) {
+  expect manager().post("/bags/{bag_id}/open", "").status() == 200
 }
 
 pub fn redate(bag_id: Int, days_on: Int) {
@@ -213,24 +224,16 @@ pub fn plan_of(dog_id: Int) -> List<ShownMeal> {
   shown.at("days").items().map(each => each.at("meal").decode<ShownMeal>())
 }
 
-// An animal's 28 days as runs of their foods, such as "2+1 x6, 1 x22". The old food is first.
+// An animal's whole plan as runs of days, such as "covered x1, 2+1 x5, 1 x20, no_food x2". A meal
+// is given as its foods' ids, with the old food first.
 pub fn menus_of(dog_id: Int) -> Text {
-  words = plan_of(dog_id)[..28].map(shown => {
+  words = plan_of(dog_id).map(shown => {
+    expect shown.portions.is_empty() == (shown.status != "to_feed")
     if shown.portions.is_empty() { return copy shown.status }
     shown.portions.map(each => "{each.food_id}").join("+")
   })
 
   words.chunks_by(word => copy word).map(run => "{run[0]} x{run.size}").join(", ")
-}
-
-// An animal's plan as runs of days, such as "covered x4, no_food x24".
-pub fn statuses_of(dog_id: Int) -> Text {
-  var runs = List<Text>()
-  for run in plan_of(dog_id).chunks_by(each => copy each.status) {
-    runs.push("{run[0].status} x{run.size}")
-  }
-
-  runs.join(", ")
 }
 
 // ## Buying
