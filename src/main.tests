@@ -1,7 +1,6 @@
 // These tests run the real server beside an empty database, on a simulated network and clock. The
 // clock starts on 2027-03-01.
 import json { Json }
-import keys { FakeKeys }
 import random
 import tasks
 import server/db { Schema }
@@ -9,208 +8,25 @@ import server/scenarios { Reply, TestClient, anonymous, as_user, day, kill, star
 import server/test_db
 import ./scenes/model { Model, Refused }
 import ./scenes/steps {
-  ShownMeal, add_account, add_dog, add_food, add_prescription, add_rex_and_otto, add_staple,
-  add_worker, listed_grams, open_bag, recount, correct_food, date, deliver, donate, feed,
-  feed_as_listed, follow_sheets, foster, grams_left, grams_to_buy, lines_to_order, listed_bags,
-  manager, meals_on_record, menus_of, move_order, order, order_list, ordinary, plan_of, post_bag,
-  post_dog, post_food, post_order, put_diet, put_staple, redate, refusal_of, restricted_to,
-  rex_with_donated, send_bag, send_days, sheet, sheet_lines, skip_days, undo, with_new_token,
-  with_token,
+  ShownMeal, add_dog, add_food, add_prescription, add_rex_and_otto, add_staple, add_worker,
+  correct_food, date, deliver, donate, feed, feed_as_listed, follow_sheets, foster, grams_left,
+  grams_to_buy, lines_to_order, listed_bags, listed_grams, manager, meals_on_record, menus_of,
+  move_order, open_bag, order, order_list, ordinary, plan_of, post_dog, post_food, post_order,
+  put_diet, put_staple, recount, redate, refusal_of, restricted_to, rex_with_donated, send_bag,
+  send_days, sheet, sheet_lines, skip_days, undo,
 }
 
 with scenarios
 
 pub const admin_token: Str = "the admin's token for tests"
 
-// The test database accepts any client, so its password is empty.
-with Keys, KeyChecks =
-  FakeKeys.with_keys([("DATABASE_URL", "".bytes), ("ADMIN_TOKEN", admin_token.bytes)])
+pub fn with_server(scene: fn()) { run_server([], scene) }
 
-fn with_server(scene: fn()) { test_db.run(main, database.Migrations.steps, scene) }
+pub fn with_server_in_zone(zone_name: Str, scene: fn()) { run_server(["TZ={zone_name}"], scene) }
 
-// ## Accounts
-
-test "only the manager hands out tokens, and a new token ends the last one" {
-  with_server(() => {
-    ann = add_worker("ann")
-    expect post_food(ann, "Kibble").status() == 201
-    expect post_food(anonymous(), "Chunks").status() == 401
-    expect ann.post("/accounts/2/token", "").status() == 403
-    expect manager().post("/accounts/2/token", "").status() == 201
-    expect post_food(ann, "Chunks").status() == 401
-  })
-}
-
-test "the first manager's token isn't replaced here, though another manager's is" {
-  with_server(() => {
-    id = add_account("Max", "manager")
-    (first, second) = (with_new_token("first", id), with_new_token("second", id))
-    expect first.get("/order-list").status() == 401 and second.get("/order-list").status() == 200
-
-    for asker in [manager(), second] {
-      refused = asker.post("/accounts/1/token", "")
-      expect refused.status() == 409 and refused.text_at("code") == "admin_token"
-      expect refused.contains("ADMIN_TOKEN") and refused.contains("restart")
-    }
-
-    expect manager().get("/order-list").status() == 200
-  })
-}
-
-test "a token that's stored for the first manager doesn't work, as it would for another" {
-  (id, status) = each((1, 401), (2, 200))
-  with_server(() => {
-    token: Text = "a token that was handed out earlier"
-    _ = add_account("Max", "manager")
-    expect refusal_of(
-      "update account set token_hash = sha256(convert_to({token}, 'UTF8')) where id = {id}"
-    ) == "saved"
-    expect with_token("holder", token).get("/order-list").status() == status
-  })
-}
-
-// The first manager, a second one and a worker.
-type AccountId = Int where 1 <= it <= 3
-type Replacements = List<(AccountId, AccountId)> where 3 <= it.size <= 10
-
-test "whoever asks for whose, an account's one working token is the last that it was given" (
-  replacements: Replacements,
-) {
-  with_server(() => {
-    var latest = [
-      manager(),
-      with_new_token("Max", add_account("Max", "manager")),
-      add_worker("Ann"),
-    ]
-    var ended = List<TestClient>()
-    for n, (asker, id) in replacements {
-      reply = latest[asker - 1].post("/accounts/{id}/token", "")
-      if reply.status() == 201 {
-        ended.push(replace(edit latest[id - 1], with_token("token {n}", reply.text_at("token"))))
-      }
-
-      for holder in ended { expect holder.get("/foods").status() == 401 }
-      for holder in latest { expect holder.get("/foods").status() == 200 }
-    }
-  })
-}
-
-// ## Foods
-
-test "a food is listed once for each species, with a believable energy" {
-  with_server(() => {
-    expect post_food(manager(), "Kibble").int_at("kcal_per_kg") == 4000
-    expect post_food(manager(), "Kibble").text_at("code") == "name_taken"
-    expect post_food(manager(), "Kibble", "cat").status() == 201
-    expect post_food(manager(), "Kibble", "Cat").status() == 400
-    expect post_food(manager(), "Air", kcal_per_kg: 0).status() == 400
-  })
-}
-
-test "only the manager corrects a food, and not to another's name" {
-  with_server(() => {
-    (kibble, _) = (add_food("Kibble"), add_food("Chunks"))
-    expect add_worker("ann").patch("/foods/{kibble}", `{"kcal_per_kg":3500}`).status() == 403
-    expect manager().patch("/foods/{kibble}", `{"kcal_per_kg":3500}`).status() == 200
-    expect manager().patch("/foods/{kibble}", `{"name":"Chunks"}`).status() == 409
-    expect manager().get("/foods").int_at("items.0.kcal_per_kg") == 3500
-  })
-}
-
-// ## Bags
-
-test "a donation needs a known food, some grams and dates that make sense" {
-  with_server(() => {
-    kibble = add_food("Kibble")
-    expect post_bag(manager(), kibble, 2000).text_at("received_on") == "2027-03-01"
-    expect post_bag(manager(), kibble + 1, 2000).text_at("code") == "unknown_food"
-    expect post_bag(manager(), kibble, 0).status() == 400
-    expect post_bag(manager(), kibble, 2000, "2027-02-30").status() == 400
-
-    part_used = `{"food_id":1,"grams":900,"expires_on":"9999-12-31","opened_on":"2027-02-01"}`
-    expect manager().post("/bags", part_used).text_at("last_good_day") == "2027-03-15"
-    expect manager().post("/bags", part_used.replace("02-01", "03-02")).status() == 400
-  })
-}
-
-test "opening a bag starts its six weeks, once" {
-  with_server(() => {
-    id = donate(add_food("Kibble"), 2000)
-    expect manager().get("/bags/{id}").text_at("last_good_day") == "2028-01-01"
-    expect manager().post("/bags/{id}/open", "").text_at("last_good_day") == "2027-04-12"
-    skip_days(1)
-    expect manager().post("/bags/{id}/open", "").text_at("last_good_day") == "2027-04-12"
-    expect manager().post("/bags/{id + 1}/open", "").status() == 404
-  })
-}
-
-test "a bag that's recounted as empty leaves the list" {
-  with_server(() => {
-    (kibble, chunks) = (add_food("Kibble"), add_food("Chunks"))
-    (spoiled, _, _) = (donate(kibble, 2000), donate(kibble, 500), donate(chunks, 500))
-    expect manager().patch("/bags/{spoiled}", `{"grams_left":-1}`).status() == 400
-    expect manager().patch("/bags/{spoiled}", `{"grams_left":0}`).int_at("grams_received") == 2000
-    expect manager().get("/bags?food_id={kibble}").int_at("items.size") == 1
-  })
-}
-
-// This runs many times, and loses a different reply each time.
-test "a retried donation is counted once" {
-  with_server(() => {
-    (client, kibble) = (manager().with_header("idempotency-key", "k"), add_food("Kibble"))
-    _ = simulate(only: [:lost_reply], () => post_bag(client, kibble, 2000))
-    expect post_bag(client, kibble, 2000).status() == 201
-    expect manager().get("/bags").int_at("items.size") == 1
-  })
-}
-
-// It's 09:00 UTC, so Hawaii is still in the day before.
-test "the day is the one in the shelter's time zone" {
-  test_db.run(main, database.Migrations.steps, settings: ["TZ=HST10"], () => {
-    expect post_bag(manager(), add_food("Kibble"), 2000).text_at("received_on") == "2027-02-28"
-  })
-}
-
-// ## Animals
-
-test "an animal is admitted with a stated diet, of foods for its species" {
-  with_server(() => {
-    (kibble, for_cats) = (add_food("Kibble"), post_food(manager(), "Tuna", "cat").int_at("id"))
-    expect post_dog("Rex", diet: restricted_to([kibble, kibble])).json_at("diet")
-      == restricted_to([kibble])
-    expect post_dog("Rex", diet: restricted_to([for_cats])).text_at("code") == "wrong_species"
-    expect post_dog("Rex", on: for_cats).text_at("code") == "wrong_species"
-    expect post_dog("Rex", diet: restricted_to([99])).text_at("code") == "unknown_food"
-    expect post_dog("Rex", diet: `{"type":"ordinary","approved_food_ids":[1]}`).status() == 400
-
-    no_diet = `{"name":"Rex","species":"dog","kcal_per_day":400}`
-    expect manager().post("/animals", no_diet).status() == 400
-  })
-}
-
-test "only the manager changes a diet" {
-  with_server(() => {
-    (ann, rex) = (add_worker("ann"), add_dog("Rex", diet: restricted_to([])))
-    expect put_diet(ann, rex, ordinary).status() == 403
-    expect ann.patch("/animals/{rex}", `{"diet":{"type":"ordinary"}}`).status() == 400
-    expect ann.get("/animals/{rex}").json_at("diet") == restricted_to([])
-    expect put_diet(manager(), rex, ordinary).status() == 200
-    expect ann.get("/animals/{rex}").json_at("diet") == ordinary
-  })
-}
-
-test "an animal's details can change until it leaves" {
-  with_server(() => {
-    path = "/animals/{add_dog("Rex")}"
-    expect manager().patch(path, `{"kennel":"A1"}`).status() == 200
-    expect manager().patch(path, `{"kcal_per_day":500}`).text_at("kennel") == "A1"
-    expect not manager().patch(path, `{"kennel":null}`).contains("A1")
-    expect manager().get("/animals").int_at("items.0.kcal_per_day") == 500
-
-    expect manager().delete(path).status() == 204
-    expect manager().get(path).status() == 404 and manager().delete(path).status() == 404
-    expect manager().get("/animals").int_at("items.size") == 0
-  })
+fn run_server(more: [Str], scene: fn()) {
+  token: Text = "ADMIN_TOKEN={admin_token}"
+  test_db.run(main, database.Migrations.steps, settings: [token[..]] + more, scene)
 }
 
 // ## Feeding
@@ -1126,40 +942,6 @@ test "shipments are undone from the latest back" {
   })
 }
 
-// ## Staples
-
-test "a food shows its terms for as long as it's a staple" {
-  with_server(() => {
-    (_, kibble) = (add_food("Chunks"), add_food("Kibble"))
-    expect put_staple(manager(), kibble).int_at("staple.bag_grams") == 1000
-    expect put_staple(manager(), kibble, 2000, 900, 21).status() == 200
-
-    terms = `{"bag_grams":2000,"price":900,"delivery_days":21}`
-    listed = add_worker("ann").get("/foods")
-    expect listed.json_at("items.1.staple") == terms
-      and not listed.json_at("items.0").contains("staple")
-    expect manager().patch("/foods/{kibble}", `{"name":"Bites"}`).json_at("staple") == terms
-
-    expect manager().delete("/foods/{kibble}/staple").text_at("name") == "Bites"
-    expect not manager().get("/foods").contains("staple")
-  })
-}
-
-test "only the manager sets a staple's terms, and they have to make sense" {
-  with_server(() => {
-    (ann, kibble) = (add_worker("ann"), add_food("Kibble"))
-    expect put_staple(ann, kibble).status() == 403
-    expect put_staple(manager(), kibble + 1).status() == 404
-    for (grams, price, days) in [(0, 1, 1), (1_000_001, 1, 1), (1, -1, 1), (1, 1, -1), (1, 1, 22)] {
-      expect put_staple(manager(), kibble, grams, price, days).status() == 400
-    }
-
-    expect put_staple(manager(), kibble, 1, 0, 0).status() == 200
-    expect ann.delete("/foods/{kibble}/staple").status() == 403
-    expect manager().delete("/foods/{kibble + 1}/staple").status() == 404
-  })
-}
-
 // ## Orders
 
 test "an order is for some bags of a staple, and isn't due in the past" {
@@ -1708,7 +1490,7 @@ test "the database refuses a diet that leaves unapproved meals at a foster home"
 }
 
 test "a diet can change after the day's feeding in a zone that's a day ahead of UTC" {
-  test_db.run(main, database.Migrations.steps, settings: ["TZ=LINT-14"], () => {
+  with_server_in_zone("LINT-14", () => {
     wait(2h)
     kibble = add_food("Kibble")
     (_, rex) = (donate(kibble, 500), add_dog("Rex"))
