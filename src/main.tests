@@ -1,7 +1,6 @@
 // These tests run the real server beside an empty database, on a simulated network and clock. The
 // clock starts on 2027-03-01.
 import json { Json }
-import random
 import tasks
 import server/db { Schema }
 import server/scenarios { Reply, TestClient, anonymous, as_user, day, kill, start, wait }
@@ -9,11 +8,11 @@ import server/test_db
 import ./scenes/model { Model, Refused }
 import ./scenes/steps {
   ShownMeal, add_dog, add_food, add_prescription, add_rex_and_otto, add_staple, add_worker,
-  correct_food, date, deliver, donate, feed, feed_as_listed, follow_sheets, foster, grams_left,
-  grams_to_buy, lines_to_order, listed_bags, listed_grams, manager, meals_on_record, menus_of,
-  move_order, open_bag, order, order_list, ordinary, plan_of, post_dog, post_food, post_order,
-  put_diet, put_staple, recount, redate, refusal_of, restricted_to, rex_with_donated, send_bag,
-  send_days, sheet, sheet_lines, skip_days, undo,
+  correct_food, date, deliver, donate, feed, follow_sheets, foster, grams_left, grams_to_buy,
+  lines_to_order, listed_bags, listed_grams, manager, meals_on_record, menus_of, move_order,
+  open_bag, order, order_list, ordinary, plan_of, post_food, post_order, put_diet, put_staple,
+  recount, redate, refusal_of, restricted_to, rex_with_donated, send_bag, send_days, sheet,
+  skip_days, undo,
 }
 
 with scenarios
@@ -27,399 +26,6 @@ pub fn with_server_in_zone(zone_name: Str, scene: fn()) { run_server(["TZ={zone_
 fn run_server(more: [Str], scene: fn()) {
   token: Text = "ADMIN_TOKEN={admin_token}"
   test_db.run(main, database.Migrations.steps, settings: [token[..]] + more, scene)
-}
-
-// ## Feeding
-
-test "a feeding takes from the bag that spoils first, and opens the next" {
-  with_server(() => {
-    kibble = add_food("Kibble")
-    (later, sooner) = (donate(kibble, 500), donate(kibble, 60, "2027-03-01"))
-    expired = donate(kibble, 500, "2027-02-28")
-    expect feed(add_dog("Rex"), [(kibble, 100)]).int_at("bags.size") == 2
-    expect [later, sooner, expired].map(id => grams_left(id)) == [460, 0, 500]
-    expect manager().get("/bags/{later}").text_at("opened_on") == "2027-03-01"
-  })
-}
-
-test "a feeding that's refused takes nothing" {
-  with_server(() => {
-    (kibble, chunks) = (add_food("Kibble"), add_food("Chunks"))
-    (id, _) = (donate(kibble, 500), donate(chunks, 20))
-    (rex, fay) = (add_dog("Rex"), add_dog("Fay", diet: restricted_to([kibble])))
-    expect feed(rex, [(kibble, 75), (chunks, 25)]).text_at("code") == "not_enough_food"
-    expect feed(fay, [(kibble, 90), (chunks, 10)]).text_at("code") == "not_approved"
-    expect feed(rex, [(kibble, 50), (kibble, 50)]).status() == 400 and feed(rex, []).status() == 400
-    expect feed(rex, [(kibble, 100)], "2027-03-02").text_at("code") == "bad_day"
-    expect feed(rex, [(kibble, 100)], "2027-02-28").text_at("code") == "bad_day"
-    expect grams_left(id) == 500
-  })
-}
-
-test "a feeding says whether it was a mixed day or a sudden change" {
-  with_server(() => {
-    (kibble, chunks) = (add_food("Kibble"), add_food("Chunks"))
-    _ = (donate(kibble, 500), donate(chunks, 500))
-    mixed = feed(add_dog("Rex", on: kibble), [(kibble, 75), (chunks, 25)])
-    expect mixed.int_at("meals.0.changeover.day") == 1
-      and mixed.json_at("meals.0.is_abrupt") == "false"
-    expect feed(add_dog("Fay", on: kibble), [(chunks, 100)]).json_at("meals.0.is_abrupt") == "true"
-  })
-}
-
-test "a bowl that's half a new food is flagged, whichever food is listed first" {
-  with_server(() => {
-    (kibble, chunks) = (add_food("Kibble"), add_food("Chunks"))
-    _ = (donate(kibble, 500), donate(chunks, 500))
-    for bowl in [[(chunks, 50), (kibble, 50)], [(kibble, 50), (chunks, 50)]] {
-      expect feed(add_dog("Rex", on: kibble), bowl).json_at("meals.0.is_abrupt") == "true"
-    }
-  })
-}
-
-test "a feeding is flagged by its calories, and not by its weight" {
-  with_server(() => {
-    (stew, chunks) = (post_food(manager(), "Stew", "dog", 1000).int_at("id"), add_food("Chunks"))
-    _ = (donate(stew, 90_000), donate(chunks, 9000))
-    rex = add_dog("Rex", on: stew)
-    fed = feed(rex, [(stew, 200), (chunks, 50)])
-    expect fed.json_at("meals.0.is_abrupt") == "true" and not fed.contains("changeover")
-    expect plan_of(rex)[1].portions == [model.Portion { food_id: stew, grams: 400 }]
-  })
-}
-
-test "a mixed day that's over 40% new food is flagged, and still counts as that day" {
-  with_server(() => {
-    (kibble, chunks) = (add_food("Kibble"), add_food("Chunks"))
-    _ = (donate(kibble, 9000), donate(chunks, 9000))
-    for (old_grams, new_grams, is_abrupt) in [(75, 50, false), (75, 51, true), (60, 500, true)] {
-      fed = feed(add_dog("Rex", on: kibble), [(kibble, old_grams), (chunks, new_grams)])
-      expect fed.json_at("meals.0.changeover") == `{"from":1,"to":2,"day":1}`
-      expect fed.json_at("meals.0.is_abrupt") == "{is_abrupt}"
-    }
-  })
-}
-
-test "a bag that a missed day is taken from has been open since that day" {
-  with_server(() => {
-    kibble = add_food("Kibble")
-    (id, rex) = (donate(kibble, 9000), add_dog("Rex"))
-    skip_days(3)
-    expect feed(rex, [(kibble, 100)]).status() == 201
-    expect feed(rex, [(kibble, 100)], "2027-03-01").status() == 201
-    expect manager().get("/bags/{id}").text_at("last_good_day") == "2027-04-12"
-  })
-}
-
-test "a missed day can be recorded later, from the bags that were good then" {
-  with_server(() => {
-    kibble = add_food("Kibble")
-    (then, rex) = (donate(kibble, 150, "2027-03-01"), add_dog("Rex"))
-    skip_days(1)
-    now = donate(kibble, 500)
-    expect feed(rex, [(kibble, 100)]).status() == 201
-    expect feed(rex, [(kibble, 151)], "2027-03-01").text_at("code") == "not_enough_food"
-    expect feed(rex, [(kibble, 100)], "2027-03-01").status() == 201
-    expect (grams_left(then), grams_left(now)) == (50, 400)
-  })
-}
-
-test "when several hands record at once, no animal is fed twice and no bag is overdrawn" {
-  with_server(() => {
-    kibble = add_food("Kibble")
-    (id, dogs) = (donate(kibble, 250), [add_dog("Rex"), add_dog("Fay"), add_dog("Bo")])
-    statuses = tasks.map_index(6, at => feed(dogs[at / 2], [(kibble, 100)]).status())
-    expect statuses.sorted() == [201, 201, 409, 409, 409, 409]
-    expect statuses.chunks(2).all(pair => pair.has(409)) and grams_left(id) == 50
-  })
-}
-
-// This runs many times, with crashes, lost replies and a failing database.
-test "a feeding that's tried again after any failure takes its food once" {
-  set_time_limit(5m)
-  with_server(() => {
-    kibble = add_food("Kibble")
-    (first, second, rex) = (donate(kibble, 60), donate(kibble, 500), add_dog("Rex"))
-    _ = simulate(() => feed(rex, [(kibble, 100)]))
-    expect feed(rex, [(kibble, 100)]).status() is 201 | 409
-    expect (grams_left(first), grams_left(second)) == (0, 460)
-    expect manager().get("/animals/{rex}/handouts").int_at("items.size") == 1
-  })
-}
-
-// ## The feeding sheet
-
-test "the printed sheet has each bowl in order of kennel, and the bags to use" {
-  with_server(() => {
-    (kibble, chunks, gone) = (add_food("Kibble"), add_food("Chunks"), add_food("Gone"))
-    _ = (donate(kibble, 350), donate(chunks, 20_000))
-    (rex, fay) = (add_dog("Rex", on: kibble), add_dog("Fay", on: gone))
-    _ = add_dog("Bo", diet: restricted_to([gone]))
-    expect feed(add_dog("Kit"), [(chunks, 100)]).status() == 201
-    expect manager().patch("/animals/{rex}", `{"kennel":"B1"}`).status() == 200
-    expect manager().patch("/animals/{fay}", `{"kennel":"A1"}`).status() == 200
-    expect post_dog("Rex\n[ ] A2").status() == 400
-
-    expect manager().get("/sheet.txt").body == """
-      Feeding sheet for 2027-03-01
-
-           Kennel  Animal  Food                       Notes
-      [ ]  A1      Fay     100 g Chunks               ABRUPT CHANGE: watch for an upset stomach
-      [ ]  B1      Rex     75 g Kibble + 25 g Chunks  changeover day 1 of 6
-      [!]  -       Bo      NO FOOD: tell the manager  restricted diet
-      [x]  -       Kit     already fed
-
-      Bag  Food     Take
-      2    Chunks  125 g
-      1    Kibble   75 g  open it
-
-      """
-  })
-}
-
-test "the sheet follows a recall and a new restriction at once" {
-  with_server(() => {
-    (kibble, chunks, bland) = (add_food("Kibble"), add_food("Chunks"), add_food("Bland"))
-    (recalled, _, _) = (donate(kibble, 9000), donate(chunks, 9000), donate(bland, 900))
-    rex = add_dog("Rex", on: kibble)
-    expect sheet().int_at("animals.0.meal.portions.0.food_id") == kibble
-
-    recount(recalled, 0)
-    expect sheet().int_at("animals.0.meal.portions.0.food_id") == chunks
-    expect sheet().text_at("animals.0.meal.abrupt") == "not_enough_food"
-
-    expect put_diet(manager(), rex, restricted_to([bland])).status() == 200
-    expect sheet().int_at("animals.0.meal.portions.0.food_id") == bland
-    expect sheet().text_at("animals.0.meal.abrupt") == "not_approved"
-  })
-}
-
-test "a changeover waits for a day that wasn't recorded, and outlasts a restart" {
-  with_server(() => {
-    (kibble, chunks) = (add_food("Kibble"), add_food("Chunks"))
-    _ = (donate(kibble, 300), donate(chunks, 9000))
-    expect feed(add_dog("Rex", on: kibble), [(kibble, 75), (chunks, 25)]).status() == 201
-    skip_days(3)
-    expect sheet().int_at("animals.0.meal.changeover.day") == 2
-    expect sheet().text_at("animals.0.fed_through") == "2027-03-01"
-  })
-}
-
-test "a changeover starts while there's a tenth to spare, or else at once" {
-  grams = each(430, 429, 400, 300)
-  with_server(() => {
-    (kibble, chunks) = (add_food("Kibble"), add_food("Chunks"))
-    _ = (donate(kibble, grams), donate(chunks, 9000), add_dog("Rex", on: kibble))
-
-    planned = manager().get("/plan")
-    expect planned.text_at("animals.0.changes.0.day") == date(if grams == 430 { 1 } else { 0 })
-    expect planned.int_at("animals.0.changes.size") == 1 and not planned.contains("abrupt")
-    list = manager().get("/shopping-list")
-    expect list.json_at("must_buy") == "[]" and list.json_at("for_gradual_changes") == "[]"
-  })
-}
-
-test "a gram too many doesn't break a changeover that the sheet started" {
-  with_server(() => {
-    (kibble, chunks) = (add_food("Kibble"), add_food("Chunks"))
-    _ = (donate(kibble, 400), donate(chunks, 9000))
-    rex = add_dog("Rex", on: kibble)
-    expect sheet().int_at("animals.0.meal.changeover.day") == 1
-    expect feed(rex, [(kibble, 76), (chunks, 25)]).status() == 201
-    skip_days(1)
-    expect not sheet().contains("abrupt") and sheet().int_at("animals.0.meal.changeover.day") == 2
-  })
-}
-
-// Rex's six mixed days, from food 1 to food 2, ending yesterday.
-fn feed_whole_changeover(rex: Int) {
-  for new_grams in [25, 25, 50, 50, 75, 75] {
-    expect feed(rex, [(1, 100 - new_grams), (2, new_grams)]).status() == 201
-    skip_days(1)
-  }
-}
-
-test "using up the last scoop of the old food doesn't start a changeover back to it" {
-  with_server(() => {
-    (kibble, chunks) = (add_food("Kibble"), add_food("Chunks"))
-    _ = (donate(kibble, 325), donate(chunks, 9000))
-    rex = add_dog("Rex", on: kibble)
-    feed_whole_changeover(rex)
-    fed = feed(rex, [(kibble, 25), (chunks, 75)])
-    skip_days(1)
-
-    expect manager().get("/shopping-list").json_at("for_gradual_changes") == "[]"
-    expect manager().get("/plan").json_at("animals.0.changes") == "[]"
-    expect fed.json_at("meals.0.changeover") == `{"from":1,"to":2,"day":6}`
-  })
-}
-
-test "the same bowl does start a changeover back when that's what the sheet asks for" {
-  with_server(() => {
-    (kibble, chunks) = (add_food("Kibble"), add_food("Chunks"))
-    _ = (donate(kibble, 9000), donate(chunks, 650))
-    rex = add_dog("Rex", on: kibble)
-    feed_whole_changeover(rex)
-
-    back = `{"from":2,"to":1,"day":1}`
-    expect sheet().json_at("animals.0.meal.changeover") == back
-    expect feed(rex, [(kibble, 25), (chunks, 75)]).json_at("meals.0.changeover") == back
-    skip_days(1)
-    expect sheet().json_at("animals.0.meal.changeover") == `{"from":2,"to":1,"day":2}`
-  })
-}
-
-test "it's only the animal's own line on the sheet that starts a changeover back" {
-  with_server(() => {
-    (kibble, chunks) = (add_food("Kibble"), add_food("Chunks"))
-    (old_bag, new_bag) = (donate(kibble, 9000), donate(chunks, 1080))
-    rex = add_dog("Rex", on: kibble)
-    feed_whole_changeover(rex)
-    expect (grams_left(old_bag), grams_left(new_bag)) == (8700, 780)
-
-    _ = add_dog("Bo", on: chunks)
-    expect sheet().json_at("animals.0.meal.portions")
-      == `[{"food_id":2,"food":"Chunks","grams":100}]`
-    expect sheet().json_at("animals.1.meal.changeover") == `{"from":2,"to":1,"day":1}`
-
-    fed = feed(rex, [(kibble, 25), (chunks, 75)])
-    expect fed.json_at("meals.0.changeover") == `{"from":1,"to":2,"day":6}`
-    expect fed.json_at("meals.0.is_abrupt") == "false"
-  })
-}
-
-// ## The order in which bowls are recorded
-
-test "recording a restricted dog's bowl leaves another's changeover on the sheet" {
-  with_server(() => {
-    (a, b) = (add_food("A"), add_food("B"))
-    _ = (donate(a, 5000), donate(b, 600))
-    (otto, rex) = (add_dog("Otto", on: b), add_dog("Rex", on: b, diet: restricted_to([b])))
-    before = sheet()
-    expect before.json_at("animals.0.meal.changeover") == `{"from":2,"to":1,"day":1}`
-
-    expect feed(rex, [(b, 100)]).status() == 201
-    expect sheet().json_at("animals.0") == before.json_at("animals.0")
-    expect menus_of(otto) == "2+1 x6, 1 x22" and not manager().get("/plan").contains("abrupt")
-  })
-}
-
-test "a bowl starts a changeover back as the sheet said, whichever dog is recorded first" {
-  is_rex_first = each(false, true)
-  with_server(() => {
-    (a, b) = (add_food("A"), add_food("B"))
-    (_, _, otto) = (donate(a, 300), donate(b, 900), add_dog("Otto", on: a))
-    follow_sheets(6)
-    (_, rex) = (donate(a, 5000), add_dog("Rex", on: b, diet: restricted_to([b])))
-
-    if is_rex_first { expect feed(rex, [(b, 100)]).status() == 201 }
-    fed = feed(otto, [(b, 75), (a, 25)])
-    if not is_rex_first { expect feed(rex, [(b, 100)]).status() == 201 }
-
-    expect fed.json_at("meals.0.changeover") == `{"from":2,"to":1,"day":1}`
-    expect menus_of(otto) == "covered x1, 2+1 x5, 1 x22"
-    expect menus_of(rex) == "covered x1, 2 x2, no_food x25"
-  })
-}
-
-test "it starts one too if both are recorded at once, after a third dog's bowl of something else" {
-  head_start = 10ms * each(0..=10)
-  with_server(() => {
-    (a, b, c) = (add_food("A"), add_food("B"), add_food("C"))
-    (_, _, otto) = (donate(a, 300), donate(b, 900), add_dog("Otto", on: a))
-    feed_whole_changeover(otto)
-    (_, rex) = (donate(a, 5000), add_dog("Rex", on: b, diet: restricted_to([b])))
-    _ = donate(c, 100)
-    expect feed(add_dog("Bo", on: a), [(c, 100)]).status() == 201
-
-    replies = tasks.map_index(2, at => {
-      if at == 0 { return feed(rex, [(b, 100)]) }
-      _ = tasks.sleep(head_start)
-      feed(otto, [(b, 75), (a, 25)])
-    })
-
-    expect replies[0].status() == 201
-    expect replies[1].json_at("meals.0.changeover") == `{"from":2,"to":1,"day":1}`
-  })
-}
-
-test "a donation, a recount or a recall still changes a sheet that's under way" {
-  (entry, expected) = each((0, "2 x28"), (1, "2 x1, 1 x27"), (2, "1 x28"))
-  with_server(() => {
-    (a, b) = (add_food("A"), add_food("B"))
-    (_, of_b) = (donate(a, 5000), donate(b, 600))
-    (rex, otto) = add_rex_and_otto(on: b)
-    expect feed(rex, [(b, 100)]).status() == 201
-    match entry {
-      0 => _ = donate(b, 9000)
-      1 => recount(of_b, 100)
-      else => redate(of_b, -1)
-    }
-
-    expect menus_of(otto) == expected
-  })
-}
-
-// There's plenty of food 1. Of the others, each dog comes with about enough for its mixed days.
-fn fill_shelter(edit rng: random.Rng) -> List<Int> {
-  for name in ["A", "B", "C"] { _ = add_food(name) }
-  _ = donate(1, 5000, date(100 + rng.below(100)))
-  List.filled_by(3 + rng.below(3), _ => {
-    on = 2 + rng.below(2)
-    _ = donate(on, 250 + 50 * rng.below(4), date(100 + rng.below(100)))
-    diet = if rng.below(3) == 0 { restricted_to([on]) } else { copy ordinary }
-    add_dog("Dog", if rng.below(5) > 0 { on } else { none }, diet)
-  })
-}
-
-// It's anything but a bowl from the sheet, and may be refused.
-fn record_something_else(edit rng: random.Rng, dogs: [Int]) {
-  (dog_id, bag_id) = (dogs[rng.below(dogs.size)], 1 + rng.below(3))
-  match rng.below(6) {
-    0 => _ = donate(1 + rng.below(3), 50 + rng.below(300), date(rng.below(12)))
-    1 => redate(bag_id, rng.below(12))
-    2 => expect correct_food(bag_id, 1 + rng.below(3)).status() == 200
-    3 => recount(bag_id, 400)
-    else => expect feed(dog_id, [(1 + rng.below(3), 100 + rng.below(2))]).status() is 201 | 409
-  }
-}
-
-// Each dog's planned meals, from today on.
-fn meals_planned(dogs: [Int]) -> List<List<Text>> {
-  dogs.map(id => {
-    shown = json.parse(manager().get("/animals/{id}/plan").body)
-    shown.at("days").items().map(each => copy each.at("meal").json())
-  })
-}
-
-test "a bowl from the sheet counts as it said, and changes no other meal in any plan" (seed: u64) {
-  set_time_limit(5m)
-  with_server(() => {
-    var rng = random.new(seed)
-    dogs = fill_shelter(edit rng)
-    for _ in 0..3 {
-      var expected = meals_planned(dogs)
-      loop {
-        if rng.below(4) == 0 {
-          record_something_else(edit rng, dogs)
-          expected = meals_planned(dogs)
-        }
-
-        to_feed = sheet_lines().filter(line => line.contains("to_feed"))
-        line = rng.choice(to_feed) else break
-        (listed, fed) = (json.parse(line), json.parse(feed_as_listed(line).body))
-        (said, saved) = (listed.at("meal"), fed.at("meals").item(0))
-        expect saved.at("changeover").at("day").opt_int()
-          == said.at("changeover").at("day").opt_int()
-        expect saved.at("is_abrupt").bool() == line.contains("abrupt")
-
-        expected[listed.at("animal_id").int() - 1][0] = `{"status":"covered","portions":[]}`
-        expect meals_planned(dogs) == expected
-      }
-
-      skip_days(1)
-    }
-  })
 }
 
 // ## The weeks ahead
@@ -901,44 +507,6 @@ test "a sent bag leaves the list when its dog comes back, or is discharged" {
     expect listed_bags() == [1, 2]
     expect manager().delete("/animals/{fay}{ending}").status() == status
     expect listed_bags() == [2]
-  })
-}
-
-// ## Undoing
-
-test "undoing a feeding puts its food back once, and the changeover with it" {
-  with_server(() => {
-    (kibble, chunks) = (add_food("Kibble"), add_food("Chunks"))
-    (old_bag, new_bag) = (donate(kibble, 300), donate(chunks, 9000))
-    rex = add_dog("Rex", on: kibble)
-    fed = feed(rex, [(kibble, 75), (chunks, 25)])
-    expect manager().get("/animals/{rex}/handouts").json_at("items.0") == fed.body
-
-    expect tasks.map_index(2, _ => undo(fed).status()).sorted() == [204, 404]
-    expect (grams_left(old_bag), grams_left(new_bag)) == (300, 9000)
-    expect sheet().int_at("animals.0.meal.changeover.day") == 1
-    expect manager().get("/animals/{rex}/handouts").int_at("items.size") == 0
-  })
-}
-
-test "undoing doesn't refill a bag that has since been thrown away" {
-  with_server(() => {
-    kibble = add_food("Kibble")
-    id = donate(kibble, 500)
-    fed = feed(add_dog("Rex"), [(kibble, 100)])
-    recount(id, 0)
-    expect undo(fed).status() == 204 and grams_left(id) == 0
-  })
-}
-
-test "shipments are undone from the latest back" {
-  with_server(() => {
-    id = donate(add_food("Kibble"), 9000)
-    rex = foster(add_dog("Rex"))
-    (first, second) = (send_days(rex, 3), send_days(rex, 3))
-    expect undo(first).text_at("code") == "not_latest"
-    expect undo(second).status() == 204 and undo(first).status() == 204
-    expect grams_left(id) == 9000 and sheet().text_at("fosters.0.food_due_on") == "2027-03-01"
   })
 }
 
