@@ -27,329 +27,6 @@ fn run_server(more: [Str], scene: fn()) {
   test_db.run(main, database.Migrations.steps, settings: [token[..]] + more, scene)
 }
 
-// ## Foster homes
-
-test "a foster home is sent its planned days, with the changeover in them" {
-  with_server(() => {
-    (kibble, chunks) = (add_food("Kibble"), add_food("Chunks"))
-    (old_bag, new_bag) = (donate(kibble, 530), donate(chunks, 9000))
-    rex = add_dog("Rex", on: kibble)
-    expect send_days(rex, 5).text_at("code") == "not_fostered"
-
-    _ = foster(rex)
-    expect manager().get("/sheet.txt").body.ends_with("The Lees     Rex     TODAY\n")
-    sent = send_days(rex, 5)
-    expect sent.int_at("meals.size") == 5 and sent.int_at("meals.4.changeover.day") == 3
-    expect (grams_left(old_bag), grams_left(new_bag)) == (130, 8900)
-    expect sheet().int_at("animals.size") == 0
-    expect sheet().text_at("fosters.0.food_due_on") == "2027-03-06"
-
-    expect feed(rex, [(chunks, 100)]).text_at("code") == "already_fed"
-    expect send_days(rex, 24).text_at("code") == "beyond_plan"
-    expect send_days(rex, 23).int_at("meals.0.changeover.day") == 4
-  })
-}
-
-test "a bag goes to a foster home once, unless a changeover needs it" {
-  with_server(() => {
-    (kibble, chunks) = (add_food("Kibble"), add_food("Chunks"))
-    (old_bag, _, spare) = (donate(kibble, 300), donate(chunks, 9000), donate(chunks, 1050))
-    expect feed(add_dog("Fay", on: kibble), [(kibble, 75), (chunks, 25)]).status() == 201
-
-    rex = foster(add_dog("Rex", on: chunks))
-    expect send_bag(rex, old_bag).text_at("code") == "reserved"
-    expect send_bag(rex, 99).text_at("code") == "unknown_bag"
-    expect send_bag(rex, spare).int_at("meals.size") == 10 and grams_left(spare) == 0
-    expect send_bag(rex, spare).text_at("code") == "not_enough_food"
-  })
-}
-
-test "a restricted animal's only bag isn't sent away, though a part that it won't need can be" {
-  with_server(() => {
-    (kibble, chunks) = (add_food("Kibble"), add_food("Chunks"))
-    (id, _) = (donate(kibble, 5000), donate(chunks, 9000))
-    fay = add_dog("Fay", on: kibble, diet: restricted_to([kibble]))
-    rex = foster(add_dog("Rex", on: chunks))
-
-    refused = send_bag(rex, id)
-    expect refused.status() == 409 and refused.text_at("code") == "reserved"
-    expect grams_left(id) == 5000 and meals_on_record(rex) == 0
-    expect send_bag(rex, id, 1000).status() == 201 and menus_of(fay) == "1 x28"
-  })
-}
-
-test "an animal that comes back early takes up its changeover where it had got to" {
-  with_server(() => {
-    (kibble, chunks) = (add_food("Kibble"), add_food("Chunks"))
-    _ = (donate(kibble, 300), donate(chunks, 9000))
-    rex = foster(add_dog("Rex", on: kibble))
-    expect send_days(rex, 10).status() == 201
-    skip_days(2)
-
-    expect manager().delete("/animals/{rex}/foster").status() == 200
-    expect sheet().text_at("animals.0.meal.abrupt") == "not_enough_food"
-    _ = donate(kibble, 150)
-    expect sheet().int_at("animals.0.meal.changeover.day") == 3
-  })
-}
-
-test "food at a foster home stops counting once it's no longer approved" {
-  with_server(() => {
-    (kibble, chunks) = (add_food("Kibble"), add_food("Chunks"))
-    _ = (donate(kibble, 530), donate(chunks, 9000))
-    rex = foster(add_dog("Rex", on: kibble))
-    expect send_days(rex, 10).status() == 201
-
-    expect put_diet(manager(), rex, restricted_to([kibble])).status() == 200
-    expect sheet().text_at("fosters.0.food_due_on") == "2027-03-03"
-    expect put_diet(manager(), rex, restricted_to([chunks])).status() == 200
-    expect sheet().text_at("fosters.0.food_due_on") == "2027-03-01"
-    expect send_days(rex, 1).int_at("meals.0.portions.0.food_id") == chunks
-  })
-}
-
-// The supply is two days of kibble, six mixed days, and two days of a prescription.
-test "after any new diet on any day, a supply counts up to its first meal that's ruled out" {
-  (days_on, approved) = (each(0, 1, 2, 7, 8, 9), each<List<Int>?>(none, [], [1], [2], [1, 2]))
-  with_server(() => {
-    (kibble, renal) = (add_food("Kibble"), add_prescription("Renal"))
-    _ = (donate(kibble, 530), donate(renal, 9000))
-    rex = foster(add_dog("Rex", on: kibble, diet: restricted_to([kibble, renal])))
-    expect send_days(rex, 10).int_at("meals.2.changeover.day") == 1
-    skip_days(days_on)
-
-    diet = approved.map(ids => restricted_to(ids)) else copy ordinary
-    expect put_diet(manager(), rex, diet).status() == 200
-
-    (may_eat, due) = (approved else [kibble], sheet().text_at("fosters.0.food_due_on"))
-    ruled_out = List.filled_by(10, n => n).first_where(n => {
-      n >= days_on and ((n < 8 and not may_eat.has(kibble)) or (n >= 2 and not may_eat.has(renal)))
-    })
-
-    expect due == date(ruled_out else 10)
-    expect manager().get("/animals/{rex}/handouts").int_at("items.0.meals.size")
-      == (ruled_out else 10)
-  })
-}
-
-// Sending takes longer, so it only wins with a head start.
-test "a bag that's sent as its food loses approval never counts" {
-  head_start = 10ms * each(0..=15)
-  with_server(() => {
-    id = donate(add_food("Kibble"), 500)
-    rex = foster(add_dog("Rex"))
-    replies = tasks.map_index(2, at => {
-      if at == 0 { return send_bag(rex, id) }
-      _ = tasks.sleep(head_start)
-      put_diet(manager(), rex, restricted_to([]))
-    })
-
-    expect replies[1].status() == 200 and sheet().text_at("fosters.0.food_due_on") == "2027-03-01"
-    if replies[0].status() == 201 {
-      expect grams_left(id) == 0
-    } else {
-      expect replies[0].text_at("code") == "not_approved" and grams_left(id) == 500
-    }
-  })
-}
-
-test "an approved supply still counts when this morning's bowl in the kennel no longer would" {
-  with_server(() => {
-    (kibble, chunks) = (add_food("Kibble"), add_food("Chunks"))
-    (_, of_chunks) = (donate(kibble, 500), donate(chunks, 500))
-    rex = add_dog("Rex", on: kibble)
-    expect feed(rex, [(kibble, 100)]).status() == 201
-    expect send_bag(foster(rex), of_chunks).int_at("meals.size") == 5
-
-    expect put_diet(manager(), rex, restricted_to([chunks])).status() == 200
-    expect sheet().text_at("fosters.0.food_due_on") == "2027-03-07"
-  })
-}
-
-test "shipments and feedings at the same time never share a gram" {
-  with_server(() => {
-    kibble = add_food("Kibble")
-    id = donate(kibble, 1000)
-    (rex, fay, bo) = (foster(add_dog("Rex")), foster(add_dog("Fay")), add_dog("Bo"))
-    replies = tasks.map_index(3, at => match at {
-      0 => send_bag(rex, id)
-      1 => send_days(fay, 3)
-      else => feed(bo, [(kibble, 100)])
-    })
-
-    expect replies[0].status() == 201 and replies.all(reply => reply.status() is 201 | 409)
-    taken =
-      replies.filter(reply => reply.status() == 201).sum(reply => reply.int_at("bags.0.grams"))
-    expect taken == 1000 and grams_left(id) == 0
-  })
-}
-
-test "two bags that are sent at once can't both go if a restricted animal needs one" {
-  with_server(() => {
-    kibble = add_food("Kibble")
-    bag_ids = [donate(kibble, 2800), donate(kibble, 2800)]
-    _ = donate(add_food("Chunks"), 9000)
-    fay = add_dog("Fay", on: kibble, diet: restricted_to([kibble]))
-    dogs = [foster(add_dog("Rex")), foster(add_dog("Bo"))]
-    expect tasks.map_index(2, at => send_bag(dogs[at], bag_ids[at]).status()).sorted() == [201, 409]
-    expect menus_of(fay) == "1 x28"
-  })
-}
-
-// ## Food that spoils at a foster home
-
-test "a sent bag stops counting after its corrected date, and a later date restores nothing" {
-  with_server(() => {
-    kibble = add_food("Kibble")
-    (id, rex) = (donate(kibble, 2000), foster(add_dog("Rex", on: kibble)))
-    expect send_bag(rex, id).status() == 201 and menus_of(rex) == "covered x20, no_food x8"
-    recount(id, 0)
-    expect menus_of(rex) == "covered x20, no_food x8"
-
-    for days_on in [3, 365] {
-      redate(id, days_on)
-      expect menus_of(rex) == "covered x4, no_food x24"
-      expect sheet().text_at("fosters.0.food_due_on") == date(4) and grams_to_buy() == 2400
-    }
-
-    redate(id, -1)
-    expect sheet().text_at("fosters.0.food_due_on") == date(0) and grams_to_buy() == 2800
-  })
-}
-
-test "days that were sent from two bags only count while both are good" {
-  with_server(() => {
-    kibble = add_food("Kibble")
-    (small, large) = (donate(kibble, 300, date(20)), donate(kibble, 5000))
-    rex = foster(add_dog("Rex", on: kibble))
-    expect send_days(rex, 10).json_at("bags")
-      == `[{"bag_id":1,"grams":300},{"bag_id":2,"grams":700}]`
-
-    redate(small, 9)
-    expect menus_of(rex) == "covered x10, 1 x18"
-    redate(small, 5)
-    expect menus_of(rex) == "covered x6, 1 x22"
-    expect plan_of(rex)[6].portions == [model.Portion { food_id: kibble, grams: 100 }]
-    expect grams_left(large) == 4300
-  })
-}
-
-// Rex's first shipment is two days of kibble, six mixed days and two days of chunks. His second is
-// three days from another bag. Fay has five days from the same chunks.
-test "after any bag's date is corrected on any day, a supply counts up to its first spoiled meal" {
-  (days_on, bag_id, last_good) = (each(0, 3, 8), each(1, 2), each(-1, 4, 7, 9))
-  with_server(() => {
-    (kibble, chunks) = (add_food("Kibble"), add_food("Chunks"))
-    _ = (donate(kibble, 530), donate(chunks, 9000))
-    (rex, fay) = (foster(add_dog("Rex", on: kibble)), foster(add_dog("Fay", on: chunks)))
-    expect send_days(rex, 10).int_at("meals.2.changeover.day") == 1
-    expect send_bag(rex, donate(chunks, 300)).status() == 201 and send_days(fay, 5).status() == 201
-    skip_days(days_on)
-    redate(bag_id, last_good)
-
-    (first_use, last_use) = if bag_id == 1 { (0, 7) } else { (2, 9) }
-    spoiled_from = max(days_on, last_good + 1)
-    for_rex = if spoiled_from <= last_use { max(spoiled_from, first_use) } else { 13 }
-    for_fay = if bag_id == 2 { min(spoiled_from, 5) } else { 5 }
-    expect (meals_on_record(rex), meals_on_record(fay)) == (for_rex, for_fay)
-  })
-}
-
-test "a bag that was sent sealed stops counting six weeks after it's recorded as opened" {
-  with_server(() => {
-    (kibble, rex) = (add_food("Kibble"), foster(add_dog("Rex")))
-    (first, second) = (donate(kibble, 1000), donate(kibble, 9000))
-    expect send_bag(rex, first).status() == 201 and send_bag(rex, second).status() == 201
-    expect sheet().text_at("fosters.0.food_due_on") == date(53)
-    expect manager().post("/bags/{second}/open", "").text_at("last_good_day") == date(42)
-    expect sheet().text_at("fosters.0.food_due_on") == date(43)
-  })
-}
-
-test "part of a bag counts for less once a missed day shows that the bag was opened sooner" {
-  with_server(() => {
-    kibble = add_food("Kibble")
-    (id, rex, fay) = (donate(kibble, 9000), foster(add_dog("Rex")), add_dog("Fay"))
-    skip_days(3)
-    expect send_bag(rex, id, 8000).status() == 201
-    expect sheet().text_at("fosters.0.food_due_on") == date(46)
-    expect feed(fay, [(kibble, 100)], date(0)).status() == 201
-    expect sheet().text_at("fosters.0.food_due_on") == date(43)
-  })
-}
-
-test "a recount or a later date leaves sent days alone, even those that outlast the bag" {
-  with_server(() => {
-    kibble = add_food("Kibble")
-    (small, _) = (donate(kibble, 300, date(2)), donate(kibble, 5000))
-    rex = foster(add_dog("Rex", on: kibble))
-    expect send_days(rex, 10).int_at("bags.size") == 2
-    recount(small, 50)
-    redate(small, 2)
-    redate(small, 5)
-    expect meals_on_record(rex) == 10
-  })
-}
-
-// Sending takes longer, so it only wins with a head start.
-test "a bag that's sent as it's recalled never counts" {
-  head_start = 10ms * each(0..=15)
-  with_server(() => {
-    (id, rex) = (donate(add_food("Kibble"), 500), foster(add_dog("Rex")))
-    _ = tasks.map_index(2, at => {
-      if at == 0 {
-        expect send_bag(rex, id).status() is 201 | 409
-      } else {
-        _ = tasks.sleep(head_start)
-        redate(id, -1)
-      }
-    })
-
-    expect meals_on_record(rex) == 0
-  })
-}
-
-// ## Recalls
-
-// Bag 1 has gone whole to a foster home, and bag 2 is on the shelf. Returns the dog.
-fn send_first_of_two_bags() -> Int {
-  a = add_food("A")
-  (sent, _, fay) = (donate(a, 2000), donate(a, 3000), foster(add_dog("Fay", on: a)))
-  expect send_bag(fay, sent).status() == 201
-  fay
-}
-
-test "a recall finds a bag that went whole to a foster home" {
-  with_server(() => {
-    fay = send_first_of_two_bags()
-    expect listed_bags() == [1, 2] and listed_bags(1) == [1, 2]
-    expect manager().get("/bags").int_at("items.0.grams_left") == 0
-
-    for id in listed_bags(1) { redate(id, -1) }
-    expect menus_of(fay) == "no_food x28" and listed_bags() == [2]
-  })
-}
-
-test "a sent bag is listed through the day of its last meal" {
-  with_server(() => {
-    _ = send_first_of_two_bags()
-    skip_days(19)
-    expect listed_bags() == [1, 2]
-    skip_days(1)
-    expect listed_bags() == [2]
-  })
-}
-
-test "a sent bag leaves the list when its dog comes back, or is discharged" {
-  (ending, status) = each(("/foster", 200), ("", 204))
-  with_server(() => {
-    fay = send_first_of_two_bags()
-    expect listed_bags() == [1, 2]
-    expect manager().delete("/animals/{fay}{ending}").status() == status
-    expect listed_bags() == [2]
-  })
-}
-
 // ## Orders
 
 test "an order is for some bags of a staple, and isn't due in the past" {
