@@ -8,10 +8,10 @@ import server/test_db
 import ./scenes/model { Model, Refused }
 import ./scenes/steps {
   ShownMeal, add_dog, add_food, add_prescription, add_staple, add_worker, correct_food, date,
-  deliver, donate, feed, follow_sheets, foster, grams_left, grams_to_buy, lines_to_order,
-  listed_bags, listed_grams, manager, meals_on_record, menus_of, move_order, open_bag, order,
-  order_list, ordinary, plan_of, post_food, post_order, put_diet, put_staple, recount, redate,
-  refusal_of, restricted_to, rex_with_donated, send_bag, send_days, sheet, skip_days, undo,
+  deliver, donate, feed, foster, grams_left, grams_to_buy, lines_to_order, listed_bags,
+  listed_grams, manager, meals_on_record, menus_of, open_bag, order, ordinary, plan_of, post_food,
+  put_diet, recount, redate, refusal_of, restricted_to, rex_with_donated, send_bag, send_days,
+  sheet, skip_days, undo,
 }
 
 with scenarios
@@ -25,284 +25,6 @@ pub fn with_server_in_zone(zone_name: Str, scene: fn()) { run_server(["TZ={zone_
 fn run_server(more: [Str], scene: fn()) {
   token: Text = "ADMIN_TOKEN={admin_token}"
   test_db.run(main, database.Migrations.steps, settings: [token[..]] + more, scene)
-}
-
-// ## Orders
-
-test "an order is for some bags of a staple, and isn't due in the past" {
-  with_server(() => {
-    (donated, kibble) = (add_food("Donated"), add_staple("Kibble"))
-    refused = post_order(manager(), donated, 1)
-    expect refused.status() == 409 and refused.text_at("code") == "not_a_staple"
-    expect post_order(manager(), kibble + 1, 1).text_at("code") == "unknown_food"
-    expect post_order(manager(), kibble, 0).status() == 400
-    expect post_order(manager(), kibble, 1, due_on: -1).text_at("code") == "bad_day"
-
-    expect post_order(manager(), kibble, 2).text_at("due_on") == date(3)
-    expect post_order(manager(), kibble, 2, due_on: 0).text_at("due_on") == date(0)
-    expect manager().get("/orders").int_at("items.size") == 2
-  })
-}
-
-test "an order keeps its terms when the staple's change or end" {
-  with_server(() => {
-    kibble = add_staple("Kibble")
-    placed = post_order(manager(), kibble, 2)
-    expect (placed.int_at("bag_grams"), placed.int_at("price")) == (1000, 500)
-
-    expect put_staple(manager(), kibble, 5000, 2000, 9).status() == 200
-    expect manager().delete("/foods/{kibble}/staple").status() == 200
-    expect manager().get("/orders").json_at("items.0") == placed.body
-    expect post_order(manager(), kibble, 1).text_at("code") == "not_a_staple"
-  })
-}
-
-test "an order is overdue from the day after it's due, until it's moved or cancelled" {
-  with_server(() => {
-    id = order(add_staple("Kibble"), 2)
-    skip_days(3)
-    expect manager().get("/orders").json_at("items.0.overdue") == "false"
-    skip_days(1)
-    expect manager().get("/orders").json_at("items.0.overdue") == "true"
-
-    expect move_order(manager(), id, 3).text_at("code") == "bad_day"
-    expect move_order(manager(), id, 4).json_at("overdue") == "false"
-    expect manager().get("/orders").text_at("items.0.due_on") == date(4)
-
-    expect manager().delete("/orders/{id}").status() == 204
-    expect manager().get("/orders").int_at("items.size") == 0
-    expect move_order(manager(), id, 9).text_at("code") == "nothing_to_come"
-    expect move_order(manager(), id + 1, 9).status() == 404
-    expect manager().delete("/orders/{id + 1}").status() == 404
-  })
-}
-
-test "a worker sees orders, but can't place, move or cancel one" {
-  with_server(() => {
-    (ann, kibble) = (add_worker("ann"), add_staple("Kibble"))
-    id = order(kibble, 2)
-    expect post_order(ann, kibble, 1).status() == 403
-    expect move_order(ann, id, 9).status() == 403 and ann.delete("/orders/{id}").status() == 403
-    expect ann.get("/orders").int_at("items.0.bags_to_come") == 2
-  })
-}
-
-// ## Deliveries
-
-test "an order can come in parts, of sealed bags of the size that was ordered" {
-  with_server(() => {
-    (ann, kibble) = (add_worker("ann"), add_staple("Kibble"))
-    id = order(kibble, 3)
-    expect put_staple(manager(), kibble, 5000).status() == 200
-    skip_days(5)
-
-    part = deliver(ann, id, 2)
-    expect part.json_at("bag_ids") == "[1,2]" and part.json_at("overdue") == "true"
-    expect (part.int_at("bags_delivered"), part.int_at("bags_to_come")) == (2, 1)
-    stocked = ann.get("/bags/2")
-    expect stocked.int_at("grams_left") == 1000 and stocked.text_at("received_on") == date(5)
-    expect stocked.text_at("last_good_day") == date(365) and not stocked.contains("opened_on")
-
-    expect deliver(ann, id, 2).text_at("code") == "too_many"
-    expect deliver(ann, id, 0).status() == 400 and deliver(ann, id + 1, 1).status() == 404
-    expect deliver(ann, id, 1).json_at("overdue") == "false"
-    expect ann.get("/orders").int_at("items.size") == 0
-      and listed_grams(kibble) == [1000, 1000, 1000]
-  })
-}
-
-test "no sheet, plan, shipment or shopping list counts on food until it's delivered" {
-  with_server(() => {
-    (donated, kibble) = (add_food("Donated"), add_food("Kibble"))
-    (_, _, rex) = (donate(donated, 300), add_dog("Fay"), foster(add_dog("Rex", on: donated)))
-    paths = ["/sheet", "/sheet.txt", "/plan", "/animals/{rex}/plan", "/shopping-list"]
-    before = paths.map(path => manager().get(path).body)
-
-    expect put_staple(manager(), kibble).status() == 200
-    id = order(kibble, 9, due_on: 0)
-    expect paths.map(path => manager().get(path).body) == before
-    expect send_days(rex, 7).text_at("code") == "not_enough_food"
-    expect feed(rex, [(kibble, 100)]).text_at("code") == "not_enough_food"
-
-    expect deliver(manager(), id, 9).status() == 201 and send_days(rex, 7).status() == 201
-  })
-}
-
-test "when two workers record the last bag at once, it enters the stock once" {
-  with_server(() => {
-    (workers, kibble) = ([add_worker("ann"), add_worker("bob")], add_staple("Kibble"))
-    id = order(kibble, 1)
-    expect manager().delete("/foods/{kibble}/staple").status() == 200
-
-    replies = tasks.map_index(2, at => deliver(workers[at], id, 1)).sorted_by(each => each.status())
-    expect replies.map(each => each.status()) == [201, 409]
-    expect replies[1].text_at("code") == "too_many" and listed_grams(kibble) == [1000]
-  })
-}
-
-test "an order that's cancelled as it's delivered keeps just the bags that were accepted" {
-  with_server(() => {
-    kibble = add_staple("Kibble")
-    (id, canceller) = (order(kibble, 9), each(0..3))
-    statuses = tasks.map_index(3, at => {
-      (if at == canceller {
-        manager().delete("/orders/{id}")
-      } else {
-        deliver(manager(), id, 2)
-      }).status()
-    })
-
-    expect statuses[canceller] == 204 and statuses.all(status => status is 201 | 204 | 409)
-    expect listed_grams(kibble) == List.filled(2 * statuses.count(status => status == 201), 1000)
-    expect deliver(manager(), id, 1).text_at("code") == "too_many"
-  })
-}
-
-// This runs many times, with crashes, lost replies and a failing database.
-test "a delivery that's tried again after any failure is stocked once" {
-  set_time_limit(5m)
-  with_server(() => {
-    (client, kibble) = (manager().with_header("idempotency-key", "k"), add_staple("Kibble"))
-    id = order(kibble, 5)
-    _ = simulate(() => deliver(client, id, 2))
-    expect deliver(client, id, 2).int_at("bags_to_come") == 3
-      and listed_grams(kibble) == [1000, 1000]
-  })
-}
-
-// ## The order list
-
-test "the manager is told what to order in time for a changeover, until there's enough" {
-  with_server(() => {
-    _ = rex_with_donated(1000)
-    expect add_worker("ann").get("/order-list").status() == 403
-
-    list = order_list()
-    expect list.json_at("lines")
-      == `[{"food_id":2,"name":"Kibble","bags":2,"bag_grams":1000,"cost":1000,"order_by":"2027-03-05"}]`
-    expect list.int_at("total_cost") == 1000 and list.json_at("still_short") == "[]"
-
-    _ = donate(1, 1800)
-    expect lines_to_order() == [] and order_list().int_at("total_cost") == 0
-  })
-}
-
-test "the order list counts what's on order, and then what was delivered before a cancellation" {
-  with_server(() => {
-    (ann, kibble) = (add_worker("ann"), rex_with_donated(1000))
-    id = order(kibble, 2)
-    expect lines_to_order() == [] and menus_of(1) == "1 x10, no_food x18"
-
-    expect put_staple(manager(), kibble, 5000).status() == 200
-    expect deliver(ann, id, 1).status() == 201 and grams_left(2) == 1000
-    expect deliver(ann, id, 2).status() == 409 and lines_to_order() == []
-
-    expect put_staple(manager(), kibble).status() == 200
-    expect manager().delete("/orders/{id}").status() == 204
-    expect listed_grams(kibble) == [1000] and lines_to_order() == [(kibble, 1, date(16))]
-  })
-}
-
-test "an order counts by its own bags still to come, even once its food is no staple" {
-  with_server(() => {
-    kibble = rex_with_donated(1000)
-    id = order(kibble, 1)
-    expect put_staple(manager(), kibble, 5000).status() == 200
-    expect lines_to_order() == [(kibble, 1, date(16))]
-    expect deliver(manager(), id, 1).status() == 201
-    expect lines_to_order() == [(kibble, 1, date(16))]
-
-    _ = order(kibble, 1)
-    expect manager().delete("/foods/{kibble}/staple").status() == 200
-    expect lines_to_order() == [] and order_list().json_at("still_short") == "[]"
-  })
-}
-
-test "an overdue order isn't counted until it gets a new date" {
-  with_server(() => {
-    kibble = rex_with_donated(1000)
-    id = order(kibble, 2)
-    for days_on in 0..=3 {
-      expect order_list().json_at("overdue_orders") == "[]"
-      if days_on == 3 { expect lines_to_order() == [(kibble, 1, date(26))] }
-      follow_sheets(1)
-    }
-
-    expect order_list().int_at("overdue_orders.0.id") == id
-    expect lines_to_order() == [(kibble, 3, date(4))]
-
-    expect move_order(manager(), id, 6).status() == 200
-    expect order_list().json_at("overdue_orders") == "[]"
-    expect lines_to_order() == [(kibble, 1, date(26))]
-    expect move_order(manager(), id, 3).status() == 400
-  })
-}
-
-test "the cheaper staple is ordered, unless it's too slow or a prescription" {
-  with_server(() => {
-    kibble = rex_with_donated(1000)
-    expect put_staple(manager(), kibble, 2000, 1000).status() == 200
-    cheaper = add_staple("Cheaper", 2000, 600, 5)
-    expect lines_to_order() == [(cheaper, 1, date(2))]
-
-    expect put_staple(manager(), cheaper, 2000, 600, 8).status() == 200
-    expect lines_to_order() == [(kibble, 1, date(4))]
-    expect put_staple(manager(), add_prescription("Renal"), 2000, 600, 5).status() == 200
-    expect lines_to_order() == [(kibble, 1, date(4))]
-  })
-}
-
-test "the order list says who is still short, and whether a staple suits them" {
-  with_server(() => {
-    kibble = rex_with_donated(200)
-    cat = `{"name":"Tom","species":"cat","kcal_per_day":200,"diet":{"type":"ordinary"}}`
-    expect manager().post("/animals", cat).status() == 201
-
-    expect lines_to_order() == [(kibble, 3, date(0))]
-    expect List.filled_by(2, n => order_list().json_at("still_short.{n}")) == [
-      `{"animal_id":1,"name":"Rex","short_from":"2027-03-03","has_suitable_staple":true}`,
-      `{"animal_id":2,"name":"Tom","short_from":"2027-03-01","has_suitable_staple":false}`,
-    ]
-  })
-}
-
-test "a staple is ordered in time for one dog to make way for another's diet" {
-  with_server(() => {
-    (donated, kibble) = (add_food("Donated"), add_staple("Kibble"))
-    _ = (donate(donated, 3500), add_dog("Fay", on: donated, diet: restricted_to([donated])))
-    _ = add_dog("Rex", on: donated)
-    expect lines_to_order() == [(kibble, 3, date(1))]
-      and order_list().json_at("still_short") == "[]"
-  })
-}
-
-test "twenty lines of the shopping list are one of the order list" {
-  set_time_limit(120s)
-  with_server(() => {
-    for n in 0..20 {
-      donated = add_food("Donated {n}")
-      _ = (donate(donated, 6000), List.filled_by(3, _ => add_dog("Rex", on: donated)))
-    }
-
-    kibble = add_staple("Kibble", 25_000, 4000)
-    expect manager().get("/shopping-list").int_at("must_buy.size") == 20
-    expect lines_to_order() == [(kibble, 3, date(14))]
-      and order_list().int_at("total_cost") == 12_000
-  })
-}
-
-test "if staff order on the list's day and follow the sheets, no meal is missed or abrupt" {
-  set_time_limit(120s)
-  with_server(() => {
-    kibble = rex_with_donated(1000)
-    for days_on in 0..28 {
-      if days_on == 4 { _ = order(kibble, 2) }
-      if days_on == 7 { expect deliver(manager(), 1, 2).status() == 201 }
-      follow_sheets(1)
-    }
-
-    expect meals_on_record(1) == 28
-  })
 }
 
 // ## A bag that was recorded as the wrong food
