@@ -4,7 +4,7 @@ import server/scenarios
 import /src/main { with_server }
 import ./steps {
   add_dog, add_food, add_prescription, date, donate, feed, foster, grams_left, manager,
-  meals_on_record, menus_of, ordinary, put_diet, restricted_to, send_bag, send_days, sheet,
+  meals_on_record, menus_of, ordinary, plan_of, put_diet, restricted_to, send_bag, send_days, sheet,
   skip_days,
 }
 
@@ -71,6 +71,42 @@ test "an animal that comes back early takes up its changeover where it had got t
     expect sheet().text_at("animals.0.meal.abrupt") == "not_enough_food"
     _ = donate(kibble, 150)
     expect sheet().int_at("animals.0.meal.changeover.day") == 3
+  })
+}
+
+test "coming back on the day that it left keeps its bowl, and drops its sent days" {
+  with_server(() => {
+    a = add_food("A")
+    (id, fay) = (donate(a, 9000, date(365)), add_dog("Fay", on: a))
+    expect feed(fay, [(a, 100)]).status() == 201
+    sent = send_days(foster(fay), 3)
+    expect sent.int_at("meals.size") == 3
+    for n in 0..3 { expect sent.text_at("meals.{n}.day") == date(1 + n) }
+
+    expect manager().delete("/animals/{fay}/foster").status() == 200
+    expect menus_of(fay) == "covered x1, 1 x27" and grams_left(id) == 8600
+  })
+}
+
+test "a new home or more calories leave a shipment as it was sent" {
+  with_server(() => {
+    a = add_food("A")
+    _ = donate(a, 9000, date(365))
+    (fay, _) = (foster(add_dog("Fay", on: a), "North"), foster(add_dog("Bo", on: a), "North"))
+    sent = send_days(fay, 5)
+    expect sent.text_at("foster_home") == "North" and sent.int_at("meals.size") == 5
+    for n in 0..5 {
+      expect sent.json_at("meals.{n}.portions") == `[{"food_id":1,"grams":100}]`
+    }
+
+    _ = foster(fay, "South")
+    expect manager().patch("/animals/{fay}", `{"kcal_per_day":480}`).status() == 200
+    expect List.filled_by(sheet().int_at("fosters.size"), n => sheet().json_at("fosters.{n}")) == [
+      `{"animal_id":2,"name":"Bo","foster_home":"North","food_due_on":"2027-03-01"}`,
+      `{"animal_id":1,"name":"Fay","foster_home":"South","food_due_on":"2027-03-06"}`,
+    ]
+    expect manager().get("/animals/{fay}/handouts").json_at("items") == "[{sent.body}]"
+    expect plan_of(fay)[5].portions.map(each => (each.food_id, each.grams)) == [(a, 120)]
   })
 }
 

@@ -2,9 +2,10 @@
 import server/scenarios
 import /src/main { with_server }
 import ./steps {
-  add_dog, add_food, add_prescription, add_staple, add_worker, date, deliver, donate, follow_sheets,
-  grams_left, lines_to_order, listed_grams, manager, meals_on_record, menus_of, move_order, order,
-  order_list, put_staple, restricted_to, rex_with_donated,
+  add_dog, add_food, add_prescription, add_staple, add_worker, date, deliver, donate,
+  feed_as_listed, follow_sheets, grams_left, lines_to_order, listed_grams, manager, meals_on_record,
+  menus_of, move_order, must_buy, order, order_list, put_staple, restricted_to, rex_with_donated,
+  sheet_lines,
 }
 
 with scenarios
@@ -125,6 +126,22 @@ test "twenty lines of the shopping list are one of the order list" {
     expect manager().get("/shopping-list").int_at("must_buy.size") == 20
     expect lines_to_order() == [(kibble, 3, date(14))]
       and order_list().int_at("total_cost") == 12_000
+  })
+}
+
+test "recording the day's bowls changes neither list" {
+  with_server(() => {
+    (a, b) = (add_staple("A", price: 500), add_staple("B", price: 700))
+    _ = (donate(a, 2000, date(365)), donate(b, 1000, date(365)))
+    _ = (add_dog("Rex", a, restricted_to([a])), add_dog("Otto", b, restricted_to([b])))
+    expect lines_to_order() == [(b, 2, date(7)), (a, 1, date(17))]
+    expect order_list().int_at("total_cost") == 1900
+    expect must_buy() == [(b, 1800, date(10)), (a, 800, date(20))]
+
+    paths = ["/order-list", "/shopping-list"]
+    before = paths.map(path => manager().get(path).body)
+    for line in sheet_lines() { expect feed_as_listed(line).status() == 201 }
+    expect paths.map(path => manager().get(path).body) == before
   })
 }
 

@@ -3,8 +3,8 @@ import server/scenarios
 import /src/main { with_server }
 import ./steps {
   add_dog, add_food, add_rex_and_otto, add_worker, date, donate, feed, follow_sheets, foster,
-  grams_left, manager, menus_of, open_bag, post_food, recount, restricted_to, send_bag, send_days,
-  sheet,
+  grams_left, manager, menus_of, must_buy, open_bag, post_food, recount, restricted_to, send_bag,
+  send_days, sheet,
 }
 
 with scenarios
@@ -44,6 +44,32 @@ test "the manager is told what to buy, until it's been bought" {
 
     _ = donate(kibble, 1800)
     expect manager().get("/shopping-list").int_at("must_buy.size") == 0
+  })
+}
+
+test "the bowl of a dog that has since left stays eaten" {
+  with_server(() => {
+    a = add_food("A")
+    (_, rex, otto) = (donate(a, 2800, date(365)), add_dog("Rex", on: a), add_dog("Otto", on: a))
+    for id in [rex, otto] { expect feed(id, [(a, 100)]).status() == 201 }
+    expect manager().delete("/animals/{otto}").status() == 204
+
+    expect menus_of(rex) == "covered x1, 1 x26, no_food x1"
+    expect must_buy() == [(a, 100, date(27))]
+  })
+}
+
+test "the plan has one change for a dog in mid-changeover, whether or not it can finish" {
+  with_server(() => {
+    (a, b) = (add_food("A"), add_food("B"))
+    (of_a, _, _) = (donate(a, 300, date(365)), donate(b, 9000, date(365)), add_dog("Rex", on: a))
+    follow_sheets(2)
+    expect manager().get("/plan").json_at("animals.0.changes")
+      == `[{"day":"2027-03-03","from":1,"to":2}]`
+
+    recount(of_a, 149)
+    expect manager().get("/plan").json_at("animals.0.changes")
+      == `[{"day":"2027-03-03","from":1,"to":2,"abrupt":"not_enough_food"}]`
   })
 }
 

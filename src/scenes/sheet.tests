@@ -6,8 +6,8 @@ import server/scenarios
 import /src/main { with_server }
 import ./steps {
   add_dog, add_food, add_rex_and_otto, correct_food, date, donate, feed, feed_as_listed,
-  follow_sheets, grams_left, manager, menus_of, ordinary, post_dog, put_diet, recount, redate,
-  restricted_to, sheet, sheet_lines, skip_days,
+  follow_sheets, grams_left, manager, menus_of, ordinary, plan_of, post_dog, put_diet, recount,
+  redate, restricted_to, sheet, sheet_lines, skip_days, undo,
 }
 
 with scenarios
@@ -222,6 +222,39 @@ test "a donation, a recount or a recall still changes a sheet that's under way" 
     }
 
     expect menus_of(otto) == expected
+  })
+}
+
+// Each is a bag, the grams to take from it and whether it's sealed.
+fn bags_to_use() -> List<(Int, Int, Bool)> {
+  json.parse(sheet().body).at("bags").items().map(each => {
+    (each.at("bag_id").int(), each.at("grams").int(), each.at("is_sealed").bool())
+  })
+}
+
+test "the bags to use are those that the rest of the sheet takes, as they are now" {
+  with_server(() => {
+    a = add_food("A")
+    _ = (donate(a, 150, date(10)), donate(a, 9000, date(365)))
+    (rex, _) = (add_dog("Rex", on: a), add_dog("Otto", on: a))
+    expect bags_to_use() == [(1, 150, true), (2, 50, true)]
+    expect feed(rex, [(a, 100)]).status() == 201
+    expect bags_to_use() == [(1, 50, false), (2, 50, true)]
+  })
+}
+
+test "undoing a bowl that wasn't the sheet's brings the morning's sheet back" {
+  with_server(() => {
+    (a, b) = (add_food("A"), add_food("B"))
+    (of_a, of_b) = (donate(a, 5000, date(365)), donate(b, 600, date(365)))
+    (otto, rex) = (add_dog("Otto", on: b), add_dog("Rex", on: b, diet: restricted_to([b])))
+    that_morning = sheet_lines()
+
+    expect undo(feed(rex, [(b, 150)])).status() == 204 and sheet_lines() == that_morning
+    expect bags_to_use() == [(of_b, 175, false), (of_a, 25, true)]
+
+    expect feed(rex, [(b, 100)]).status() == 201
+    expect plan_of(otto)[0].portions.map(each => (each.food_id, each.grams)) == [(b, 75), (a, 25)]
   })
 }
 

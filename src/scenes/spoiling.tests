@@ -1,4 +1,5 @@
 // Food that spoils or is recalled while it's at a foster home.
+import json
 import tasks
 import server/scenarios
 import /src/main { with_server }
@@ -161,5 +162,21 @@ test "a sent bag leaves the list when its dog comes back, or is discharged" {
     expect listed_bags() == [1, 2]
     expect manager().delete("/animals/{fay}{ending}").status() == status
     expect listed_bags() == [2]
+  })
+}
+
+test "a page of bags has the one that was sent whole, and skips the one that was written off" {
+  with_server(() => {
+    a = add_food("A")
+    for _ in 0..3 { _ = donate(a, 1000, date(365)) }
+    expect send_bag(foster(add_dog("Fay", on: a)), 1).status() == 201
+    recount(2, 0)
+
+    first = manager().get("/bags?food_id={a}&limit=1")
+    expect first.int_at("items.size") == 1
+    expect (first.int_at("items.0.id"), first.int_at("items.0.grams_left")) == (1, 0)
+    last = manager().get("/bags?food_id={a}&limit=1&after={first.text_at("next")}")
+    expect (last.int_at("items.size"), last.int_at("items.0.id")) == (1, 3)
+    expect json.parse(last.body).at("next").opt_text() is none
   })
 }

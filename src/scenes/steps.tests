@@ -169,8 +169,8 @@ pub fn feed(id: Int, portions: [(Int, Int)], on_day: Str? = none) -> Reply {
   manager().post("/animals/{id}/feedings", body.finish())
 }
 
-pub fn foster(id: Int) -> Int {
-  manager().put("/animals/{id}/foster", `{"home":"The Lees"}`).int_at("id")
+pub fn foster(id: Int, home: Str = "The Lees") -> Int {
+  manager().put("/animals/{id}/foster", json.object().put("home", home).finish()).int_at("id")
 }
 
 pub fn send_days(id: Int, days: Int) -> Reply {
@@ -246,6 +246,13 @@ pub fn rex_with_donated(grams: Int) -> Int {
 }
 
 pub fn grams_to_buy() -> Int { manager().get("/shopping-list").int_at("must_buy.0.grams") }
+
+// Each is a food, its grams and the first day that it's short.
+pub fn must_buy() -> List<(Int, Int, Text)> {
+  json.parse(manager().get("/shopping-list").body).at("must_buy").items().map(each => {
+    (each.at("food_id").int(), each.at("grams").int(), each.at("short_from").text())
+  })
+}
 
 pub fn order_list() -> Reply { manager().get("/order-list") }
 
