@@ -11,7 +11,8 @@ limits src/main.stet
   nobody may use db.unchecked
 
   // The planner's proposals only get out as a Plan, which has been checked.
-  only src/core/forecast may use src/core/planner.plan_day
+  only src/core/morning may use src/core/planner.plan_day
+  only src/core/forecast may use src/core/morning.todays_sheet
   only src/core/plan may use src/core/forecast.simulate_days
 
   // A trial counts on food that hasn't come, so it only gives out tallies, and never meals.

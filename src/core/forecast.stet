@@ -45,40 +45,10 @@ fn Schedule.is_complete(self) -> Bool {
 
 // Feeds what today's sheet would say, and returns that.
 pub fn follow_sheet(edit state: Shelter) -> List<Serving> {
-  servings = todays_sheet(state)
+  servings = morning.todays_sheet(state)
   feed(edit state, servings)
   servings
 }
-
-// A fed animal has other claims on the food than an unfed one, so a plan for just the rest of the
-// day could differ from the sheet that staff are working through. So the day is planned with its
-// bowls put back, apart from those that the plan wouldn't then give.
-fn todays_sheet(state: Shelter) -> List<Serving> {
-  var bowls = copy state.bowls
-  while not bowls.is_empty() {
-    start = morning.before(state, bowls)
-    var servings = planner.plan_day(start.state)
-    off_sheet = start.unfed.filter(at => {
-      not (servings[at] is :meal(given) and given.menu == state.animals[at].last_menu)
-    })
-
-    if off_sheet.is_empty() {
-      for at in start.unfed { servings[at] = :covered }
-      return servings
-    }
-
-    if state.bowls.size - bowls.size + off_sheet.size > most_off_sheet(state) { break }
-
-    // Only the first stays given, since the rest may have followed the sheet that it led to.
-    bowls.retain(bowl => bowl.at != off_sheet[0])
-  }
-
-  planner.plan_day(state)
-}
-
-// Each such bowl takes another plan of the day, in every trial that the order list makes. Only a
-// shelter of over 100 animals can have too many.
-fn most_off_sheet(state: Shelter) -> Size { 10_000 / state.animals.size }
 
 // Moves the shelter on to the next morning.
 fn feed(edit state: Shelter, servings: [Serving]) {

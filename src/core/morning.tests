@@ -51,8 +51,8 @@ test "a bowl is put back in the bags that it emptied or opened" {
   start = shelter_with([(1, bag(1, 60, 5)), (1, bag(2, 500)), (1, bag(3, 500))], [dog(1, on: 2)])
   var state = copy start
   record(edit state, 0, :single(FoodId(1)))
-  restored = before(state, state.bowls)
-  expect restored.state == start and restored.unfed == [0]
+  restored = Morning.before(state, state.bowls)
+  expect restored.state == start and restored.put_back == [0]
 }
 
 // Otherwise the plan would take the new bag for eaten, and count on 100 g of the old that's gone.
@@ -60,7 +60,7 @@ test "a bowl stays given if a bag that spoils sooner has come since" {
   var state = making_way()
   record(edit state, 1, :single(FoodId(2)))
   donate(edit state, 2, bag(4, 100, expires_on: 0))
-  expect before(state, state.bowls).unfed.is_empty()
+  expect Morning.before(state, state.bowls).put_back.is_empty()
 }
 
 test "a large shelter's sheet stands through any number of its own bowls, and a few others" {

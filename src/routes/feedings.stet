@@ -27,12 +27,12 @@ pub fn add_routes(edit router: http.Router<Text>) {
   })
 }
 
-type Bowl = List<Portion>
+type DistinctPortions = List<Portion>
   where not it.is_empty() and Set.of(it.map(each => each.food_id)).size == it.size,
     "must have at least one food, and none twice"
 
 // All that the animal got on one day.
-data Feeding is Json { portions: Bowl, day: Date? = none }
+data Feeding is Json { portions: DistinctPortions, day: Date? = none }
 
 fn record_feeding(worker: Worker, edit tx: Tx, id: AnimalId, new: Feeding) -> Created<HandoutView> {
   found = animals.find(edit tx, id)
