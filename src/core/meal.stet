@@ -1,5 +1,6 @@
 // What goes in a bowl: one food, or one mixed day of a changeover.
 import json { Json }
+import time { DayNumber }
 import ./food { Food, FoodId, KcalPerDay, Percent, Portion }
 
 pub const mixed_days = 6
@@ -69,6 +70,9 @@ pub type Abrupt = not_approved | not_enough_food
 pub Abrupt is Json
 
 pub data Meal { menu: Menu, portions: List<Portion>, abrupt: Abrupt? = none }
+
+// A meal as it's recorded for its day, whether it went in a bowl or to a foster home.
+pub data DatedMeal { day: DayNumber, menu: Menu, portions: List<Portion>, is_abrupt: Bool }
 
 // The foods that an animal is used to after this menu, which are two during a changeover.
 pub fn Menu.familiar_food_ids(self) -> List<FoodId> {

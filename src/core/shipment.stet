@@ -1,21 +1,18 @@
 // Food for a foster home. It's an animal's coming meals, taken off the shelf in advance.
-import time { DayNumber }
-import ./meal { Menu }
-import ./food { FoodId, Portion }
+import ./food { FoodId }
+import ./meal { DatedMeal }
 import ./plan { Plan }
 import ./planner
 import ./shelter { Shelter, horizon_days }
 import ./stock { BagGrams, BagId, Stock }
 
-pub data SentMeal { day: DayNumber, menu: Menu, portions: List<Portion>, is_abrupt: Bool }
-
 // The meals are for the days that follow the animal's latest.
-pub data Shipment { meals: List<SentMeal>, stock_left: Stock }
+pub data Shipment { meals: List<DatedMeal>, stock_left: Stock }
 
 pub type Refusal = beyond_plan | not_enough_food | not_approved | reserved
 
 // They're full meals that the animal may eat, one for each day from the first that it has none for.
-spec fn are_next_meals(state: Shelter, at: Int, meals: [SentMeal]) -> Bool {
+spec fn are_next_meals(state: Shelter, at: Int, meals: [DatedMeal]) -> Bool {
   state.animals.get(at) is some(eater) and every n, sent in meals {
     sent.day == eater.next_due(state.today) + n
       and state.is_full_meal(sent.portions, sent.menu, eater.kcal_per_day)
@@ -50,7 +47,7 @@ pub fn as_planned(state: Shelter, at: Size, days: Size) -> Shipment {
     }
 
     is_abrupt = given.abrupt is not none
-    packed.meals.push(SentMeal { day, menu: given.menu, portions: given.portions, is_abrupt })
+    packed.meals.push(DatedMeal { day, menu: given.menu, portions: given.portions, is_abrupt })
   }
 
   packed
@@ -111,10 +108,10 @@ pub fn from_bag(
   if good_days <= 0 { fail Refusal.not_enough_food }
 
   portion = state.food(food_id).portion(eater.kcal_per_day)
-  var meals = List<SentMeal>()
+  var meals = List<DatedMeal>()
   for day in first_day..first_day + min(grams / portion.grams, good_days) {
     is_abrupt = meal.is_sudden(after.animals[at].last_menu, :single(food_id))
-    meals.push(SentMeal { day, menu: :single(food_id), portions: [portion], is_abrupt })
+    meals.push(DatedMeal { day, menu: :single(food_id), portions: [portion], is_abrupt })
     after.animals[at].last_menu = :single(food_id)
   }
 

@@ -1,5 +1,5 @@
 import ./animal { Animal }
-import ./meal { Mix }
+import ./meal { Menu, Mix }
 import ./samples {
   DrawnAnimal, DrawnBag, Hundreds, bag, dog, drawn_shelter, restricted, shelter_with,
 }

@@ -14,8 +14,9 @@ import /src/core/animal { Animal, AnimalId, Approved, Diet }
 import /src/core/food { Food, FoodId, KcalPerDay, Species }
 import /src/core/meal { Menu }
 import ./foods
-import ./handouts { MealRow }
+import ./handouts
 import ./inputs { Name, Paging }
+import ./meals { MealRow }
 
 pub fn add_routes(edit router: http.Router<Text>) {
   router.change("POST /animals", admit_animal)

@@ -11,13 +11,14 @@ import /src/calendar
 import /src/core/animal { AnimalId }
 import /src/core/feeding { Given }
 import /src/core/food { Portion }
-import /src/core/meal { Menu }
+import /src/core/meal { DatedMeal, Menu }
 import /src/core/plan { Plan }
 import /src/core/stock
 import ./animals
 import ./bags { BagRow }
 import ./foods
-import ./handouts { Drawn, HandoutView, MealGiven, MealRow }
+import ./handouts { Drawn, HandoutView }
+import ./meals { MealRow }
 import ./records
 
 pub fn add_routes(edit router: http.Router<Text>) {
@@ -62,7 +63,7 @@ fn record_feeding(worker: Worker, edit tx: Tx, id: AnimalId, new: Feeding) -> Cr
   }
 
   is_abrupt = feeding.is_abrupt(eater.last_menu, menu, bowl, eater.kcal_per_day)
-  given = MealGiven { day, menu, portions: new.portions, is_abrupt }
+  given = DatedMeal { day: day.day_number(), menu, portions: new.portions, is_abrupt }
   drawn = draw(edit tx, new.portions, day)
   Created(handouts.record(edit tx, worker, id, [given], drawn))
 }

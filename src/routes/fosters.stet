@@ -1,7 +1,6 @@
 // Foster homes, and the food that's sent to them.
 import error
 import json { Json }
-import time { Date }
 import server/db { Tx }
 import server/http { Created }
 import server/verbs { Verbs }
@@ -13,7 +12,7 @@ import /src/core/shipment { Refusal, Shipment }
 import /src/core/stock { BagId }
 import ./animals { AnimalRow, AnimalView }
 import ./bags { SomeGrams }
-import ./handouts { Drawn, HandoutView, MealGiven }
+import ./handouts { Drawn, HandoutView }
 import ./inputs { Name }
 import ./records
 
@@ -79,15 +78,8 @@ fn send(
   found = records.load(edit tx)
   at = found.rows.find_where(each => each.id == fostered.id) else panic("it was just found")
   packed = pack(found.state, at) catch refusal { fail as_error(refusal) }
-  meals = packed.meals.map(each => MealGiven {
-    day: Date.from_day_number(each.day),
-    menu: each.menu,
-    portions: each.portions,
-    is_abrupt: each.is_abrupt,
-  })
-
   drawn = Drawn { before: found.state.stock, after: packed.stock_left }
-  Created(handouts.record(edit tx, worker, fostered.id, meals, drawn, foster_home: home))
+  Created(handouts.record(edit tx, worker, fostered.id, packed.meals, drawn, foster_home: home))
 }
 
 fn as_error(refusal: Refusal) -> error.Error {

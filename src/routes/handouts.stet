@@ -13,10 +13,11 @@ import /src/access { Worker }
 import /src/calendar
 import /src/core/animal { AnimalId }
 import /src/core/food { FoodId, Portion }
-import /src/core/meal { Menu, Mix, MixedDay }
+import /src/core/meal { DatedMeal, Mix }
 import /src/core/stock { Bag, BagId, Stock }
 import ./animals
 import ./inputs { Paging }
+import ./meals { MealRow }
 
 pub fn add_routes(edit router: http.Router<Text>) {
   router.query("GET /animals/:id/handouts", list_handouts)
@@ -24,45 +25,6 @@ pub fn add_routes(edit router: http.Router<Text>) {
 }
 
 // ## Meals
-
-pub data Portions { items: List<Portion> }
-pub Portions is Json { is_saved = true }
-
-pub data MealRow is Row {
-  animal_id: AnimalId,
-  day: Date,
-  handout_id: Int,
-
-  // On a mixed day, this is the new food.
-  food_id: FoodId,
-  old_food_id: FoodId?,
-  mixed_day: MixedDay?,
-  is_abrupt: Bool,
-  portions: json.AsText<Portions>,
-}
-
-pub fn MealRow.menu(self) -> Menu {
-  if @old_food_id is some(from) and @mixed_day is some(day) {
-    return :mixed(Mix { from, to: @food_id, day })
-  }
-
-  :single(@food_id)
-}
-
-pub data MealGiven { day: Date, menu: Menu, portions: List<Portion>, is_abrupt: Bool }
-
-fn MealGiven.row(self, animal_id: AnimalId, handout_id: Int) -> MealRow {
-  MealRow {
-    animal_id,
-    day: @day,
-    handout_id,
-    food_id: @menu.food_id(),
-    old_food_id: @menu.mix()?.from,
-    mixed_day: @menu.mix()?.day,
-    is_abrupt: @is_abrupt,
-    portions: json.AsText(Portions { items: @portions }),
-  }
-}
 
 fn meals_from(edit tx: Tx, animal_id: AnimalId, day: Date) -> List<MealRow> {
   tx.all<MealRow>(
@@ -134,7 +96,7 @@ pub fn record(
   edit tx: Tx,
   worker: Worker,
   animal_id: AnimalId,
-  meals: [MealGiven],
+  meals: [DatedMeal],
   drawn: Drawn,
   foster_home: Text? = none,
 ) -> HandoutView {
@@ -142,7 +104,7 @@ pub fn record(
     insert into {access.handouts()} (animal_id, foster_home, recorded_on, recorded_by)
     values ({animal_id}, {foster_home}, {calendar.today()}, {worker.id}::bigint) returning *
     """))
-  _ = tx.insert_all(access.meals(), meals.map(each => each.row(animal_id, handout.id)))
+  _ = tx.insert_all(access.meals(), meals.map(each => MealRow(each, animal_id, handout.id)))
 
   for food_id, bags in drawn.after {
     for at, bag in bags {

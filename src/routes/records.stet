@@ -10,7 +10,7 @@ import /src/core/shelter { Bowl, Shelter }
 import /src/core/stock { Bag, BagGrams, Stock }
 import ./animals { AnimalRow }
 import ./bags { BagRow }
-import ./handouts { MealRow }
+import ./meals { MealRow }
 
 // `rows` has the shelter's animals, in the same order.
 pub data Records { state: Shelter, rows: List<AnimalRow> }
@@ -21,20 +21,15 @@ pub fn load(edit tx: Tx) -> Records {
   on_hand =
     tx.all<BagRow>("select * from {access.bags()} where grams_left > 0 and expires_on >= {today}")
   rows = tx.all<AnimalRow>("select * from {access.animals()} order by id")
-  latest_meals = tx.all<MealRow>("""
-    select latest.* from {access.animals()} cross join lateral (
-      select * from {access.meals()} where meal.animal_id = animal.id order by day desc limit 1
-    ) latest
-    """)
-
-  latest = Map.of(latest_meals, each => (each.animal_id, each))
+  latest = meals.latest_of_each(edit tx, access.animals(), access.meals())
+  for_today = latest.filter((_, each) => each.day == today).values()
   state = Shelter {
     today: today.day_number(),
     // allow(slow-guard): it's one more pass over the foods that were just loaded
     foods: Map.of(foods, each => (each.id, each)),
     stock: bags.stock_of(on_hand),
     animals: rows.map(each => each.animal(latest.get(each.id))),
-    bowls: todays_bowls(edit tx, rows, latest_meals.filter(each => each.day == today), today),
+    bowls: todays_bowls(edit tx, rows, for_today, today),
   }
 
   Records { state, rows }
@@ -49,28 +44,25 @@ fn TakenRow.bag(self) -> Bag {
 
 // This leaves out meals that were sent to a foster home, and draws on a bag that has been
 // recounted.
-fn todays_bowls(edit tx: Tx, rows: [AnimalRow], meals: [MealRow], today: Date) -> List<Bowl> {
-  if meals.is_empty() { return [] }
+fn todays_bowls(edit tx: Tx, rows: [AnimalRow], for_today: [MealRow], today: Date) -> List<Bowl> {
+  if for_today.is_empty() { return [] }
   draws = tx.all<TakenRow>("""
     select draw.handout_id, draw.grams, draw.was_sealed, bag.*
     from {access.draws()}
       join {access.bags()} on bag.id = draw.bag_id
       join {access.handouts()} on handout.id = draw.handout_id
-    where draw.handout_id = any({meals.map(each => each.handout_id)})
+    where draw.handout_id = any({for_today.map(each => each.handout_id)})
       and draw.is_returnable and handout.foster_home is null
     """)
     .group_by(each => each.handout_id)
-  earlier_meals = tx.all<MealRow>("""
-    select earlier.* from {access.animals()} cross join lateral (
-      select * from {access.meals()} where meal.animal_id = animal.id and day < {today}
-      order by day desc limit 1
-    ) earlier
-    where animal.id = any({meals.map(each => each.animal_id)})
-    """)
+  earlier = meals.latest_of_each(
+    edit tx,
+    access.animals().where("id = any({for_today.map(each => each.animal_id)})"),
+    access.meals().where("day < {today}"),
+  )
 
-  earlier = Map.of(earlier_meals, each => (each.animal_id, each))
   places = Map.of_pairs(List.filled_by(rows.size, at => (rows[at].id, Size(at))))
-  meals.sorted_by(each => each.handout_id).filter_map(given => {
+  for_today.sorted_by(each => each.handout_id).filter_map(given => {
     var taken = Stock()
     for each in try draws.get(given.handout_id) {
       taken.get_or_insert(each.source.food_id, []).push(each.bag())
