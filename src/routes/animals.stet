@@ -11,12 +11,12 @@ import server/verbs { Verbs }
 import /src/access { Manager, Worker }
 import /src/calendar
 import /src/core/animal { Animal, AnimalId, Approved, Diet }
-import /src/core/food { Food, FoodId, KcalPerDay, Species }
+import /src/core/food { FoodId, KcalPerDay, Species }
 import /src/core/meal { Menu }
 import ./foods
-import ./handouts
 import ./inputs { Name, Paging }
 import ./meals { MealRow }
+import ./sent_meals
 
 pub fn add_routes(edit router: http.Router<Text>) {
   router.change("POST /animals", admit_animal)
@@ -171,21 +171,8 @@ fn set_diet(_: Manager, edit tx: Tx, id: AnimalId, new: NewDiet) -> AnimalView {
   }
 
   tx.save(access.animals(), before, after)
-  withdraw_unapproved_meals(edit tx, after)
+  sent_meals.stop_if_unapproved(edit tx, after.animal(none))
   after.view()
-}
-
-// A foster home's supply stops counting from its first meal that the animal may no longer eat, so
-// that the home is due for other food on that day.
-fn withdraw_unapproved_meals(edit tx: Tx, patient: AnimalRow) {
-  eater = patient.animal(none)
-  for sent in handouts.sent_meals_from(edit tx, patient.id, calendar.today()) {
-    food_ids = sent.portions.value.items.map(portion => portion.food_id)
-    in_bowl = tx.all<Food>("select * from {access.foods()} where id = any({food_ids})")
-    if not in_bowl.all(each => eater.may_eat(each)) {
-      return handouts.cancel_sent_meals(edit tx, patient.id, sent.day)
-    }
-  }
 }
 
 // The animal has been adopted, or has left in some other way.

@@ -16,6 +16,7 @@ import /src/core/stock { Bag, BagGrams, BagId, Stock }
 import ./foods
 import ./handouts
 import ./inputs { Name, Paging }
+import ./sent_meals
 
 pub fn add_routes(edit router: http.Router<Text>) {
   router.change("POST /bags", record_donation)
@@ -77,13 +78,7 @@ fn find(edit tx: Tx, id: BagId) -> BagRow { error.found(tx.find<BagRow>(access.b
 
 fn save(edit tx: Tx, before: BagRow, after: BagRow) {
   tx.save(access.bags(), before, after)
-
-  // Meals that were sent from it were approved, weighed and flagged for a food that isn't there.
-  if after.food_id != before.food_id {
-    handouts.withdraw_sent_meals(edit tx, before.id, before.food_id, calendar.today())
-  }
-
-  handouts.withdraw_spoiled_meals(edit tx, after.food_id, before.bag(), after.bag())
+  sent_meals.stop_if_bag_was_wrong(edit tx, before, after)
 }
 
 pub type SomeGrams = BagGrams where it > 0
@@ -118,7 +113,7 @@ data Filter is http.Query { food_id: FoodId? = none }
 // Lists the bags that a recall has to find: those that aren't empty, even if they've expired, and
 // those that a foster home's coming meals may count on.
 fn list_bags(_: Worker, edit tx: Tx, filter: Filter, paging: Paging) -> Page<BagView> {
-  in_use = handouts.bags_in_use_at_foster_homes(edit tx)
+  in_use = sent_meals.bags_counted_on(edit tx)
   var rows = access.bags().where("(grams_left > 0 or id = any({in_use}))")
   if filter.food_id is some(food_id) { rows = rows.where("food_id = {food_id}") }
   page = tx.page<BagRow>(rows, "id", paging.page())

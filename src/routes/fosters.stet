@@ -5,7 +5,6 @@ import server/db { Tx }
 import server/http { Created }
 import server/verbs { Verbs }
 import /src/access { Worker }
-import /src/calendar
 import /src/core/animal { AnimalId }
 import /src/core/shelter { Shelter, horizon_days }
 import /src/core/shipment { Refusal, Shipment }
@@ -15,6 +14,7 @@ import ./bags { SomeGrams }
 import ./handouts { Drawn, HandoutView }
 import ./inputs { Name }
 import ./records
+import ./sent_meals
 
 pub fn add_routes(edit router: http.Router<Text>) {
   router.change("PUT /animals/:id/foster", place)
@@ -42,7 +42,7 @@ fn bring_back(_: Worker, edit tx: Tx, id: AnimalId) -> AnimalView {
   before = animals.find(edit tx, id)
   after = AnimalRow { ..before, foster_home: none }
   tx.save(access.animals(), before, after)
-  handouts.cancel_sent_meals(edit tx, id, calendar.today())
+  sent_meals.stop_on_return(edit tx, id)
   after.view()
 }
 

@@ -12,77 +12,17 @@ import server/verbs { Verbs }
 import /src/access { Worker }
 import /src/calendar
 import /src/core/animal { AnimalId }
-import /src/core/food { FoodId, Portion }
+import /src/core/food { Portion }
 import /src/core/meal { DatedMeal, Mix }
-import /src/core/stock { Bag, BagId, Stock }
+import /src/core/stock { BagId, Stock }
 import ./animals
 import ./inputs { Paging }
 import ./meals { MealRow }
+import ./sent_meals
 
 pub fn add_routes(edit router: http.Router<Text>) {
   router.query("GET /animals/:id/handouts", list_handouts)
   router.change("DELETE /handouts/:id", undo)
-}
-
-// ## Meals
-
-fn meals_from(edit tx: Tx, animal_id: AnimalId, day: Date) -> List<MealRow> {
-  tx.all<MealRow>(
-    "select * from {access.meals()} where animal_id = {animal_id} and day >= {day} order by day"
-  )
-}
-
-// Those that were sent to a foster home, and not those that were put in a bowl here.
-pub fn sent_meals_from(edit tx: Tx, animal_id: AnimalId, day: Date) -> List<MealRow> {
-  tx.all<MealRow>("""
-    select * from {access.meals()} where animal_id = {animal_id} and day >= {day} and handout_id in (
-      select id from {access.handouts()} where animal_id = {animal_id} and foster_home is not null)
-    order by day
-    """)
-}
-
-// Forgets the meals that were sent to a foster home for this day and later. Their food stays out of
-// the stock.
-pub fn cancel_sent_meals(edit tx: Tx, animal_id: AnimalId, day: Date) {
-  tx.execute("""
-    delete from {access.meals()} where animal_id = {animal_id} and day >= {day} and handout_id in (
-      select id from {access.handouts()} where animal_id = {animal_id} and foster_home is not null)
-    """)
-}
-
-// The bags that a shipment drew on, if it has a meal to come for an animal that's still in care.
-pub fn bags_in_use_at_foster_homes(edit tx: Tx) -> List<BagId> {
-  tx.all<BagId>("""
-    select distinct bag_id from {access.draws()} where handout_id in (
-      select meal.handout_id
-      from {access.animals()}
-        join {access.meals()} on meal.animal_id = animal.id
-        join {access.handouts()} on handout.id = meal.handout_id
-      where meal.day >= {calendar.today()} and handout.foster_home is not null)
-    """)
-}
-
-// This follows every change to a bag.
-pub fn withdraw_spoiled_meals(edit tx: Tx, food_id: FoodId, before: Bag, after: Bag) {
-  if after.last_good_day() >= before.last_good_day() { return }
-  withdraw_sent_meals(edit tx, after.id, food_id, Date.from_day_number(after.last_good_day() + 1))
-}
-
-// The bag can't supply this food from this day on. We can't know which bag a foster home uses
-// first, so any such meal in a shipment that drew on it may depend on it. Past meals stay.
-pub fn withdraw_sent_meals(edit tx: Tx, bag_id: BagId, food_id: FoodId, from_day: Date) {
-  later = tx.all<MealRow>("""
-    select * from {access.meals()}
-    where day >= {calendar.today()} and day >= {from_day}
-      and handout_id in (select handout_id from {access.draws()} where bag_id = {bag_id})
-      and handout_id in (select id from {access.handouts()} where foster_home is not null)
-    order by day
-    """)
-
-  in_doubt = later.filter(sent => sent.portions.value.items.any(each => each.food_id == food_id))
-  for animal_id, meals in in_doubt.group_by(sent => sent.animal_id) {
-    cancel_sent_meals(edit tx, animal_id, meals[0].day)
-  }
 }
 
 // ## Recording
@@ -117,7 +57,7 @@ pub fn record(
         update {access.bags()} set grams_left = grams_left - {grams}, opened_on = {opened_on}
         where id = {bag.id}
         """)
-      withdraw_spoiled_meals(edit tx, food_id, before, bag)
+      sent_meals.stop_if_spoils_sooner(edit tx, food_id, before, bag)
       tx.execute("""
         insert into {access.draws()} (handout_id, bag_id, grams, was_sealed)
         values ({handout.id}, {bag.id}, {grams}, {before.opened_on is none})
@@ -135,8 +75,10 @@ fn undo(_: Worker, edit tx: Tx, id: Int) {
   handout = error.found(tx.find<HandoutRow>(access.handouts(), id))
 
   // An animal counts as fed up to its latest meal, so a gap before that would go unnoticed.
-  later = meals_from(edit tx, handout.animal_id, calendar.today())
-  if later.any(each => each.handout_id > id and each.day > calendar.today()) {
+  to_come = tx.all<MealRow>(
+    "select * from {access.meals()} where animal_id = {handout.animal_id} and day > {calendar.today()}"
+  )
+  if to_come.any(each => each.handout_id > id) {
     fail error.conflict("Undo the food that was sent after it first.", code: "not_latest")
   }
 

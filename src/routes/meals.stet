@@ -45,6 +45,8 @@ pub fn MealRow.menu(self) -> Menu {
   :single(@food_id)
 }
 
+pub fn MealRow.food_ids(self) -> List<FoodId> { @portions.value.items.map(each => each.food_id) }
+
 // Returns the latest of these meals for each of these animals that has any.
 pub fn latest_of_each(
   edit tx: Tx,

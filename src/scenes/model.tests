@@ -186,13 +186,13 @@ fn Model.stop_counting_on(edit self, bag: Bag, from_day: Int) {
     lost = handout.meals
       .filter(meal => meal.day >= @today and meal.day >= from_day)
       .filter(meal => meal.portions.any(each => each.food_id == bag.food_id))
-    if lost.first() is some(meal) { @cancel_sent_meals(handout.dog_id, meal.day) }
+    if lost.first() is some(meal) { @stop_sent_meals(handout.dog_id, meal.day) }
   }
 }
 
 pub fn Model.bring_back(edit self, dog_id: Int) {
   @dogs[dog_id - 1].is_fostered = false
-  @cancel_sent_meals(dog_id, @today)
+  @stop_sent_meals(dog_id, @today)
 }
 
 pub fn Model.set_diet(edit self, dog_id: Int, approved: List<Int>?) {
@@ -202,10 +202,10 @@ pub fn Model.set_diet(edit self, dog_id: Int, approved: List<Int>?) {
     .flat_map(each => each.meals)
     .filter(meal => meal.day >= @today)
     .filter(meal => meal.portions.any(each => not @dogs[dog_id - 1].may_eat(each.food_id)))
-  if unapproved.map(meal => meal.day).min() is some(day) { @cancel_sent_meals(dog_id, day) }
+  if unapproved.map(meal => meal.day).min() is some(day) { @stop_sent_meals(dog_id, day) }
 }
 
-fn Model.cancel_sent_meals(edit self, dog_id: Int, from_day: Int) {
+fn Model.stop_sent_meals(edit self, dog_id: Int, from_day: Int) {
   for _, edit handout in @handouts {
     if handout.dog_id == dog_id and handout.is_sent {
       handout.meals.retain(meal => meal.day < from_day)
