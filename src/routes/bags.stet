@@ -13,8 +13,8 @@ import /src/access { Worker }
 import /src/calendar
 import /src/core/food { FoodId }
 import /src/core/stock { Bag, BagGrams, BagId, Stock }
+import ./draws
 import ./foods
-import ./handouts
 import ./inputs { Name, Paging }
 import ./sent_meals
 
@@ -148,6 +148,6 @@ fn correct_bag(_: Worker, edit tx: Tx, id: BagId, correction: Correction) -> Bag
   }
 
   save(edit tx, before, after)
-  if correction.grams_left is not none { handouts.settle_draws(edit tx, id) }
+  if correction.grams_left is not none { draws.end_returns_to(edit tx, id) }
   after.view()
 }

@@ -16,8 +16,9 @@ import /src/core/plan { Plan }
 import /src/core/stock
 import ./animals
 import ./bags { BagRow }
+import ./draws { Drawn }
 import ./foods
-import ./handouts { Drawn, HandoutView }
+import ./handouts { HandoutView }
 import ./meals { MealRow }
 import ./records
 

@@ -11,7 +11,8 @@ import /src/core/shipment { Refusal, Shipment }
 import /src/core/stock { BagId }
 import ./animals { AnimalRow, AnimalView }
 import ./bags { SomeGrams }
-import ./handouts { Drawn, HandoutView }
+import ./draws { Drawn }
+import ./handouts { HandoutView }
 import ./inputs { Name }
 import ./records
 import ./sent_meals

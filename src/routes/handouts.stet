@@ -1,5 +1,5 @@
 // A handout is food that has left the shelf for one animal, in a bowl or for a foster home. It's
-// stored as the meals that it stands for, and the grams that it drew from each bag.
+// stored with the meals that it stands for (meals.stet), and its draws on the bags (draws.stet).
 import error
 import json { Json }
 import sql { Row }
@@ -14,23 +14,23 @@ import /src/calendar
 import /src/core/animal { AnimalId }
 import /src/core/food { Portion }
 import /src/core/meal { DatedMeal, Mix }
-import /src/core/stock { BagId, Stock }
 import ./animals
+import ./draws { DrawRow, Drawn }
 import ./inputs { Paging }
 import ./meals { MealRow }
-import ./sent_meals
 
 pub fn add_routes(edit router: http.Router<Text>) {
   router.query("GET /animals/:id/handouts", list_handouts)
   router.change("DELETE /handouts/:id", undo)
 }
 
-// ## Recording
-
-// The stock before and after a handout's draws, with the same bags in the same order.
-pub data Drawn { before: Stock, after: Stock }
-
-data DrawRow is Json, Row { bag_id: BagId, grams: Int }
+data HandoutRow is Row {
+  id: Int,
+  animal_id: AnimalId,
+  foster_home: Text?,
+  recorded_on: Date,
+  recorded_by: Int,
+}
 
 pub fn record(
   edit tx: Tx,
@@ -45,32 +45,11 @@ pub fn record(
     values ({animal_id}, {foster_home}, {calendar.today()}, {worker.id}::bigint) returning *
     """))
   _ = tx.insert_all(access.meals(), meals.map(each => MealRow(each, animal_id, handout.id)))
-
-  for food_id, bags in drawn.after {
-    for at, bag in bags {
-      before = drawn.before[food_id][at]
-      grams = before.grams - bag.grams
-      if grams == 0 { continue }
-
-      opened_on = bag.opened_on.map(day => Date.from_day_number(day))
-      tx.must_change("""
-        update {access.bags()} set grams_left = grams_left - {grams}, opened_on = {opened_on}
-        where id = {bag.id}
-        """)
-      sent_meals.stop_if_spoils_sooner(edit tx, food_id, before, bag)
-      tx.execute("""
-        insert into {access.draws()} (handout_id, bag_id, grams, was_sealed)
-        values ({handout.id}, {bag.id}, {grams}, {before.opened_on is none})
-        """)
-    }
-  }
-
+  draws.take_from_bags(edit tx, handout.id, drawn)
   view(edit tx, handout)
 }
 
-// ## Undoing
-
-// Takes back a handout that was recorded by mistake. A bag that it opened stays open.
+// Takes back a handout that was recorded by mistake.
 fn undo(_: Worker, edit tx: Tx, id: Int) {
   handout = error.found(tx.find<HandoutRow>(access.handouts(), id))
 
@@ -82,33 +61,11 @@ fn undo(_: Worker, edit tx: Tx, id: Int) {
     fail error.conflict("Undo the food that was sent after it first.", code: "not_latest")
   }
 
-  returned =
-    tx.all<DrawRow>("select * from {access.draws()} where handout_id = {id} and is_returnable")
-  for each in returned {
-    tx.must_change(
-      "update {access.bags()} set grams_left = grams_left + {each.grams} where id = {each.bag_id}"
-    )
-  }
-
+  draws.return_to_bags(edit tx, id)
   tx.must_change("delete from {access.handouts()} where id = {id}")
 }
 
-// A recount has the last word on what's in a bag, so undoing an earlier handout mustn't add to it.
-pub fn settle_draws(edit tx: Tx, bag_id: BagId) {
-  tx.execute(
-    "update {access.draws()} set is_returnable = false where bag_id = {bag_id} and is_returnable"
-  )
-}
-
 // ## Showing
-
-data HandoutRow is Row {
-  id: Int,
-  animal_id: AnimalId,
-  foster_home: Text?,
-  recorded_on: Date,
-  recorded_by: Int,
-}
 
 data MealView is Json { day: Date, portions: List<Portion>, changeover: Mix?, is_abrupt: Bool }
 

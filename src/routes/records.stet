@@ -10,6 +10,7 @@ import /src/core/shelter { Bowl, Shelter }
 import /src/core/stock { Bag, BagGrams, Stock }
 import ./animals { AnimalRow }
 import ./bags { BagRow }
+import ./draws
 import ./meals { MealRow }
 
 // `rows` has the shelter's animals, in the same order.
@@ -42,17 +43,17 @@ fn TakenRow.bag(self) -> Bag {
   Bag { ..now, grams: @grams, opened_on: if @was_sealed { none } else { now.opened_on } }
 }
 
-// This leaves out meals that were sent to a foster home, and draws on a bag that has been
-// recounted.
+// What could be put back of these meals, as core/morning.stet does to plan the day. One that was
+// sent to a foster home is no bowl.
 fn todays_bowls(edit tx: Tx, rows: [AnimalRow], for_today: [MealRow], today: Date) -> List<Bowl> {
   if for_today.is_empty() { return [] }
-  draws = tx.all<TakenRow>("""
+  taken_by = tx.all<TakenRow>("""
     select draw.handout_id, draw.grams, draw.was_sealed, bag.*
-    from {access.draws()}
+    from {draws.returnable()}
       join {access.bags()} on bag.id = draw.bag_id
       join {access.handouts()} on handout.id = draw.handout_id
     where draw.handout_id = any({for_today.map(each => each.handout_id)})
-      and draw.is_returnable and handout.foster_home is null
+      and handout.foster_home is null
     """)
     .group_by(each => each.handout_id)
   earlier = meals.latest_of_each(
@@ -64,7 +65,7 @@ fn todays_bowls(edit tx: Tx, rows: [AnimalRow], for_today: [MealRow], today: Dat
   places = Map.of_pairs(List.filled_by(rows.size, at => (rows[at].id, Size(at))))
   for_today.sorted_by(each => each.handout_id).filter_map(given => {
     var taken = Stock()
-    for each in try draws.get(given.handout_id) {
+    for each in try taken_by.get(given.handout_id) {
       taken.get_or_insert(each.source.food_id, []).push(each.bag())
     }
 
