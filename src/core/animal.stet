@@ -2,7 +2,7 @@
 import json { Json }
 import sql { Row }
 import time { DayNumber }
-import ./food { Food, FoodId, KcalPerDay }
+import ./food { Food, FoodId, KcalPerDay, PortionGrams }
 import ./meal { Menu }
 
 pub type AnimalId = distinct Int
@@ -42,6 +42,9 @@ pub fn Animal.may_eat(self, food: Food) -> Bool {
     :restricted(list) => list.approved_food_ids.has(food.id)
   }
 }
+
+// The grams that it eats in a day, if it has just this food.
+pub fn Animal.ration_of(self, food: Food) -> PortionGrams { food.grams_for(@kcal_per_day, 100) }
 
 // Returns the first day, from `today` on, that it has no meal for.
 pub fn Animal.next_due(self, today: DayNumber) -> Int {

@@ -13,10 +13,10 @@ const days_tracked = stock.days_an_open_bag_keeps + 1
 pub data Need { food_id: FoodId, first_day: Size, grams: List<Int> }
 
 // For each food and day, what's good on that day, less what's needed from that day on.
-pub type Ledger { spare: Map<FoodId, List<Int>> }
+pub type Ledger { free: Map<FoodId, List<Int>> }
 
 pub fn Ledger.new(on_hand: Stock, today: DayNumber) -> Ledger {
-  var spare = Map<FoodId, List<Int>>()
+  var free = Map<FoodId, List<Int>>()
   for food_id, bags in on_hand {
     var grams = List.filled(days_tracked, 0)
     for bag in bags {
@@ -25,24 +25,24 @@ pub fn Ledger.new(on_hand: Stock, today: DayNumber) -> Ledger {
     }
 
     for day in reverse 1..days_tracked { grams[day - 1] += grams[day] }
-    if grams[0] > 0 { spare[food_id] = grams }
+    if grams[0] > 0 { free[food_id] = grams }
   }
 
-  Ledger { spare }
+  Ledger { free }
 }
 
 // The foods that had any unexpired grams to begin with.
-pub fn Ledger.food_ids(self) -> List<FoodId> { @spare.keys() }
+pub fn Ledger.food_ids(self) -> List<FoodId> { @free.keys() }
 
 pub fn Ledger.covers(self, need: Need) -> Bool {
-  spare = @spare.get(need.food_id) else return false
+  free = @free.get(need.food_id) else return false
   end = need.first_day + need.grams.size
   if end > days_tracked { return false }
 
   var from_then_on = 0
   for day in reverse 0..end {
     if day >= need.first_day { from_then_on += need.grams[day - need.first_day] }
-    if from_then_on > spare[day] { return false }
+    if from_then_on > free[day] { return false }
   }
 
   true
@@ -61,11 +61,11 @@ pub fn Ledger.hold(edit self, need: Need) { @add(need, -1) }
 pub fn Ledger.release(edit self, need: Need) { @add(need, 1) }
 
 fn Ledger.add(edit self, need: Need, sign: Int) {
-  edit spare = @spare.get(need.food_id) else panic("only a food in stock is held")
+  edit free = @free.get(need.food_id) else panic("only a food in stock is held")
   var from_then_on = 0
   for day in reverse 0..need.first_day + need.grams.size {
     if day >= need.first_day { from_then_on += need.grams[day - need.first_day] }
-    spare[day] += sign * from_then_on
+    free[day] += sign * from_then_on
   }
 }
 
@@ -80,10 +80,10 @@ pub fn Ledger.days_covered(
 ) -> Size {
   require end <= days_tracked
 
-  spare = @spare.get(food_id) else return 0
-  var left = spare[0]
+  free = @free.get(food_id) else return 0
+  var left = free[0]
   for day in 0..end {
-    left = min(left, spare[day])
+    left = min(left, free[day])
     if day < first_day { continue }
     left -= grams_on(day)
     if left < 0 { return day - first_day }

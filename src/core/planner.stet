@@ -4,7 +4,7 @@
 // enough of that food for the mixed days of a changeover, with a *spare* for scoops that are too
 // full. Once there won't be, its changeover starts today, while there still is.
 import ./animal { Animal, Diet }
-import ./food { FoodId, Portion }
+import ./food { Food, FoodId, KcalPerDay, Portion }
 import ./ledger { Ledger, Need }
 import ./meal { Abrupt, Meal, Menu, Mix, MixedDay, mixed_days }
 import ./shelter { Shelter, horizon_days }
@@ -145,7 +145,7 @@ fn Planner.may_eat(self, at: Size, food_id: FoodId) -> Bool {
 }
 
 fn Planner.ration(self, at: Size, food_id: FoodId) -> Int {
-  @state.food(food_id).grams_for(@state.animals[at].kcal_per_day, 100)
+  @state.animals[at].ration_of(@state.food(food_id))
 }
 
 fn Planner.todays_need(self, at: Size, food_id: FoodId) -> Need {
@@ -163,33 +163,22 @@ fn Planner.first_settled_day(self, at: Size) -> Size {
 }
 
 fn Planner.exit_need(self, at: Size, food_id: FoodId, first_day: Size) -> Need {
-  @old_food_need(at, food_id, first_day, 1)
+  @mixed_need(at, food_id, meal.old_portion, first_day)
 }
 
-// The old food for a changeover's days from `mixed_day` on, if that's fed on `first_day`.
-fn Planner.old_food_need(
+// One food's `portion` on each of a changeover's days from `mixed_day` on, if that's fed on
+// `first_day`.
+fn Planner.mixed_need(
   self,
   at: Size,
   food_id: FoodId,
-  first_day: Size,
-  mixed_day: MixedDay,
+  portion: fn(Food, KcalPerDay, MixedDay) -> Portion,
+  first_day: Size = 0,
+  mixed_day: MixedDay = 1,
 ) -> Need {
-  (from, kcal) = (@state.food(food_id), @state.animals[at].kcal_per_day)
+  (wanted, kcal) = (@state.food(food_id), @state.animals[at].kcal_per_day)
   var grams = List<Int>()
-  for day in mixed_day..=mixed_days { grams.push(meal.old_portion(from, kcal, day).grams) }
-  Need { food_id, first_day, grams }
-}
-
-fn Planner.new_food_need(
-  self,
-  at: Size,
-  food_id: FoodId,
-  first_day: Size,
-  mixed_day: MixedDay,
-) -> Need {
-  (to, kcal) = (@state.food(food_id), @state.animals[at].kcal_per_day)
-  var grams = List<Int>()
-  for day in mixed_day..=mixed_days { grams.push(meal.new_portion(to, kcal, day).grams) }
+  for day in mixed_day..=mixed_days { grams.push(portion(wanted, kcal, day).grams) }
   Need { food_id, first_day, grams }
 }
 
@@ -422,8 +411,8 @@ fn Planner.continue_changeover(edit self, at: Size) -> Bool {
   if not (@may_eat(at, mix.from) and @may_eat(at, mix.to)) { return false }
 
   first_day = @first_day_due(at)
-  old_food = @old_food_need(at, mix.from, first_day, mix.day)
-  new_food = @new_food_need(at, mix.to, first_day, mix.day)
+  old_food = @mixed_need(at, mix.from, meal.old_portion, first_day, mix.day)
+  new_food = @mixed_need(at, mix.to, meal.new_portion, first_day, mix.day)
   if not (@reserved.covers(old_food) and @reserved.covers(new_food)) { return false }
 
   @reserve(old_food)
@@ -452,7 +441,7 @@ fn Planner.start_changeover(edit self, at: Size, least_days: Size) -> Bool {
     return false
   }
 
-  @reserve(@new_food_need(at, to, 0, 1))
+  @reserve(@mixed_need(at, to, meal.new_portion))
   _ = @hold_exit(at, to, mixed_days)
   @serve(at, :mixed(Mix { from, to, day: 1 }))
   true
@@ -460,7 +449,7 @@ fn Planner.start_changeover(edit self, at: Size, least_days: Size) -> Bool {
 
 // A food is only worth changing to if there's a whole meal of it after the mixed days.
 fn Planner.can_change_to(self, at: Size, food_id: FoodId) -> Bool {
-  var need = @new_food_need(at, food_id, 0, 1)
+  var need = @mixed_need(at, food_id, meal.new_portion)
   need.grams.push(@ration(at, food_id))
   @outlook.covers(need)
 }

@@ -161,6 +161,6 @@ fn rations(
   days: Size,
   first_short_day: Size,
 ) -> Purchase {
-  grams = days * state.food(food_id).grams_for(eater.kcal_per_day, 100)
+  grams = days * eater.ration_of(state.food(food_id))
   Purchase { food_id, grams, first_short_day, animal_ids: Set.of([eater.id]) }
 }

@@ -46,7 +46,7 @@ pub fn stays_within(start: Shelter, deliveries: [Delivery], allowed: [Hardship])
 pub fn plenty(state: Shelter, food_id: FoodId, bag_grams: BagSize) -> Size {
   wanted = state.food(food_id)
   of_species = state.animals.filter(each => each.species == wanted.species)
-  daily_grams = of_species.sum(each => wanted.grams_for(each.kcal_per_day, 100))
+  daily_grams = of_species.sum(each => each.ration_of(wanted))
   (daily_grams * 4 * horizon_days).ceil_div(bag_grams) + 1
 }
 
