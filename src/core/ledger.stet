@@ -34,6 +34,11 @@ pub fn Ledger.new(on_hand: Stock, today: DayNumber) -> Ledger {
 // The foods that had any unexpired grams to begin with.
 pub fn Ledger.food_ids(self) -> List<FoodId> { @free.keys() }
 
+// A copy with just these foods, which have to be among its own.
+pub fn Ledger.only(self, food_ids: Set<FoodId>) -> Ledger {
+  Ledger { free: Map.of(food_ids.keys(), food_id => (food_id, @free[food_id])) }
+}
+
 pub fn Ledger.covers(self, need: Need) -> Bool {
   free = @free.get(need.food_id) else return false
   end = need.first_day + need.grams.size
@@ -59,6 +64,21 @@ pub fn Ledger.try_hold(edit self, need: Need) -> Bool {
 pub fn Ledger.hold(edit self, need: Need) { @add(need, -1) }
 
 pub fn Ledger.release(edit self, need: Need) { @add(need, 1) }
+
+// Holds `wanted` in place of a need that's `held`, if there's enough for that.
+pub fn Ledger.try_swap(edit self, held: Need, wanted: Need) -> Bool {
+  @release(held)
+  fits = @try_hold(wanted)
+  if not fits { @hold(held) }
+  fits
+}
+
+// Has a need that's held start on another day, even if that overdraws the food.
+pub fn Ledger.move_hold(edit self, edit held: Need, first_day: Size) {
+  @release(held)
+  held.first_day = first_day
+  @hold(held)
+}
 
 fn Ledger.add(edit self, need: Need, sign: Int) {
   edit free = @free.get(need.food_id) else panic("only a food in stock is held")

@@ -16,6 +16,14 @@ test "food that's held for a later day can't be eaten today, until it's released
   expect ledger.covers(need(0, [200]))
 }
 
+test "a swap that doesn't fit leaves the first need held" {
+  var ledger = ledger_of([bag(1, 300)])
+  ledger.hold(need(0, [200]))
+  expect not ledger.try_swap(need(0, [200]), need(0, [301]))
+  expect ledger.covers(need(0, [100])) and not ledger.covers(need(0, [101]))
+  expect ledger.try_swap(need(0, [200]), need(0, [300])) and not ledger.covers(need(0, [1]))
+}
+
 test "an expired food, or one that was never donated, covers nothing" {
   expect not ledger_of([bag(1, 100, -1)]).covers(need(0, [1]))
   expect ledger_of([]).days_covered(FoodId(2), 0, 28, _ => 1) == 0

@@ -4,6 +4,7 @@
 // enough of that food for the mixed days of a changeover, with a *spare* for scoops that are too
 // full. Once there won't be, its changeover starts today, while there still is.
 import ./animal { Animal, Diet }
+import ./books { Books, Stay }
 import ./food { Food, FoodId, KcalPerDay, Portion }
 import ./ledger { Ledger, Need }
 import ./meal { Abrupt, Meal, Menu, Mix, MixedDay, mixed_days }
@@ -26,24 +27,24 @@ pub fn plan_day(state: Shelter) -> List<Serving> {
 
   // A changeover that has begun comes before all else, and then today's meals come before new ones.
   changing = planner.continue_changeovers()
-  for_meals = copy planner.reserved
+  for_meals = copy planner.books.reserved
 
-  var with_exit = List<Size>()
+  var stays = List<Stay>()
   for at in everyone {
     if changing.has(at) {
       planner.hold_exit_after_changeover(at)
-    } else if planner.keep_on_its_food(at) {
-      with_exit.push(at)
+    } else if planner.keep_on_its_food(at) is some(stay) {
+      stays.push(stay)
     }
   }
 
-  planner.feed_in_turn(everyone.filter(at => not changing.has(at)), for_meals, edit with_exit)
+  planner.feed_in_turn(everyone.filter(at => not changing.has(at)), for_meals, edit stays)
 
   // The strictest diets choose first, and the rest make way for them.
   var kept_back = List<Need>()
   for equals in everyone.chunks_by(at => rank(state.animals[at].diet)) {
     diet = state.animals[equals[0]].diet
-    choosing = with_exit.filter(at => rank(state.animals[at].diet) == rank(diet))
+    choosing = stays.filter(stay => rank(state.animals[stay.at].diet) == rank(diet))
     if diet is not :ordinary and kept_back.is_empty() {
       planner.settle(choosing)
     } else {
@@ -80,37 +81,26 @@ fn rank(diet: Diet) -> (Int, Int) {
 type Planner {
   state: read Shelter,
   servings: List<Serving>,
+  books: Books,
 
   // The foods in stock, in the order in which they're tried.
   choices: List<FoodId>,
 
   // For each food in stock, the grams that the animals on it need on each day to the horizon.
   daily_grams: Map<FoodId, List<Int>>,
-
-  // Has today's meals and the mixed days of every changeover. It's never overdrawn.
-  reserved: Ledger,
-
-  // Has all of that, and the exits too. An exit is only a wish, and an animal that would otherwise
-  // go unfed may eat into it.
-  outlook: Ledger,
-
-  // By food and animal, the spare that goes with each exit and each changeover's old food. These
-  // only decide when a changeover starts, and mustn't keep food from anyone, so they're in neither
-  // ledger.
-  spares: Map<FoodId, Map<Size, Need>> = Map(),
 }
 
 fn Planner.new(state: Shelter) -> Planner {
-  reserved = Ledger.new(state.stock, state.today)
+  books = Books(state)
+  in_stock = books.reserved.food_ids()
   var planner = Planner {
     state,
     servings: state.animals.map(each => {
       if each.next_due(state.today) == state.today { Serving.unfed } else { :covered }
     }),
-    choices: in_order_of_choice(state, reserved.food_ids()),
-    daily_grams: Map.of(reserved.food_ids(), food_id => (food_id, List.filled(horizon_days, 0))),
-    outlook: reserved,
-    reserved,
+    choices: in_order_of_choice(state, in_stock),
+    daily_grams: Map.of(in_stock, food_id => (food_id, List.filled(horizon_days, 0))),
+    books,
   }
 
   for at, each in state.animals {
@@ -182,19 +172,6 @@ fn Planner.mixed_need(
   Need { food_id, first_day, grams }
 }
 
-// It's spread so that on each mixed day there's the spare for the days that are left, in bags that
-// are still good.
-fn Planner.note_spare(edit self, at: Size, old_food: Need) {
-  var spare = copy old_food, needed = 0, spared = 0
-  for day, grams in reverse old_food.grams {
-    needed += grams
-    spare.grams[day] = (needed * @state.spare_percent).ceil_div(100) - spared
-    spared += spare.grams[day]
-  }
-
-  @spares.get_or_insert(old_food.food_id, Map())[at] = spare
-}
-
 // ## Choosing a food
 
 // An animal only needs a food that it may eat, and only from the day that it's due.
@@ -208,7 +185,7 @@ fn Planner.count_as_on(edit self, at: Size, food_id: FoodId) {
 // Returns for how many days the food would feed this animal as well as those that are on it.
 fn Planner.days_it_would_last(self, at: Size, food_id: FoodId) -> Size {
   (daily_grams, ration) = (@daily_grams[food_id], @ration(at, food_id))
-  @reserved.days_covered(food_id, 0, horizon_days, day => daily_grams[day] + ration)
+  @books.reserved.days_covered(food_id, 0, horizon_days, day => daily_grams[day] + ration)
 }
 
 // Returns the first food that lasts to the horizon, or else the one that lasts longest.
@@ -247,24 +224,14 @@ fn Planner.serve(edit self, at: Size, menu: Menu, abrupt: Abrupt? = none) {
   @servings[at] = :meal(Meal { menu, portions: @state.portions(menu, eater.kcal_per_day), abrupt })
 }
 
-fn Planner.reserve(edit self, need: Need) {
-  if not @reserved.try_hold(need) { panic("food is only reserved once it's known to be there") }
-  @outlook.hold(need)
-}
-
-// Feeds those in `line` that have no meal yet. Those `with_exit` were served out of turn, so they
+// Feeds those in `line` that have no meal yet. The `stays` were served out of turn, so they
 // give their meals back if one that's ahead of them would otherwise go unfed.
-fn Planner.feed_in_turn(
-  edit self,
-  line: [Size],
-  take for_meals: Ledger,
-  edit with_exit: List<Size>,
-) {
+fn Planner.feed_in_turn(edit self, line: [Size], take for_meals: Ledger, edit stays: List<Stay>) {
   var left = for_meals
   for at in line {
     @feed_what_there_is(at)
     if @servings[at] is :unfed and @food_for_today(at, left) is some(food_id) {
-      @take_back_meals(@todays_need(at, food_id), edit with_exit)
+      @take_back_meals(@todays_need(at, food_id), edit stays)
       @feed_what_there_is(at)
     }
 
@@ -273,24 +240,23 @@ fn Planner.feed_in_turn(
 }
 
 // Takes back meals and exits, from the end of the line, until there's enough for the need.
-fn Planner.take_back_meals(edit self, need: Need, edit with_exit: List<Size>) {
-  while not @reserved.covers(need) {
-    place = with_exit.find_last_where(at => @current_food(at) == need.food_id)
+fn Planner.take_back_meals(edit self, need: Need, edit stays: List<Stay>) {
+  while not @books.reserved.covers(need) {
+    place = stays.find_last_where(stay => stay.food_id() == need.food_id)
       else panic("the rest of the food was served out of turn")
-    last = with_exit.remove(place)
-    @reserved.release(@todays_need(last, need.food_id))
-    @outlook.release(@exit_need(last, need.food_id, 0))
-    _ = @spares[need.food_id].swap_remove(last)
-    @servings[last] = :unfed
+    last = stays.remove(place)
+    @books.take_back(last)
+    @servings[last.at] = :unfed
   }
 }
 
 // Gives an animal that has no meal yet a day's ration of one food, if there's any that it may eat.
 fn Planner.feed_what_there_is(edit self, at: Size) {
   if @servings[at] is not :unfed { return }
-  food_id = @food_for_today(at, @outlook) else @food_for_today(at, @reserved) else return
-  @reserve(@todays_need(at, food_id))
-  _ = @hold_exit(at, food_id, 1)
+  food_id =
+    @food_for_today(at, @books.outlook) else @food_for_today(at, @books.reserved) else return
+  @books.reserve(@todays_need(at, food_id))
+  @hold_exit(at, food_id, 1)
   @serve(at, :single(food_id), @why_abrupt(at, food_id))
 }
 
@@ -305,90 +271,43 @@ fn Planner.why_abrupt(self, at: Size, food_id: FoodId) -> Abrupt? {
 
 // ## Staying on a food
 
-// Returns false if there isn't enough for it.
-fn Planner.hold_exit(edit self, at: Size, food_id: FoodId, first_day: Size) -> Bool {
-  exit = @exit_need(at, food_id, first_day)
-  if not @outlook.try_hold(exit) { return false }
-  @note_spare(at, exit)
-  true
+// This holds nothing if there isn't enough for it.
+fn Planner.hold_exit(edit self, at: Size, food_id: FoodId, first_day: Size) {
+  _ = @books.try_hold_exit(at, @exit_need(at, food_id, first_day))
 }
 
 // Holds an exit for an animal that's settled on a food it may eat, and serves it that food if it's
-// due today. Returns true if it did both.
-fn Planner.keep_on_its_food(edit self, at: Size) -> Bool {
-  last_menu = @state.animals[at].last_menu else return false
+// due today. Returns its stay if it did both.
+fn Planner.keep_on_its_food(edit self, at: Size) -> Stay? {
+  last_menu = try @state.animals[at].last_menu
   food_id = last_menu.food_id()
-  if last_menu.next_mix() is not none or not @may_eat(at, food_id) { return false }
+  if last_menu.next_mix() is not none or not @may_eat(at, food_id) { return none }
 
   first_day = @first_day_due(at)
-  if not @hold_exit(at, food_id, first_day) or first_day > 0 { return false }
+  if first_day > 0 {
+    @hold_exit(at, food_id, first_day)
+    return none
+  }
 
-  // The exit is three days' rations, so today's is there.
-  @reserved.hold(@todays_need(at, food_id))
+  stay = try @books.begin_stay(at, @ration(at, food_id), @exit_need(at, food_id, 0))
   @serve(at, :single(food_id))
-  true
-}
-
-fn Planner.current_food(self, at: Size) -> FoodId {
-  @state.animals[at].last_menu?.food_id() else panic("only an animal that's on a food has an exit")
+  stay
 }
 
 // Has each of these animals stay another day, or else start a changeover to a food that would last
 // `least_days`. Returns those that can do neither, which are still served their food today.
-fn Planner.stay_or_change(edit self, with_exit: [Size], least_days: Size) -> List<Size> {
-  var stuck = List<Size>()
-  for at in @extend_stays(with_exit) {
-    if not @start_changeover(at, least_days) { stuck.push(at) }
+fn Planner.stay_or_change(edit self, stays: [Stay], least_days: Size) -> List<Stay> {
+  var stuck = List<Stay>()
+  for stay in take @books.extend_stays(stays) {
+    if not @start_changeover(stay, least_days) { stuck.push(stay) }
   }
 
   stuck
 }
 
 // As `stay_or_change`, but any food will do. One that has none to go to stays without its spare.
-fn Planner.settle(edit self, with_exit: [Size]) {
-  for at in @stay_or_change(with_exit, least_days: 0) { _ = @put_off_exit(at) }
-}
-
-// Puts each of these animals' exits off until tomorrow, and returns those whose food won't allow it
-// and still leave everyone's spare.
-fn Planner.extend_stays(edit self, with_exit: [Size]) -> List<Size> {
-  food_ids = Set.of(with_exit.map(at => @current_food(at)))
-  for food_id in food_ids {
-    for _, spare in @spares[food_id] { @outlook.hold(spare) }
-  }
-
-  var leaving = List<Size>()
-  for at in with_exit {
-    @move_spare(at, first_day: 1)
-    if not @put_off_exit(at) {
-      @move_spare(at, first_day: 0)
-      leaving.push(at)
-    }
-  }
-
-  for food_id in food_ids {
-    for _, spare in @spares[food_id] { @outlook.release(spare) }
-  }
-
-  leaving
-}
-
-// This is for while the spares are held.
-fn Planner.move_spare(edit self, at: Size, first_day: Size) {
-  food_id = @current_food(at)
-  edit spare = @spares[food_id][at]
-  @outlook.release(spare)
-  spare.first_day = first_day
-  @outlook.hold(spare)
-}
-
-fn Planner.put_off_exit(edit self, at: Size) -> Bool {
-  food_id = @current_food(at)
-  exit = @exit_need(at, food_id, 0)
-  @outlook.release(exit)
-  fits = @outlook.try_hold(Need { ..exit, grams: @todays_need(at, food_id).grams + exit.grams })
-  if not fits { @outlook.hold(exit) }
-  fits
+fn Planner.settle(edit self, stays: [Stay]) {
+  for stay in @stay_or_change(stays, least_days: 0) { @books.extend_without_spare(stay) }
 }
 
 // ## Changeovers
@@ -413,36 +332,28 @@ fn Planner.continue_changeover(edit self, at: Size) -> Bool {
   first_day = @first_day_due(at)
   old_food = @mixed_need(at, mix.from, meal.old_portion, first_day, mix.day)
   new_food = @mixed_need(at, mix.to, meal.new_portion, first_day, mix.day)
-  if not (@reserved.covers(old_food) and @reserved.covers(new_food)) { return false }
+  if not @books.try_reserve_changeover(at, old_food, new_food) { return false }
 
-  @reserve(old_food)
-  @reserve(new_food)
-  @note_spare(at, old_food)
   if first_day == 0 { @serve(at, :mixed(mix)) }
   true
 }
 
 fn Planner.hold_exit_after_changeover(edit self, at: Size) {
-  _ = @hold_exit(at, @current_food(at), @first_settled_day(at))
+  last_menu = @state.animals[at].last_menu else panic("its changeover has begun")
+  @hold_exit(at, last_menu.food_id(), @first_settled_day(at))
 }
 
 // Turns an animal's exit into a changeover that starts today. Returns false, and leaves it on its
 // food, if there's nothing to change to.
-fn Planner.start_changeover(edit self, at: Size, least_days: Size) -> Bool {
-  from = @current_food(at)
+fn Planner.start_changeover(edit self, stay: Stay, least_days: Size) -> Bool {
+  (at, from) = (stay.at, stay.food_id())
   to = @longest_lasting(at, @choices, food_id => food_id != from and @can_change_to(at, food_id))
     else return false
   if @days_it_would_last(at, to) < least_days { return false }
+  if not @books.try_reserve_exit(stay) { return false }
 
-  // The outlook has this exit already, but an animal with nothing else may have eaten into it.
-  @reserved.release(@todays_need(at, from))
-  if not @reserved.try_hold(@exit_need(at, from, 0)) {
-    @reserved.hold(@todays_need(at, from))
-    return false
-  }
-
-  @reserve(@mixed_need(at, to, meal.new_portion))
-  _ = @hold_exit(at, to, mixed_days)
+  @books.reserve(@mixed_need(at, to, meal.new_portion))
+  @hold_exit(at, to, mixed_days)
   @serve(at, :mixed(Mix { from, to, day: 1 }))
   true
 }
@@ -451,19 +362,19 @@ fn Planner.start_changeover(edit self, at: Size, least_days: Size) -> Bool {
 fn Planner.can_change_to(self, at: Size, food_id: FoodId) -> Bool {
   var need = @mixed_need(at, food_id, meal.new_portion)
   need.grams.push(@ration(at, food_id))
-  @outlook.covers(need)
+  @books.outlook.covers(need)
 }
 
 // ## Restricted diets
 
 // Has these animals leave a food that's kept back, but only if they have a good food to go to.
-fn Planner.make_way(edit self, with_exit: [Size], kept_back: [Need]) {
-  stuck = @stay_or_change(with_exit, least_days: days_worth_a_change)
+fn Planner.make_way(edit self, stays: [Stay], kept_back: [Need]) {
+  stuck = @stay_or_change(stays, least_days: days_worth_a_change)
   if stuck.is_empty() { return }
 
-  for need in kept_back { @outlook.release(need) }
+  for need in kept_back { @books.stop_keeping_back(need) }
   @settle(stuck)
-  for need in kept_back { @outlook.hold(need) }
+  for need in kept_back { @books.keep_back(need) }
 }
 
 // Holds what there is of each restricted animal's meals from tomorrow to the horizon, in its own
@@ -478,11 +389,11 @@ fn Planner.keep_back_for_restricted(edit self, animals: [Size]) -> List<Need> {
     var first_day = max(@first_day_due(at), 1)
     for food_id in list.approved_food_ids.sorted_by(each => own != each) {
       ration = @ration(at, food_id)
-      days = @outlook.days_covered(food_id, first_day, horizon_days, _ => ration)
+      days = @books.outlook.days_covered(food_id, first_day, horizon_days, _ => ration)
       if days == 0 or not @may_eat(at, food_id) { continue }
 
       need = Need { food_id, first_day, grams: List.filled(days, ration) }
-      @outlook.hold(need)
+      @books.keep_back(need)
       held.push(need)
       first_day += days
     }
