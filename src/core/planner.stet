@@ -3,8 +3,11 @@
 // An animal stays on its food for as long as there will still be an *exit* tomorrow, which is
 // enough of that food for the mixed days of a changeover, with a *spare* for scoops that are too
 // full. Once there won't be, its changeover starts today, while there still is.
+//
+// books.stet keeps account of the food that's spoken for, and choice.stet picks a new food.
 import ./animal { Animal, Diet }
 import ./books { Books, Stay }
+import ./choice { Choices }
 import ./food { Food, FoodId, KcalPerDay, Portion }
 import ./ledger { Ledger, Need }
 import ./meal { Abrupt, Meal, Menu, Mix, MixedDay, mixed_days }
@@ -45,12 +48,7 @@ pub fn plan_day(state: Shelter) -> List<Serving> {
   for equals in everyone.chunks_by(at => rank(state.animals[at].diet)) {
     diet = state.animals[equals[0]].diet
     choosing = stays.filter(stay => rank(state.animals[stay.at].diet) == rank(diet))
-    if diet is not :ordinary and kept_back.is_empty() {
-      planner.settle(choosing)
-    } else {
-      planner.make_way(choosing, kept_back)
-    }
-
+    planner.choose(diet, choosing, kept_back)
     kept_back += planner.keep_back_for_restricted(equals)
   }
 
@@ -78,54 +76,18 @@ fn rank(diet: Diet) -> (Int, Int) {
 }
 
 // Its methods take an animal by its place in the shelter's list.
-type Planner {
-  state: read Shelter,
-  servings: List<Serving>,
-  books: Books,
-
-  // The foods in stock, in the order in which they're tried.
-  choices: List<FoodId>,
-
-  // For each food in stock, the grams that the animals on it need on each day to the horizon.
-  daily_grams: Map<FoodId, List<Int>>,
-}
+type Planner { state: read Shelter, servings: List<Serving>, books: Books, choices: Choices }
 
 fn Planner.new(state: Shelter) -> Planner {
   books = Books(state)
-  in_stock = books.reserved.food_ids()
-  var planner = Planner {
+  Planner {
     state,
     servings: state.animals.map(each => {
       if each.next_due(state.today) == state.today { Serving.unfed } else { :covered }
     }),
-    choices: in_order_of_choice(state, in_stock),
-    daily_grams: Map.of(in_stock, food_id => (food_id, List.filled(horizon_days, 0))),
+    choices: Choices(state, books.reserved.food_ids()),
     books,
   }
-
-  for at, each in state.animals {
-    if each.last_menu is some(menu) { planner.count_as_on(at, menu.food_id()) }
-  }
-
-  planner
-}
-
-// The first food that will last is chosen, so animals gather on few foods. One that a restricted
-// diet depends on comes last, and among the rest, the one that would go to waste soonest is first.
-fn in_order_of_choice(state: Shelter, food_ids: [FoodId]) -> List<FoodId> {
-  var depended_on = Set<FoodId>()
-  for each in state.animals {
-    if each.diet is :restricted(list) { depended_on.extend(list.approved_food_ids) }
-  }
-
-  var ranked = List<(Bool, Int, Int)>()
-  for food_id in food_ids {
-    next_bag = state.stock.get(food_id)?.first_where(bag => bag.good_grams(state.today) > 0)
-      else panic("these foods are in stock")
-    ranked.push((depended_on.has(food_id), next_bag.last_good_day(), Int(food_id)))
-  }
-
-  ranked.sorted().map(each => FoodId(each.2))
 }
 
 // ## Needs
@@ -172,55 +134,11 @@ fn Planner.mixed_need(
   Need { food_id, first_day, grams }
 }
 
-// ## Choosing a food
-
-// An animal only needs a food that it may eat, and only from the day that it's due.
-fn Planner.count_as_on(edit self, at: Size, food_id: FoodId) {
-  if not @may_eat(at, food_id) { return }
-  (first_day, ration) = (@first_day_due(at), @ration(at, food_id))
-  edit daily_grams = @daily_grams.get(food_id) else return
-  for day in first_day..horizon_days { daily_grams[day] += ration }
-}
-
-// Returns for how many days the food would feed this animal as well as those that are on it.
-fn Planner.days_it_would_last(self, at: Size, food_id: FoodId) -> Size {
-  (daily_grams, ration) = (@daily_grams[food_id], @ration(at, food_id))
-  @books.reserved.days_covered(food_id, 0, horizon_days, day => daily_grams[day] + ration)
-}
-
-// Returns the first food that lasts to the horizon, or else the one that lasts longest.
-fn Planner.longest_lasting(
-  self,
-  at: Size,
-  food_ids: [FoodId],
-  fits: fn(FoodId) -> Bool,
-) -> FoodId? {
-  var best: FoodId? = none, best_days = -1
-  for food_id in food_ids {
-    if not (@may_eat(at, food_id) and fits(food_id)) { continue }
-    days = @days_it_would_last(at, food_id)
-    if days == horizon_days { return food_id }
-    if days > best_days {
-      best = food_id
-      best_days = days
-    }
-  }
-
-  best
-}
-
-// Returns a food that `ledger` has today's ration of, and a familiar one if it can.
-fn Planner.food_for_today(self, at: Size, ledger: Ledger) -> FoodId? {
-  familiar = @state.animals[at].last_menu?.familiar_food_ids() else []
-  @longest_lasting(at, familiar, food_id => ledger.covers(@todays_need(at, food_id)))
-    else @longest_lasting(at, @choices, food_id => ledger.covers(@todays_need(at, food_id)))
-}
-
 // ## Serving
 
 fn Planner.serve(edit self, at: Size, menu: Menu, abrupt: Abrupt? = none) {
   eater = @state.animals[at]
-  if eater.last_menu?.food_id() != menu.food_id() { @count_as_on(at, menu.food_id()) }
+  if eater.last_menu?.food_id() != menu.food_id() { @choices.count_as_on(eater, menu.food_id()) }
   @servings[at] = :meal(Meal { menu, portions: @state.portions(menu, eater.kcal_per_day), abrupt })
 }
 
@@ -258,6 +176,17 @@ fn Planner.feed_what_there_is(edit self, at: Size) {
   @books.reserve(@todays_need(at, food_id))
   @hold_exit(at, food_id, 1)
   @serve(at, :single(food_id), @why_abrupt(at, food_id))
+}
+
+// Returns a food that `ledger` has today's ration of, and a familiar one if it can.
+fn Planner.food_for_today(self, at: Size, ledger: Ledger) -> FoodId? {
+  familiar = @state.animals[at].last_menu?.familiar_food_ids() else []
+  @best_food(at, familiar, food_id => ledger.covers(@todays_need(at, food_id)))
+    else @best_food(at, @choices.food_ids, food_id => ledger.covers(@todays_need(at, food_id)))
+}
+
+fn Planner.best_food(self, at: Size, food_ids: [FoodId], fits: fn(FoodId) -> Bool) -> FoodId? {
+  @choices.longest_lasting(@state.animals[at], food_ids, @books.reserved, fits)
 }
 
 // Returns none if a bowl of just this food is no change for the animal.
@@ -347,9 +276,12 @@ fn Planner.hold_exit_after_changeover(edit self, at: Size) {
 // food, if there's nothing to change to.
 fn Planner.start_changeover(edit self, stay: Stay, least_days: Size) -> Bool {
   (at, from) = (stay.at, stay.food_id())
-  to = @longest_lasting(at, @choices, food_id => food_id != from and @can_change_to(at, food_id))
+  to = @best_food(at, @choices.food_ids, food_id => food_id != from and @can_change_to(at, food_id))
     else return false
-  if @days_it_would_last(at, to) < least_days { return false }
+  if @choices.days_it_would_last(@state.animals[at], to, @books.reserved) < least_days {
+    return false
+  }
+
   if not @books.try_reserve_exit(stay) { return false }
 
   @books.reserve(@mixed_need(at, to, meal.new_portion))
@@ -367,7 +299,18 @@ fn Planner.can_change_to(self, at: Size, food_id: FoodId) -> Bool {
 
 // ## Restricted diets
 
-// Has these animals leave a food that's kept back, but only if they have a good food to go to.
+// Has each of these animals, whose diets are as strict as `diet`, stay on its food or leave it.
+//
+// Making way takes two rounds, so it also lets those with a good food to go to choose ahead of
+// their turn. A restricted diet only gives up its turn like that when food is kept back for a
+// stricter one. Ordinary animals always do, so they choose alike whether or not any is kept back.
+fn Planner.choose(edit self, diet: Diet, stays: [Stay], kept_back: [Need]) {
+  keeps_to_turns = diet is not :ordinary and kept_back.is_empty()
+  if keeps_to_turns { @settle(stays) } else { @make_way(stays, kept_back) }
+}
+
+// Has these animals leave a food that's kept back, but only if they have a good food to go to. The
+// rest then settle as if nothing were kept back.
 fn Planner.make_way(edit self, stays: [Stay], kept_back: [Need]) {
   stuck = @stay_or_change(stays, least_days: days_worth_a_change)
   if stuck.is_empty() { return }

@@ -84,6 +84,15 @@ test "nobody stays an extra day on food that another needs for its changeover" {
   expect today([(1, bag(1, 1089)), plenty], dogs) == ["1>2 day 1", "1>2 day 1", "1>2 day 1"]
 }
 
+// Food 2 would last the small dog 15 days and the large one 7. If the large one chooses first, its
+// mixed days and its exit leave too little for the other.
+test "those with a good food to go to choose first, unless theirs is the strictest restricted diet" {
+  donated = [(1, bag(1, 900)), (2, bag(2, 1500))]
+  dogs = [dog(1, on: 1, kcal_per_day: 800), dog(2, on: 1)]
+  expect today(donated, dogs) == ["1>2 day 1", "1>2 day 1"]
+  expect today(donated, dogs.map(each => restricted(each, [1, 2]))) == ["1>2 day 1", "1"]
+}
+
 test "a changeover that has begun keeps its old food from everyone else" {
   animals = [restricted(dog(1), [1]), changing(2, 2)]
   expect today([(1, bag(1, 150)), plenty], animals) == ["unfed", "1>2 day 3"]
