@@ -164,7 +164,7 @@ checks don't show that an unfed day or an abrupt change was needed.** That's onl
   its latest recorded or sent meal. Those count as fed, however little was given. That none of them
   is missing its meal is only tested.
 
-**Checked on every order list,** by src/core/order_list.stet, which simulates the 28 days. It's
+**Checked on every order list,** by src/core/buying/order_list.stet, which simulates the 28 days. It's
 proved that no list is returned unless that simulation shows the following. The simulation itself is
 only tested, and so are how much counts as plenty and which orders it's given. So is all else on the
 list: that it doesn't order too much or too soon, that each line has a staple's real terms, and the

@@ -16,12 +16,12 @@ limits src/main.stet
   only src/core/plan may use src/core/forecast.simulate_days
 
   // A trial counts on food that hasn't come, so it only gives out tallies, and never meals.
-  only src/core/trial may use src/core/forecast.follow_sheet
-  only src/core/order_list may use src/core/ordering.propose
+  only src/core/buying/trial may use src/core/forecast.follow_sheet
+  only src/core/buying/order_list may use src/core/buying/order_search.propose
 
   // No sheet, plan or shipment can count on food that's only on order.
   only src/routes/orders may use src/access.orders
-  only src/routes/to_order may use src/routes/orders.all_open
+  only src/routes/order_list may use src/routes/orders.all_open
 
   // Every route but the health check needs a token.
   nobody may use http.Anyone.admit, http.IfSignedIn.admit

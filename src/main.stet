@@ -19,10 +19,11 @@ import ./routes/feedings
 import ./routes/foods
 import ./routes/fosters
 import ./routes/handouts
+import ./routes/order_list
 import ./routes/orders
-import ./routes/outlook
+import ./routes/plans
 import ./routes/sheet
-import ./routes/to_order
+import ./routes/shopping_list
 
 fn add_routes(edit router: http.Router<Text>) {
   accounts.add_routes(edit router)
@@ -31,11 +32,12 @@ fn add_routes(edit router: http.Router<Text>) {
   animals.add_routes(edit router)
   feedings.add_routes(edit router)
   sheet.add_routes(edit router)
-  outlook.add_routes(edit router)
+  plans.add_routes(edit router)
   fosters.add_routes(edit router)
   handouts.add_routes(edit router)
   orders.add_routes(edit router)
-  to_order.add_routes(edit router)
+  order_list.add_routes(edit router)
+  shopping_list.add_routes(edit router)
   router.health("/healthz", () => true)
 }
 

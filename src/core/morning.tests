@@ -1,11 +1,11 @@
 import random
+import ./buying/order_list
+import ./buying/shopping_list
 import ./food { FoodId }
 import ./forecast { Schedule }
 import ./meal { Menu }
 import ./plan { Plan }
 import ./samples { bag, describe, dog, random_shelter, restricted, shelter_with }
-import ./shopping
-import ./order_list
 
 // Records today's bowl as the server would, if there's the food for it.
 fn record(edit state: Shelter, at: Size, menu: Menu) {
@@ -111,7 +111,7 @@ test "both lists are made after a bowl has emptied the newest bag, however much 
   var state = shelter_with([(1, bag(1, 5000))], dogs)
   record(edit state, 0, :single(FoodId(1)))
 
-  expect shopping.shopping_list(state).must_buy.map(each => each.grams)
+  expect shopping_list.shopping_list(state).must_buy.map(each => each.grams)
     == [(dog_count * 28 - 1) * 5000]
   sacks = samples.staple(1, bag_grams: 1_000_000, delivery_days: 0)
   list = order_list.order_list(state, [sacks], [])

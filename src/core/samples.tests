@@ -2,14 +2,14 @@
 import random
 import time { DayNumber }
 import ./animal { Animal, AnimalId, Approved }
+import ./buying/staple { Cents, DeliveryDays, Staple, Terms }
+import ./buying/trial
 import ./food { Food, FoodId, KcalPerDay, KcalPerKg }
 import ./forecast
 import ./meal { Mix }
 import ./planner
 import ./shelter { Shelter }
-import ./staple { BagSize, Cents, DeliveryDays, Staple, Terms }
-import ./stock { Bag, BagGrams, BagId }
-import ./trial
+import ./stock { Bag, BagGrams, BagId, SomeGrams }
 
 pub fn dog_food(id: Int, kcal_per_kg: KcalPerKg = 4000) -> Food {
   Food { id: FoodId(id), name: "food {id}", species: "dog", kcal_per_kg, is_prescription: false }
@@ -160,7 +160,7 @@ pub fn delivered_by_hand(
   days
 }
 
-pub fn delivery(food: Int, day: Size, bags: Size, bag_grams: BagSize = 1000) -> trial.Delivery {
+pub fn delivery(food: Int, day: Size, bags: Size, bag_grams: SomeGrams = 1000) -> trial.Delivery {
   trial.Delivery { food_id: FoodId(food), day, bags, bag_grams }
 }
 
@@ -171,7 +171,7 @@ pub fn ten_days_of_food() -> Shelter { shelter_with([(1, bag(1, 1000))], [dog(1,
 
 pub fn staple(
   food: Int,
-  bag_grams: BagSize = 1000,
+  bag_grams: SomeGrams = 1000,
   price: Cents = 500,
   delivery_days: DeliveryDays = 3,
 ) -> Staple {

@@ -11,6 +11,7 @@ pub BagId is Json, Row
 
 pub const max_bag_grams = 1_000_000
 pub type BagGrams = Int where 0 <= it <= max_bag_grams
+pub type SomeGrams = BagGrams where it > 0
 
 pub data Bag { id: BagId, grams: BagGrams, expires_on: DayNumber, opened_on: DayNumber? = none }
 

@@ -12,7 +12,7 @@ import server/verbs { Verbs }
 import /src/access { Worker }
 import /src/calendar
 import /src/core/food { FoodId }
-import /src/core/stock { Bag, BagGrams, BagId, Stock }
+import /src/core/stock { Bag, BagGrams, BagId, SomeGrams, Stock }
 import ./draws
 import ./foods
 import ./inputs { Name, Paging }
@@ -80,8 +80,6 @@ fn save(edit tx: Tx, before: BagRow, after: BagRow) {
   tx.save(access.bags(), before, after)
   sent_meals.stop_if_bag_was_wrong(edit tx, before, after)
 }
-
-pub type SomeGrams = BagGrams where it > 0
 
 data Donation is Json {
   food_id: FoodId,

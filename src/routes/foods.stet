@@ -6,8 +6,8 @@ import server/db { Page, Tx }
 import server/http { Created }
 import server/verbs { Verbs }
 import /src/access { Manager, Worker }
+import /src/core/buying/staple { Staple, Terms }
 import /src/core/food { Food, FoodId, KcalPerKg, Species }
-import /src/core/staple { Staple, Terms }
 import ./inputs { Name, Paging }
 
 pub fn add_routes(edit router: http.Router<Text>) {

@@ -8,9 +8,9 @@ import /src/access { Worker }
 import /src/core/animal { AnimalId }
 import /src/core/shelter { Shelter, horizon_days }
 import /src/core/shipment { Refusal, Shipment }
-import /src/core/stock { BagId }
+import /src/core/stock { BagId, SomeGrams }
 import ./animals { AnimalRow, AnimalView }
-import ./bags { SomeGrams }
+import ./bags
 import ./draws { Drawn }
 import ./handouts { HandoutView }
 import ./inputs { Name }

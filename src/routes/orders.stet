@@ -11,9 +11,9 @@ import server/row_ids
 import server/verbs { Verbs }
 import /src/access { Manager, Worker }
 import /src/calendar
+import /src/core/buying/staple { Cents }
 import /src/core/food { FoodId }
-import /src/core/staple { BagSize, Cents }
-import /src/core/stock { BagId }
+import /src/core/stock { BagId, SomeGrams }
 import ./foods
 import ./inputs { Paging }
 
@@ -30,7 +30,7 @@ pub data OrderRow is Json, Row {
   id: Int,
   food_id: FoodId,
   bags: Int,
-  bag_grams: BagSize,
+  bag_grams: SomeGrams,
   price: Cents,
   placed_on: Date,
   due_on: Date,

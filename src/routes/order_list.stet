@@ -1,4 +1,4 @@
-// What to order, and by when.
+// The staples to order, and by when. orders.stet records what has been ordered.
 import json { Json }
 import time { Date }
 import server/db
@@ -6,11 +6,11 @@ import server/http
 import server/verbs { Verbs }
 import /src/access { Manager }
 import /src/core/animal { AnimalId }
+import /src/core/buying/order_list { StillShort }
+import /src/core/buying/order_search { Line }
+import /src/core/buying/trial { Delivery }
 import /src/core/food { FoodId }
-import /src/core/order_list { StillShort }
-import /src/core/ordering { Line }
 import /src/core/shelter { horizon_days }
-import /src/core/trial { Delivery }
 import ./foods
 import ./orders { OrderRow, OrderView }
 import ./records { Records }

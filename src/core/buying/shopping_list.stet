@@ -1,12 +1,12 @@
 // What has to be bought. New food changes who eats what, so the list is found by planning again
 // with it on the shelf, until nothing is short.
-import ./animal { Animal, AnimalId }
-import ./food { FoodId }
-import ./forecast { Schedule }
-import ./meal { Menu, mixed_days }
-import ./plan { Plan }
-import ./shelter { Shelter }
-import ./stock { Bag, BagGrams, BagId }
+import ../animal { Animal, AnimalId }
+import ../food { FoodId }
+import ../forecast { Schedule }
+import ../meal { Menu, mixed_days }
+import ../plan { Plan }
+import ../shelter { Shelter }
+import ../stock { Bag, BagGrams, BagId }
 
 pub data Purchase {
   food_id: FoodId,

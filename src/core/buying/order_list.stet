@@ -1,8 +1,8 @@
 // The order list that the manager is shown. The search only proposes it, and whole trials of what
 // it proposes decide, so a mistake there fails the request.
-import ./animal { Animal }
-import ./ordering { Line, outcome }
-import ./shelter { Shelter }
+import ../animal { Animal }
+import ../shelter { Shelter }
+import ./order_search { Line, outcome }
 import ./staple { Staple }
 import ./trial { Delivery, Hardship }
 
@@ -15,17 +15,17 @@ pub fn order_list(state: Shelter, staples: [Staple], on_order: [Delivery]) -> Or
   // It's enough, whether it's ordered today or on its dates.
   claim is_no_worse(
     outcome(state, on_order, all_today(result.lines)),
-    outcome(state, on_order, ordering.plenty_of(state, staples)),
+    outcome(state, on_order, order_search.plenty_of(state, staples)),
   )
   claim is_no_worse(
     outcome(state, on_order, result.lines),
-    outcome(state, on_order, ordering.plenty_of(state, staples)),
+    outcome(state, on_order, order_search.plenty_of(state, staples)),
   )
 
   claim names_the_short(result.still_short, outcome(state, on_order, all_today(result.lines)))
 
-  lines = ordering.propose(state, staples, on_order)
-  with_plenty = outcome(state, on_order, ordering.plenty_of(state, staples))
+  lines = order_search.propose(state, staples, on_order)
+  with_plenty = outcome(state, on_order, order_search.plenty_of(state, staples))
   if_today = outcome(state, on_order, all_today(lines))
   if not (is_no_worse(if_today, with_plenty)
       and is_no_worse(outcome(state, on_order, lines), with_plenty)) {

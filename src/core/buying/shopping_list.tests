@@ -1,6 +1,6 @@
 import random
-import ./planner { Serving }
-import ./samples {
+import ../planner { Serving }
+import ../samples {
   Appetite, DrawnAnimal, DrawnBag, FoodNumber, NearDay, bag, dog, drawn_shelter, random_shelter,
   restricted, shelter_with,
 }

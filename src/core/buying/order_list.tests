@@ -1,6 +1,6 @@
 import random
-import ./animal { Animal }
-import ./samples {
+import ../animal { Animal }
+import ../samples {
   bag, delivered_by_hand, delivery, dog, random_orders, random_shelter, random_staples, restricted,
   shelter_with, staple, ten_days_of_food,
 }

@@ -1,6 +1,6 @@
 import random
-import ./plan { Plan }
-import ./samples {
+import ../plan { Plan }
+import ../samples {
   bag, delivered_by_hand, delivery, dog, random_shelter, restricted, shelter_with, ten_days_of_food,
 }
 

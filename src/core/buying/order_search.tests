@@ -1,5 +1,5 @@
 import random
-import ./samples {
+import ../samples {
   bag, delivered_by_hand, delivery, dog, dog_food, random_orders, random_shelter, random_staples,
   restricted, shelter_with, staple, ten_days_of_food,
 }

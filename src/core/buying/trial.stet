@@ -1,14 +1,13 @@
 // Tries out the coming four weeks with food that's still to be delivered. Each day is planned from
 // what has come by that morning, as its sheet would be. Days are counted from today, which is 0.
-import ./food { FoodId }
-import ./planner { Serving }
-import ./forecast
-import ./shelter { Shelter, horizon_days }
-import ./staple { BagSize }
-import ./stock { Bag, BagId }
+import ../food { FoodId }
+import ../forecast
+import ../planner { Serving }
+import ../shelter { Shelter, horizon_days }
+import ../stock { Bag, BagId, SomeGrams }
 
 // It comes before that day's feeding, sealed and good for a year.
-pub data Delivery { food_id: FoodId, day: Size, bags: Size, bag_grams: BagSize }
+pub data Delivery { food_id: FoodId, day: Size, bags: Size, bag_grams: SomeGrams }
 
 // What one animal goes through.
 pub data Hardship {
@@ -43,7 +42,7 @@ pub fn stays_within(start: Shelter, deliveries: [Delivery], allowed: [Hardship])
 
 // Returns so many bags that more would change nothing. They'd feed the whole species for the 28
 // days, and still look to the planner as if they'd never run out, even with one of them open.
-pub fn plenty(state: Shelter, food_id: FoodId, bag_grams: BagSize) -> Size {
+pub fn plenty(state: Shelter, food_id: FoodId, bag_grams: SomeGrams) -> Size {
   wanted = state.food(food_id)
   of_species = state.animals.filter(each => each.species == wanted.species)
   daily_grams = of_species.sum(each => each.ration_of(wanted))

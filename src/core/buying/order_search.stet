@@ -1,8 +1,8 @@
 // Searches for what to order. More food, or sooner, isn't always better for every animal, since it
 // changes who eats what. So nothing is worked out from the grams that are short. The search starts
 // from plenty, which is enough by definition, and only takes a step that a trial shows is enough.
-import ./food { FoodId }
-import ./shelter { Shelter, horizon_days }
+import ../food { FoodId }
+import ../shelter { Shelter, horizon_days }
 import ./staple { Staple }
 import ./trial { Delivery, Hardship }
 
