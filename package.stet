@@ -20,6 +20,7 @@ limits src/main.stet
   only src/core/buying/order_list may use src/core/buying/order_search.propose
 
   // No sheet, plan or shipment can count on food that's only on order.
+  only src/core/buying/ may use src/core/buying/supposed_food.put_on_shelf
   only src/routes/orders may use src/access.orders
   only src/routes/order_list may use src/routes/orders.all_open
 

@@ -6,7 +6,7 @@ import ../forecast { Schedule }
 import ../meal { Menu, mixed_days }
 import ../plan { Plan }
 import ../shelter { Shelter }
-import ../stock { Bag, BagGrams, BagId }
+import ./supposed_food
 
 pub data Purchase {
   food_id: FoodId,
@@ -67,7 +67,7 @@ fn buy_until_enough(
     // Each food goes on the shelf in one lot, as it's listed. Opening a bag shortens its life, so a
     // bag for each round could be planned differently.
     var state = copy start
-    for _, purchase in basket { put_on_shelf(edit state, purchase) }
+    for _, purchase in basket { buy(edit state, purchase) }
     planned = Plan.new(state)
   }
 }
@@ -91,17 +91,14 @@ fn add_to(edit basket: Map<FoodId, Purchase>, purchase: Purchase) {
   total.animal_ids.add_all(purchase.animal_ids)
 }
 
-// Bought food is taken to arrive today, sealed and with a year to its date.
-fn put_on_shelf(edit state: Shelter, purchase: Purchase) {
-  edit bags = state.stock.get_or_insert(purchase.food_id, [])
-  var left = purchase.grams
-  while left > 0 {
-    grams = min(left, stock.max_bag_grams)
-    bags.push(Bag { id: BagId(0), grams, expires_on: state.today + 365 })
-    left -= grams
-  }
-
-  bags = stock.in_order_of_use(bags)
+// Bought food is taken to arrive today.
+fn buy(edit state: Shelter, purchase: Purchase) {
+  supposed_food.put_on_shelf(
+    edit state,
+    purchase.food_id,
+    supposed_food.purchase_id,
+    purchase.grams,
+  )
 }
 
 // ## Shortages

@@ -82,12 +82,12 @@ fn expect_list_is_enough(take start: Shelter) {
   list = shopping_list(state)
   expect list.without_food.all(each => state.foods.all((_, food) => not each.may_eat(food)))
 
-  for purchase in list.must_buy { put_on_shelf(edit state, purchase) }
+  for purchase in list.must_buy { buy(edit state, purchase) }
   for schedule in Plan.new(state).schedules {
     expect list.without_food.has(schedule.animal) or not schedule.servings.has(:unfed)
   }
 
-  for purchase in list.for_gradual_changes { put_on_shelf(edit state, purchase) }
+  for purchase in list.for_gradual_changes { buy(edit state, purchase) }
   for schedule in Plan.new(state).schedules {
     for serving in schedule.servings {
       expect list.without_food.has(schedule.animal) or serving is not :unfed
@@ -177,7 +177,7 @@ test "over many shelters, the list is close to what's short" {
     unfed += kcal_unfed(Plan.new(state))
     must_buy += kcal_in(state, list.must_buy)
 
-    for purchase in list.must_buy { put_on_shelf(edit state, purchase) }
+    for purchase in list.must_buy { buy(edit state, purchase) }
     abrupt += kcal_of_abrupt_days(Plan.new(state))
     for_changes += kcal_in(state, list.for_gradual_changes)
   }

@@ -4,9 +4,10 @@ import ../food { FoodId }
 import ../forecast
 import ../planner { Serving }
 import ../shelter { Shelter, horizon_days }
-import ../stock { Bag, BagId, SomeGrams }
+import ../stock { SomeGrams }
+import ./supposed_food
 
-// It comes before that day's feeding, sealed and good for a year.
+// It comes before that day's feeding.
 pub data Delivery { food_id: FoodId, day: Size, bags: Size, bag_grams: SomeGrams }
 
 // What one animal goes through.
@@ -49,30 +50,20 @@ pub fn plenty(state: Shelter, food_id: FoodId, bag_grams: SomeGrams) -> Size {
   (daily_grams * 4 * horizon_days).ceil_div(bag_grams) + 1
 }
 
-type Trial {
-  state: Shelter,
-  day: Size = 0,
-  hardships: List<Hardship>,
-
-  // The deliveries' bags are numbered from here, since they're recorded after all the others.
-  first_bag_id: Int,
-}
+type Trial { state: Shelter, day: Size = 0, hardships: List<Hardship> }
 
 fn Trial.new(start: Shelter) -> Trial {
-  on_record = start.stock.values() + start.bowls.flat_map(bowl => bowl.taken.values())
-  bag_ids = on_record.flat_map(bags => bags.map(bag => Int(bag.id)))
-  Trial {
-    state: start,
-    hardships: start.animals.map(_ => Hardship {}),
-    first_bag_id: (bag_ids.max() else 0) + 1,
-  }
+  Trial { state: start, hardships: start.animals.map(_ => Hardship {}) }
 }
 
 fn Trial.live_a_day(edit self, deliveries: [Delivery]) {
-  for n, delivery in deliveries {
-    id = BagId(@first_bag_id + n)
-    if delivery.day == @day { @put_on_shelf(delivery, id) }
-    if delivery.day < @day { @reseal(delivery, id) }
+  for n, Delivery { food_id, day, bags, bag_grams } in deliveries {
+    id = supposed_food.delivery_id(n)
+    if day < @day { supposed_food.reseal(edit @state, food_id, id, bag_grams) }
+    if day == @day {
+      grams = min(bags, plenty(@state, food_id, bag_grams)) * bag_grams
+      supposed_food.put_on_shelf(edit @state, food_id, id, grams, bag_grams)
+    }
   }
 
   for at, serving in forecast.follow_sheet(edit @state) { @hardships[at].add(serving, @day) }
@@ -86,29 +77,4 @@ fn Hardship.add(edit self, serving: Serving, day: Size) {
   if serving is :unfed or abrupt is some(:not_enough_food) {
     @first_short_day = @first_short_day else day
   }
-}
-
-// A month of small pouches is too many bags to go through each day, so they're shelved in lots.
-fn Trial.put_on_shelf(edit self, delivery: Delivery, id: BagId) {
-  var left = min(delivery.bags, plenty(@state, delivery.food_id, delivery.bag_grams))
-  edit bags = @state.stock.get_or_insert(delivery.food_id, [])
-  while left > 0 {
-    in_lot = min(left, stock.max_bag_grams / delivery.bag_grams)
-    bags.push(Bag { id, grams: in_lot * delivery.bag_grams, expires_on: @state.today + 365 })
-    left -= in_lot
-  }
-
-  bags = stock.in_order_of_use(bags)
-}
-
-// Taking from a lot opens all of it, but only the bag that was taken from is really open.
-fn Trial.reseal(edit self, delivery: Delivery, id: BagId) {
-  edit bags = @state.stock[delivery.food_id]
-  at = bags.find_where(bag => {
-    bag.id == id and bag.opened_on is not none and bag.grams >= delivery.bag_grams
-  }) else return
-
-  lot = copy bags[at]
-  bags[at].grams = lot.grams % delivery.bag_grams
-  bags.insert(at + 1, Bag { ..lot, grams: lot.grams - bags[at].grams, opened_on: none })
 }
