@@ -17,10 +17,7 @@ import ./meals { MealRow }
 // The meals for this day and later that were sent to a foster home, and not put in a bowl here.
 fn sent_from(day: Date) -> sql.Writable<access.Meals, sql.Everyone> {
   access.meals().where("""
-    day >= {day} and exists (
-      select 1 from {access.handouts()}
-      where handout.id = meal.handout_id and handout.animal_id = meal.animal_id
-        and handout.foster_home is not null)
+    day >= {day} and handout_id in (select id from {access.handouts()} where foster_home is not null)
     """)
 }
 
