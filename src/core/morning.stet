@@ -44,19 +44,24 @@ fn most_off_sheet(state: Shelter) -> Size { 10_000 / state.animals.size }
 // `put_back` has the places of the animals whose bowls were put back, in the order of recording.
 type Morning { state: Shelter, put_back: List<Size> }
 
-// Each food's good bags, in their order of use. Bowls go back in at the front, and a food may have
-// thousands of pouches behind that.
+// A draw leaves food in at most one of its bags. That one and the bag behind it are enough to show
+// whether the draw would be made in the same way again.
+const front_size = 2
+
+// Each food's first good bags, in their order of use, which grow as bowls go back in ahead of them.
+// The bags behind them never change, and may be thousands of pouches, so they stay in the stock.
 type Shelves = Map<FoodId, Deque<Bag>>
 
 // Puts back each of these bowls if serving its menu would leave the stock just as it is now. So one
 // stays given if it wasn't weighed exactly, or if other bags would now be used for it.
 fn Morning.before(now: Shelter, bowls: [Bowl]) -> Morning {
-  var shelves = Shelves()
-  for food_id, bags in now.stock {
-    shelves[food_id] = Deque.of(bags.filter(bag => bag.good_grams(now.today) > 0))
+  var state = Shelter { ..now, bowls: [] }, shelves = Shelves(), put_back = List<Size>()
+  for food_id, edit bags in state.stock {
+    bags.retain(bag => bag.good_grams(now.today) > 0)
+    shelves[food_id] = Deque.of(copy bags.first_items(front_size))
+    bags.remove_range(0, shelves[food_id].size)
   }
 
-  var state = Shelter { ..now, stock: Stock(), bowls: [] }, put_back = List<Size>()
   for bowl in reverse bowls {
     if not return_food(edit shelves, now, bowl) { continue }
     state.animals[bowl.at].last_menu = bowl.menu_before
@@ -64,13 +69,13 @@ fn Morning.before(now: Shelter, bowls: [Bowl]) -> Morning {
     put_back.push(bowl.at)
   }
 
-  for food_id, shelf in take shelves { state.stock[food_id] = shelf.into_list() }
+  for food_id, shelf in take shelves {
+    edit bags = state.stock.get_or_insert(food_id, [])
+    bags = shelf.into_list() + bags
+  }
+
   Morning { state, put_back: put_back.reversed() }
 }
-
-// A draw leaves food in at most one of its bags. That one and the bag behind it are enough to show
-// whether the draw would be made in the same way again.
-const front_size = 2
 
 // Returns false, and changes nothing, if the bowl stays given.
 fn return_food(edit shelves: Shelves, now: Shelter, bowl: Bowl) -> Bool {
