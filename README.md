@@ -1,35 +1,69 @@
 # Donated Food, Steady Diets
 
-An HTTP service on Postgres that assigns an animal shelter's donated food, so that each animal stays
-on one food, with enough left for a gradual change. Staff record donations, opened bags, feedings
-and food for foster homes. From those records it works out today's feeding sheet, a four-week plan,
-the staples to order and a wish list for donors. NOTES.md has the rules that it goes by.
+Animal shelters are given odd bags of many different pet foods, and a sudden change of food upsets an
+animal's stomach. This service shares out those donations so that each animal stays on one food, and
+starts a gradual *changeover* to another while there's still enough of the old one to mix in.
+
+Staff record donations, opened bags, feedings and food that's sent to foster homes. From those
+records the service works out today's feeding sheet and a plan for 28 days. It also gives the manager
+two lists: an *order list* of the *staples* that the shelter buys, and a *shopping list* for donors.
+
+It's an HTTP service that keeps its data in Postgres. NOTES.md has the finer rules that it goes by,
+and AGENTS.md says where things are in the code.
 
 ## Running it
-`stet build` writes the server to tmp/main. It needs Postgres 14 or later, in DATABASE_URL, and makes
-its own tables. To try it out, kit/bin/with-database starts a database for it.
+The server needs Postgres 14 or later, named by `DATABASE_URL`, and makes its own tables. It listens
+on 127.0.0.1:8080, unless you set `HOST` or `PORT`. To try it out, leave `DATABASE_URL` unset, and
+kit/bin/with-database will start an empty database for it:
 
+    stet build
     export ADMIN_TOKEN=$(openssl rand -hex 16)   # the first manager's token
     export TZ=Europe/London                      # the shelter's time zone
-    kit/bin/with-database tmp/main &             # listens on 127.0.0.1:8080, or HOST and PORT
+    DATA=$(mktemp -d) kit/bin/with-database tmp/main 2> tmp/server.log &
+    until curl -sf -o /dev/null 127.0.0.1:8080/healthz; do sleep 1; done
 
-Once it's ready:
+Record two foods, a bag of each and a dog. Each request prints what it saved, as one line of JSON.
 
-    api() { path=$1; shift; curl -s "127.0.0.1:8080$path" -H "Authorization: Bearer $ADMIN_TOKEN" "$@"; }
+    api() {
+      route=$1; shift
+      curl -sS -w '\n' "127.0.0.1:8080$route" -H "Authorization: Bearer $ADMIN_TOKEN" "$@"
+    }
     api /foods --json '{"name": "Lamb Kibble", "species": "dog", "kcal_per_kg": 4000}'
     api /foods --json '{"name": "Chicken Bites", "species": "dog", "kcal_per_kg": 3500}'
     api /bags --json '{"food_id": 1, "grams": 700, "expires_on": "2035-01-01"}'
     api /bags --json '{"food_id": 2, "grams": 4000, "expires_on": "2035-01-01"}'
     api /animals --json '{"name": "Rex", "species": "dog", "kcal_per_day": 800, "kennel": "A1",
       "diet": {"type": "ordinary"}, "arrival_food_id": 1}'
+
+Now print the feeding sheet:
+
     api /sheet.txt
+
+Rex's kibble is nearly gone, so the sheet starts his changeover. Yours will have today's date.
+
+```text
+Feeding sheet for 2027-01-09
+
+     Kennel  Animal  Food                                    Notes
+[ ]  A1      Rex     150 g Lamb Kibble + 58 g Chicken Bites  changeover day 1 of 6
+
+Bag  Food            Take
+1    Lamb Kibble    150 g  open it
+2    Chicken Bites   58 g  open it
+```
+
+Record what he was given, and then ask what the shelter lacks:
+
     api /animals/1/feedings --json '{"portions": [{"food_id": 1, "grams": 150}, {"food_id": 2, "grams": 58}]}'
     api /shopping-list
 
-Rex's kibble is nearly gone, so the sheet starts his changeover:
+The first reply is the feeding. The second says how much more he needs to get through the 28 days:
 
-         Kennel  Animal  Food                                    Notes
-    [ ]  A1      Rex     150 g Lamb Kibble + 58 g Chicken Bites  changeover day 1 of 6
+```text
+{"through":"2027-02-05","must_buy":[{"food_id":2,"name":"Chicken Bites","species":"dog","grams":1832,"kcal":6412,"short_from":"2027-01-29","animal_ids":[1]}],"for_gradual_changes":[],"animals_without_food":[]}
+```
+
+The server's log is in tmp/server.log. Stop it with `kill $!`.
 
 ## The API
 Each route but `/healthz` needs a bearer token, and those marked * need a manager's. A field with `?`
@@ -125,107 +159,99 @@ Those steps can't find:
 - Food that enters the stock later, by a delivery or a donation. Undoing a handout or recounting can
   also refill an empty bag that wasn't listed, so list the food again after either.
 
-## How far it can be trusted
-The proofs are about the calculations. Loading the records from the database, saving them and writing
-the sheets and replies are only tested. They also take the records to be right, so they can't help
-with a bag that was recorded as the wrong food.
+## Known limits
+- Rarely, buying the shopping list leaves an animal short on the last days, so read it again
+  afterwards.
+- Either list can ask for much more than would do, because bought food draws other animals onto it.
+  The shopping list can be many times the shortage. In up to a tenth of the shelters that were tried,
+  the order list would have been enough with several bags fewer, sometimes at half the cost or less.
+- A bowl that's even a gram off the sheet can change the rest of that sheet.
+- Half a bowl counts as the day's food. A small bowl, or days that are recorded out of order, can end
+  a changeover with no flag on the next sheet.
+- Odd bags of different foods are never combined to make a ration. Pouches that hold less than a
+  ration count for nothing when they're sent to a foster home one by one.
+- Correcting a food's calories leaves the meals that were sent to foster homes counted.
+- Sending a bag to a foster home can force an abrupt change on a restricted animal. When food is
+  short, sending planned days can even cost it meals.
+- A discharge can't be undone, and a bag's `opened_on` can't be corrected.
 
-**Proved**
-- A planned meal has the day's calories, in the right shares, with less than a gram too much of each
+## What is proved, and what is only tested
+The proofs are about the calculations, and take the records to be right. Loading the records, saving
+them and writing the replies are only tested. `stet prove` checks the proofs, and
+`stet test --scripts` runs the tests.
+
+### Proved
+- An animal may eat only its own species' food. If its diet is restricted, it may eat just the
+  approved foods, and otherwise it may eat any that isn't a prescription.
+- A planned meal has the day's calories in the right shares, with less than a gram too much of each
   food. No day of a changeover moves the new food's share by more than a quarter.
-- An animal may eat just its own species' food: the approved foods if its diet is restricted, and
-  otherwise any that isn't a prescription.
 - Taking a portion from a food's bags takes exactly its grams, never from an expired bag, and opens
-  each bag that it takes from. It takes nothing just when there's too little. That the bag which
-  spoils first goes first is only tested.
-- The meals that are packed for a foster home are full meals that the animal may eat, one a day from
-  the first day that it has none for. Their flags are only tested, and so is keeping back the food
-  that other animals need.
+  each bag that it takes from. It's refused just when there's too little.
+- A foster home is sent full meals that the animal may eat, one a day from the first day that it has
+  none for. A request for planned days gets as many as it asked for, or is refused.
 - Sending a bag, or part of one, takes just those grams from just that bag. It counts for no more
-  meals than they make, and for none after the bag has spoiled. That it counts for all that it could
-  is only tested, and so is the six-week limit on a bag that's sent sealed.
-- Sending planned days packs as many days as were asked for, or is refused. It's only tested that
-  they're the plan's meals, that the right grams leave the stock, and that the food keeps until its day.
+  meals than they make, and for none after the bag has spoiled.
 
-**Checked on every plan,** by src/core/plan.stet. It's proved that no plan can be made without
-passing the checks, and that one which passes has all of the following. The planner itself isn't
-proved. A plan that broke one of these rules would fail the request, but a poor plan wouldn't: **the
-checks don't show that an unfed day or an abrupt change was needed.** That's only tested.
-- An animal on a restricted diet is assigned only approved food. No animal is assigned another
-  species' food, or a prescription that isn't its own.
-- A planned changeover has all of its remaining mixed days, and just the other changes are flagged
-  as abrupt. So with no flag, no food's share moves by more than a quarter from an animal's last
-  meal. A recorded meal is taken to be one food or one day of a changeover, whatever else was in the
-  bowl.
-- Each day's grams can be taken from bags that are good on that day, counting the six weeks of those
-  that the plan opens. So for each food and day, the grams planned from that day on are no more than
-  are unexpired on it.
-- On each of the 28 days an animal has a full meal or is shown as unfed, apart from the days up to
-  its latest recorded or sent meal. Those count as fed, however little was given. That none of them
-  is missing its meal is only tested.
+### Checked every time, by a check that's proved
+The planner itself isn't proved. But every plan has to pass the checks in src/core/plan.stet, or the
+request fails, and it's proved that a plan which passes keeps these rules:
+- No animal is assigned a food that it may not eat.
+- A planned changeover has all of its remaining mixed days, and every other change of food is flagged
+  as abrupt. So without a flag, no food's share moves by more than a quarter from the last meal. A
+  recorded meal is taken to be one food or one day of a changeover, whatever else was in the bowl.
+- Each day's grams can be taken from bags that are good on that day, even once the plan has opened
+  them. So the planned grams never exceed the unexpired grams on hand.
+- On each of the 28 days, an animal has a full meal or is shown as unfed. The days up to its latest
+  recorded or sent meal are left out, since those count as fed.
 
-**Checked on every order list,** by src/core/buying/order_list.stet, which simulates the 28 days. It's
-proved that no list is returned unless that simulation shows the following. The simulation itself is
-only tested, and so are how much counts as plenty and which orders it's given. So is all else on the
-list: that it doesn't order too much or too soon, that each line has a staple's real terms, and the
-costs.
-- Whether it's ordered today or on its dates, no animal has more unfed days or abrupt changes than
-  with plenty of every staple.
+Every order list is likewise checked against a simulation of the 28 days, in
+src/core/buying/order_list.stet. It's proved that a list is only returned if the simulation shows
+these two things:
+- Whether the list is ordered today or on its dates, no animal has more unfed days or abrupt changes
+  than it would with plenty of every staple.
 - `still_short` names just the animals that would be short with it all ordered today, each with its
   first such day.
 
-**Checked by the compiler,** in package.stet
-- Only the routes for orders and the order list can read orders, so no sheet, plan or shipment
-  counts on them.
+### Checked every time, without a proof
+- The compiler lets only the routes for orders and the order list read orders, so no sheet, plan or
+  shipment counts on them.
+- Before a bag is sent, the server plans with and without it. It refuses if another animal on a
+  restricted diet would have more unfed days.
+- The database refuses a second meal for an animal's day, a bag below zero, and a meal with a food
+  that a restricted diet doesn't approve.
+- The database refuses a new restricted diet that leaves an unapproved meal at a foster home for a
+  day after tomorrow, in UTC.
+- The database holds each order to just as many bags in stock as it has delivered, and to no more
+  than were ordered.
 
-**Checked whenever a bag is sent,** by src/core/shipment.stet. The check itself is only tested.
-- No other animal on a restricted diet has more unfed days in the plan afterwards than before. It can
-  still be left with an abrupt change, and sending planned days has no such check.
+### Only tested
+Everything else is only tested. Above all, **nothing proves that a plan is a good one,** so an unfed
+day or an abrupt change might have been avoidable.
+- **The planner** is tried on generated shelters. The tests check that it has a reason for each unfed
+  day and each change, that it picks the right new food, and that scoops which are 5% off break no
+  changeover when there's a tenth to spare. They also check that a bowl from the sheet changes no
+  other meal.
+- **Feedings and shipments** are tried on generated bowls and shelters. That covers which bag is used
+  first, what a bowl counts as and which meals are flagged. It also covers that sent days are the
+  plan's own and keep until their day, that a sent bag counts for all that it could within its six
+  weeks, and that the food which others need is kept back.
+- **The shopping list** is bought in generated shelters, to see that it ends their shortages and isn't
+  far too much.
+- **The order list's** simulation is compared with a plainer one. Only tests show that the list
+  counts the right orders, has the right terms and costs, and has no bag or day to spare.
+- **The records** are compared with a plain model, src/scenes/model.tests, over generated days of
+  work. That covers each gram that leaves the stock or comes back, when sent meals stop counting,
+  corrections, recalls and which requests are refused. It also checks that no day before an animal's
+  latest sent meal is missing its own.
+- **Tokens** are tried on generated requests. The reports, and writes that race or crash, are tried
+  on examples.
 
-**Checked by the database at each commit**
-- An animal has at most one meal for a day, and no bag goes below zero.
-- An order has put just as many bags in stock as it has delivered, and no more than were ordered.
-- When a meal is saved for an animal on a restricted diet, it has only approved food.
-- A new restricted diet leaves no unapproved meal at a foster home for a day after tomorrow, in UTC.
-  Withdrawing the nearer ones, and keeping prescriptions from ordinary animals' saved meals, are
-  only tested.
-
-**Only tested**
-- On generated shelters: that the planner passes its checks, leaves nobody unfed while a ration is
-  free or goes to an animal behind it in line, changes a food only when it won't stretch, and makes
-  no abrupt change when there's enough for gradual ones and a plentiful food to go to. With a tenth
-  more, scoops that are 5% off cause none either. A restricted animal makes way for stricter diets
-  as an ordinary one does. A newcomer gets the food that lasts longest, and among equals the one
-  that spoils first. An animal that needs nothing from the shelves changes nobody's plan.
-- Also on those: that buying the shopping list ends every shortage, apart from abrupt changes in a
-  shelter that lacked only its changeovers' spares. What must be bought is exact when no animal has
-  a choice of food, and within a tenth of the total shortage of 200 mixed shelters. One shelter's
-  list can still be many times its shortage, since bought food draws other animals onto it. There
-  it's only held to twice what all who may eat a food could get through. Rarely, buying it still
-  leaves an animal short on the last days, as in bug 5 of REVIEWS.md.
-- On generated days of work, through the routes and beside a plain model (src/scenes/model.tests): that
-  each gram leaves the stock once and comes back at most once, that sent meals stop counting when
-  their bag spoils sooner or turns out to be another food, and which requests are refused. So too
-  that correcting a bag's food moves just its grams to the right food's stock, that a refused
-  correction changes nothing, and that dating a food's listed bags yesterday leaves no meal to come
-  with that food.
-- On generated shelters, beside a plainer simulation: that the order list is enough, and wouldn't be
-  with a bag fewer or a day later on any line. NOTES.md has a rare exception about the day. More
-  food can draw animals onto it, so several bags fewer are sometimes enough where one fewer isn't.
-  That's so in up to a tenth of those shelters, and can be half of the cost or more.
-- On generated shelters, alone and through the routes: that a bowl from the sheet counts as the sheet
-  said, and changes no other planned meal, in any order and after other entries. NOTES.md has an
-  exception for a large shelter that has strayed from its sheet.
-- On generated requests: that just the latest token of each account works.
-- On generated bowls: which food or mixed day a feeding counts as, and whether it's flagged.
-- On examples: the reports, which staple is preferred, and writes that race or crash.
-
+## Speed
 With 1,000 animals and 3,000 bags, the sheet takes up to 0.5 s and the shopping list up to 6 s.
-Sending a bag takes two plans, so about twice as long as the sheet.
-If every animal is restricted, to up to 150 foods each, the shopping list takes 11 s.
+Sending a bag takes about twice as long as the sheet. With ten staples, the order list takes about
+0.2 s for 100 animals, and 1 to 7 s for 1,000.
 
-With ten staples, the order list takes about 0.2 s for 100 animals, and 1 to 7 s for 1,000. If food
-is short and every animal is restricted, to up to 150 foods each, that's 3 s and a minute. It's
-slower for tiny bags, and several times slower when it has to try other staples. It gives up after
-10 minutes. While the day's feedings are being recorded, either list can take two or three times as
-long if food is short.
+The lists are slowest when food is short and every animal is restricted, to up to 150 foods each. For
+1,000 such animals, the shopping list takes 11 s and the order list a minute. If food is short,
+either can take two or three times as long while the day's feedings are being recorded. The order
+list is also slower for tiny bags, or when it has to try other staples, and gives up after 10 minutes.
