@@ -81,7 +81,7 @@ header.
 | `GET /bags`, `GET /bags/:id` | | Lists bags with food left, and empty ones that a foster home's meals still count on. `?food_id=` picks one food's |
 | `POST /bags/:id/open` | | Records that a bag was opened today |
 | `PATCH /bags/:id` | `food_id?`, `grams_left?`, `expires_on?` | Recounts a bag, writes it off with 0, or corrects its food or date |
-| `POST /animals` | `name`, `species`, `kcal_per_day`, `diet`, `kennel?`, `arrival_food_id?` | Admits an animal |
+| `POST /animals` | `name`, `species`, `kcal_per_day`, `diet`, `kennel?`, `arrival_food_id?` | Admits an animal, on any diet. Its calories are entered, and not worked out from its weight |
 | `GET /animals`, `GET /animals/:id` | | Shows those in the shelter's care |
 | `PATCH /animals/:id` | `name?`, `kcal_per_day?`, `kennel?` | Changes its details |
 | `PUT /animals/:id/diet` * | `diet` | Changes its diet |
